@@ -1,0 +1,55 @@
+# Notes
+
+## Open questions
+The brief is silent on these. Each says what the app does today.
+
+- **Is the departure fee a share of the entry price?** Yes. It grows by the same percentage of the entry price each year, and its cap is a percentage of that price too.
+- **What does "leaving in year six" mean?** Leaving at the end of that year, after six years of the fee and 72 monthly charges.
+- **Do charges rise, or homes gain value?** No. There's no inflation, interest or capital gain in any figure, and the page says so. Amounts are in dollars.
+- **Does a relative see the buyer's lengths of stay?** They see the ones that the buyer saves, with the notes. The buyer is told so before inviting anyone.
+- **Is there a cooling-off period?** Not in the app. "Forever" is taken at its word, so nobody can undo an acceptance.
+
+## Rules that always hold
+
+### Who may see and do what
+| | A buyer | Their relative | Sales staff and admins | Anyone else |
+|-|-|-|-|-|
+| See the offers that were sent, and the contract | Yes | While allowed | Yes | No |
+| See drafts, and prepare, revise or withdraw offers | No | No | Yes | No |
+| See the buyer's saved stays | Yes | While allowed | No | No |
+| Save or remove a stay | Yes | No | No | No |
+| Invite a relative, or stop them looking | Yes | No | No | No |
+| Accept an offer | Yes | No | No | No |
+
+Staff add buyers, and can disable the account of a buyer or a relative. Admins also add staff and give roles.
+
+### Money
+- The departure fee never exceeds its cap.
+- Nobody gets back less than nothing, or more than they paid to enter.
+- An offer is only called the cheapest if no other costs less in that year.
+
+### Accepting
+- An accepted offer keeps its terms forever.
+- Only the buyer can accept. A relative never can, and nor can staff.
+- A buyer accepts at most one offer.
+- A buyer gets exactly the terms that they were shown.
+- Nobody accepts a draft, or an offer that has been withdrawn or has expired.
+- Only staff prepare offers, and never for themselves.
+
+### Privacy
+- A relative can look only while the buyer allows it, and only the buyer can allow it.
+- Sales staff can't see the lengths of stay that a buyer tries or saves. That includes admins, and a relative who later joins the staff.
+
+## Other rules that a user would notice
+- Nobody joins by themselves. Staff invite buyers, and buyers invite relatives.
+- A staff member's address can't be added as a buyer or invited as a relative.
+- One person can be a buyer, and the relative of several other buyers.
+- A stay is from 1 to 40 years.
+- The total cost is the departure fee plus the monthly charges. The money back is the entry price less the departure fee.
+- A fee is rounded down to the cent, in the resident's favor.
+- Offers that tie are all called the cheapest, and a tie's start and end are both marked as changes.
+- A buyer has at most six offers at a time, lettered A to F. An offer keeps its letter until it's withdrawn.
+- Staff can revise an offer that has been sent, until the buyer accepts one. Accepting closes all the others.
+- An offer may have a closing time. After that it's left out of the comparison, unless staff extend it.
+- A buyer can allow at most eight relatives at a time.
+- Deleting an invitation that was never taken up also deletes that person's offers, and their place as anyone's relative.
