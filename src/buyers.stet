@@ -1,0 +1,56 @@
+// The staff's list of prospective residents.
+import calls
+import fields
+import server/backend { After, Staff, Tx }
+import server/members
+import server/password_reset
+import ./account
+import ./account { UserName }
+import ./account_mail
+import ./roles
+import ./state { Buyer, database, State }
+
+pub data ListedBuyer { key id: Text, name: Text, email: Text, added_at: Moment }
+
+pub ListedBuyer is fields.Fields
+
+export query list(_: Staff, db: State) -> List<ListedBuyer> {
+  db.buyers.all().map(row => listed(db, row.key(), row.value()))
+}
+
+fn listed(db: State, id: Str, buyer: Buyer) -> ListedBuyer {
+  ListedBuyer { id, name: account.name_of(db, id), email: buyer.email, added_at: buyer.added_at }
+}
+
+// Makes someone a buyer, and returns their id. If they have no password yet, they're mailed a link
+// to choose one, so adding a buyer again replaces a link that has expired.
+export mutation add(_: Staff, name: UserName, email: Text) -> After<NewBuyer, Text> {
+  account_mail.check_can_send()
+  After(NewBuyer { name, email })
+}
+
+data NewBuyer { name: UserName, email: Text }
+
+NewBuyer is backend.Change {
+  fn save(self, staff: Staff, edit db: State, edit tx: Tx) -> Text {
+    known = tx.members.by_name(@email)
+    if known is some(person) and roles.is_staff(person.role) {
+      fail calls.invalid("That address belongs to a member of staff.", field: "email")
+    }
+
+    member = if known is some(person) and not person.invited {
+      copy person
+    } else {
+      password_reset.invite(edit tx, @email, members.as_staff(staff), database)
+    }
+
+    if not db.buyers.has(member.id) {
+      db.buyers.insert(member.id, Buyer { email: member.name, added_at: tx.now })
+    } else if not member.invited {
+      fail calls.invalid("There's already a buyer with that address.", field: "email")
+    }
+
+    db.names.put(member.id, @name)
+    member.id
+  }
+}
