@@ -1,0 +1,58 @@
+// Three kinds of contract that a village might offer for one home. Other tests use them too.
+pub const classic = Terms {
+  entry_price: 600_000,
+  monthly_charge: 600,
+  fee_per_year: 5,
+  fee_cap: 30,
+}
+
+pub const gradual = Terms {
+  entry_price: 650_000,
+  monthly_charge: 700,
+  fee_per_year: 3,
+  fee_cap: 36,
+}
+
+pub const low_entry = Terms {
+  entry_price: 450_000,
+  monthly_charge: 950,
+  fee_per_year: 8,
+  fee_cap: 24,
+}
+
+test "the fee grows each year, and stops at its cap" {
+  expect classic.departure_fee(1) == 30_000 and classic.departure_fee(5) == 150_000
+  expect classic.departure_fee(each(6, 7, 40)) == 180_000
+  expect classic.year_of_cap() == 6
+}
+
+test "the last step up to the cap may be a short one" {
+  terms = Terms { ..classic, fee_per_year: 7 }
+  expect terms.departure_fee(4) == 168_000 and terms.departure_fee(5) == 180_000
+  expect terms.year_of_cap() == 5
+}
+
+test "a stay costs its fee and its charges, and the rest of the price comes back" {
+  expect gradual.charges_paid(6) == 50_400
+  expect gradual.total_cost(6) == 167_400
+  expect gradual.money_back(6) == 533_000
+}
+
+test "a fraction of a cent goes to the resident" {
+  terms = Terms { ..classic, entry_price: 999.99, fee_per_year: 3.25 }
+  expect terms.departure_fee(1) == 32.49  // It's 32.499675 exactly.
+}
+
+test "a fee may be nothing, or the whole price" {
+  no_fee = Terms { ..classic, fee_per_year: 0 }
+  expect no_fee.money_back(40) == 600_000 and no_fee.year_of_cap() is none
+
+  dearest = Terms {
+    entry_price: 100_000_000,
+    monthly_charge: 100_000,
+    fee_per_year: 100,
+    fee_cap: 100,
+  }
+
+  expect dearest.money_back(1) == 0 and dearest.total_cost(40) == 148_000_000
+}
