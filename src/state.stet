@@ -3,8 +3,10 @@
 import server/members
 import server/saved_state
 import server/store
-import ./roles
+import ../share/comparison { Letter }
+import ../share/offer_details { Details }
 import ./roles { Role }
+import ./rules
 
 // A form shows the message that follows each `where`.
 pub type UserName = Text
@@ -13,10 +15,31 @@ pub type UserName = Text
 // A prospective resident.
 pub data Buyer { email: Text, added_at: Moment }
 
+// An offer gets a letter when it's sent to the buyer. Without one it's a draft, which only staff
+// see.
+pub data Offer { details: Details, letter: Letter? = none, changed_at: Moment }
+
+// The buyer's id, and then the offer's.
+pub type OfferKey = (Text, Text)
+
+pub data OfferIndexes { letter: store.Index<(Text, Int)> }
+
+pub OfferIndexes is store.Indexes<OfferKey, Offer> {
+  fn add_keys(edit self, key: OfferKey, offer: Offer) {
+    if offer.letter is some(letter) { @letter.add_unique((key.0, Int(letter))) }
+  }
+}
+
+// An accepted offer. It has its own copy of the details, so it depends on no other row.
+pub data Contract { offer_id: Text, letter: Letter, details: Details, accepted_at: Moment }
+
 pub type State {
   // By user id. Show these to others, and not email addresses.
   pub names: store.Table<Text, UserName> = store.Table(),
   pub buyers: store.Table<Text, Buyer> = store.Table(),  // by user id
+  pub offers: store.Table<OfferKey, Offer, store.InMemory, OfferIndexes> = store.Table(),
+  // By the buyer's id, so nobody can have two.
+  pub contracts: store.Table<Text, Contract> = store.Table(),
 }
 
 pub State is store.Tables
@@ -42,13 +65,47 @@ pub State is saved_state.Stored {
   // This runs after every change, whichever mutation, job or sign-up made it. If a rule is broken,
   // nothing is saved.
   fn rules(before: State, after: State, edit tx: saved_state.Tx) {
-    State { names, buyers } = after
-    is_staff = roles.is_staff(tx.role)
+    // A new table won't compile until it's listed here, as a reminder to give it a rule.
+    State { names: _, buyers: _, offers: _, contracts: _ } = after
 
-    only_own_name = names.all_changes(before.names, (id, _, _) => id == tx.user_id)
-    tx.guard_rule("only staff change someone else's name", only_own_name or is_staff)
+    kept_names = tx.keeps_rule(
+      "only staff change someone else's name",
+      rules.names_are_respected(before, after, tx),
+    )
+    proved require kept_names
 
-    by_staff = buyers.all_changes(before.buyers, (_, _, _) => is_staff)
-    tx.guard_rule("only staff add or remove a buyer", by_staff)
+    kept_buyers = tx.keeps_rule(
+      "only staff add or remove a buyer",
+      rules.only_staff_add_buyers(before, after, tx),
+    )
+    proved require kept_buyers
+
+    kept_offers = tx.keeps_rule(
+      "only staff prepare offers, and never for themselves",
+      rules.only_staff_prepare_offers(before, after, tx),
+    )
+    proved require kept_offers
+
+    kept_settled = tx.keeps_rule(
+      "a buyer's offers don't change once they've accepted one",
+      rules.accepting_settles_offers(before, after),
+    )
+    proved require kept_settled
+
+    kept_forever = tx.keeps_rule(
+      "an accepted offer keeps its terms forever",
+      rules.contracts_never_change(before, after),
+    )
+    proved require kept_forever
+
+    kept_consent =
+      tx.keeps_rule("only the buyer can accept", rules.only_the_buyer_accepts(before, after, tx))
+    proved require kept_consent
+
+    kept_terms = tx.keeps_rule(
+      "a contract has the terms of an offer that was open",
+      rules.contracts_copy_open_offers(before, after, tx),
+    )
+    proved require kept_terms
   }
 }

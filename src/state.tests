@@ -1,13 +1,25 @@
 // These tests break each rule on purpose. The mutations never do, so nothing else would notice if a
 // rule were weakened or removed.
+import ../share/terms { classic, gradual }
 
 const now = Moment.epoch() + 24h
+const details = Details { title: "Classic", home: "Villa 12", terms: classic }
+const other_details = Details { ..details, terms: gradual }
+const draft = Offer { details, changed_at: now }
+const contract = Contract { offer_id: "sent", letter: :a, details, accepted_at: now }
 
-// Meg is a buyer.
+// Meg is a buyer, and has been sent one offer.
 fn village() -> State {
   var db = State {}
   db.names.insert("meg", "Meg")
   db.buyers.insert("meg", buyer())
+  db.offers.insert(("meg", "sent"), Offer { ..draft, letter: :a })
+  db
+}
+
+fn after_accepting() -> State {
+  var db = village()
+  db.contracts.insert("meg", contract)
   db
 }
 
@@ -30,4 +42,45 @@ test "only staff change someone else's name" {
 test "only staff add or remove a buyer" {
   expect is_allowed("sam", village(), db => db.buyers.put("rae", buyer()))
   expect not is_allowed("rae", village(), db => db.buyers.put("rae", buyer()))
+}
+
+test "only staff prepare offers, and never for themselves" {
+  expect is_allowed("sam", village(), db => db.offers.put(("meg", each("sent", "new")), draft))
+  expect not is_allowed("sam", village(), db => db.offers.put(("sam", "new"), draft))
+  expect not is_allowed("meg", village(), db => db.offers.put(("meg", "sent"), draft))
+  expect not is_allowed("rae", village(), db => db.offers.remove(("meg", "sent")))
+}
+
+test "a buyer's offers don't change once they've accepted one" {
+  key: OfferKey = ("meg", each("sent", "new"))
+  expect not is_allowed("sam", after_accepting(), db => db.offers.put(key, draft))
+}
+
+test "an accepted offer keeps its terms forever" {
+  expect not is_allowed(each("meg", "sam", ""), after_accepting(), db => db.contracts.remove("meg"))
+
+  // Every other rule would let Meg swap her contract for a second open offer.
+  var before = after_accepting()
+  before.offers.insert(("meg", "other"), Offer { ..draft, details: other_details, letter: :b })
+  swapped = Contract { ..contract, offer_id: "other", letter: :b, details: other_details }
+  expect not is_allowed("meg", before, db => db.contracts.put("meg", swapped))
+}
+
+test "only the buyer can accept" {
+  expect is_allowed("meg", village(), db => db.contracts.put("meg", contract))
+  expect not is_allowed(each("rae", "sam", ""), village(), db => db.contracts.put("meg", contract))
+}
+
+test "a contract has the terms of an offer that was open" {
+  altered = Contract { ..contract, details: other_details }
+  expect not is_allowed("meg", village(), db => db.contracts.put("meg", altered))
+
+  var before = village()
+  before.offers.put(("meg", "sent"), draft)
+  expect not is_allowed("meg", before, db => db.contracts.put("meg", contract))
+
+  expired = Details { ..details, closes_at: now }
+  before.offers.put(("meg", "sent"), Offer { ..draft, details: expired, letter: :a })
+  too_late = Contract { ..contract, details: expired }
+  expect not is_allowed("meg", before, db => db.contracts.put("meg", too_late))
 }

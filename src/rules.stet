@@ -1,0 +1,51 @@
+// What a change may do to the saved data. Each function compares the State before a change with the
+// State after it, and `State.rules` holds every change to all of them.
+import server/saved_state { Tx }
+import ./roles
+import ./state { State }
+
+// ## People
+
+pub fn names_are_respected(before: State, after: State, tx: Tx) -> Bool {
+  after.names.all_changes(before.names, (id, _, _) => id == tx.user_id or roles.is_staff(tx.role))
+}
+
+pub fn only_staff_add_buyers(before: State, after: State, tx: Tx) -> Bool {
+  after.buyers.all_changes(before.buyers, (_, _, _) => roles.is_staff(tx.role))
+}
+
+// ## Offers
+
+pub fn only_staff_prepare_offers(before: State, after: State, tx: Tx) -> Bool {
+  after.offers.all_changes(before.offers, (key, _, _) => {
+    (buyer_id, _) = key
+    roles.is_staff(tx.role) and buyer_id != tx.user_id
+  })
+}
+
+pub fn accepting_settles_offers(before: State, after: State) -> Bool {
+  after.offers.all_changes(before.offers, (key, _, _) => {
+    (buyer_id, _) = key
+    not after.contracts.has(buyer_id)
+  })
+}
+
+// ## Contracts
+
+pub fn contracts_never_change(before: State, after: State) -> Bool {
+  after.contracts.all_old_rows(before.contracts, _ => false)
+}
+
+pub fn only_the_buyer_accepts(before: State, after: State, tx: Tx) -> Bool {
+  after.contracts.all_changes(before.contracts, (buyer_id, _, _) => buyer_id == tx.user_id)
+}
+
+pub fn contracts_copy_open_offers(before: State, after: State, tx: Tx) -> Bool {
+  after.contracts.all_changes(before.contracts, (buyer_id, _, new_contract) => {
+    new_contract is some(contract)
+      and before.offers.get((buyer_id, contract.offer_id)) is some(offer)
+      and offer.letter == contract.letter
+      and offer.details == contract.details
+      and not offer.details.has_expired(tx.now)
+  })
+}
