@@ -4,7 +4,9 @@ import server/http
 import ./account
 import ./account_mail
 import ./buyers
+import ./offers
 import ./people
+import ./preparing
 import ./reset
 import ./state { database }
 
@@ -19,7 +21,9 @@ pub fn config() -> http.Config {
 pub fn add(edit router: backend.Router) {
   account.add_routes(edit router)
   buyers.add_routes(edit router)
+  offers.add_routes(edit router)
   people.add_routes(edit router)
+  preparing.add_routes(edit router)
   reset.add_routes(edit router)
   backend.add_sign_out(edit router, database)
   router.background(() => account_mail.send_codes(database))

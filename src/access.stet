@@ -1,0 +1,65 @@
+// Who may see and do what. Every export that's about one buyer asks here first, and doesn't test
+// the user itself.
+import calls
+import server/backend { User }
+import ./roles
+import ./state { Contract, Offer, State }
+
+// What a user is to a buyer.
+pub type Standing = buyer | staff
+
+pub type Action = look | prepare_offers | accept
+
+// Returns none for a stranger.
+fn standing_of(db: State, user: User, buyer_id: Str) -> Standing? {
+  if not db.buyers.has(buyer_id) { return none }
+
+  // A buyer who joins the staff is still just the buyer in their own affairs.
+  if user.id == buyer_id { return :buyer }
+  if roles.is_staff(user.role) { return :staff }
+  none
+}
+
+// Says why an action isn't allowed, or gives none if it is. The first row that matches wins.
+table refusal(action: Action, standing: Standing) -> Str? {
+  :look           | _      => none
+  :prepare_offers | :staff => none
+  :prepare_offers | _      => "Only staff can prepare offers, and never their own."
+  :accept         | :buyer => none
+  :accept         | _      => "Only the buyer can accept an offer."
+}
+
+// Fails unless `user` may do `action` for this buyer. A stranger can't tell whether the buyer
+// exists.
+pub fn permit(db: State, user: User, buyer_id: Str, action: Action) -> Standing {
+  standing = standing_of(db, user, buyer_id)
+    else fail calls.not_found("These offers aren't being shared with you.")
+  if refusal(action, standing) is some(reason) { fail calls.forbidden(reason) }
+  standing
+}
+
+// A buyer's offers with their ids, oldest first. Only staff get the drafts.
+pub fn offers(db: State, user: User, buyer_id: Str) -> List<(Text, Offer)> {
+  standing = permit(db, user, buyer_id, :look)
+  all_offers = db.offers.all().under(buyer_id).map(row => (row.key().1, row.value()))
+  all_offers.filter(((_, saved)) => standing is :staff or saved.letter is not none)
+}
+
+pub fn contract(db: State, user: User, buyer_id: Str) -> Contract? {
+  _ = permit(db, user, buyer_id, :look)
+  db.contracts.get(buyer_id)
+}
+
+pub fn permit_preparing(db: State, user: User, buyer_id: Str) {
+  _ = permit(db, user, buyer_id, :prepare_offers)
+  if db.contracts.has(buyer_id) {
+    fail calls.invalid(
+      "This buyer has accepted an offer, so their offers can no longer be changed."
+    )
+  }
+}
+
+pub fn offer_to_prepare(db: State, user: User, buyer_id: Str, id: Str) -> Offer {
+  permit_preparing(db, user, buyer_id)
+  db.offers.get((buyer_id, id)) else fail calls.not_found("That offer has been deleted.")
+}

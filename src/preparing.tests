@@ -1,0 +1,106 @@
+import tasks
+import server/scenarios { anonymous, wait }
+import ./account { signed_in }
+import ./buyers
+import ./main { play }
+import ./people
+import ./village { classic, gradual, low_entry, Sale }
+
+with scenarios
+
+fn labels(listed: [Offer]) -> List<Text> {
+  listed.map(offer => "{offer.letter?.capital() else "-"} {offer.details.title}")
+}
+
+test "a buyer sees an offer once it's sent, and until it's withdrawn" {
+  play(() => {
+    sale = Sale("meg", [])
+    drafted = sale.draft(classic)
+    expect sale.folder(sale.buyer) == offers.Folder { buyer_name: "meg", standing: :buyer }
+
+    sale.staff.send(Server.preparing.send(drafted))
+    expect labels(sale.folder(sale.buyer).open) == ["A Classic"]
+    expect sale.staff.send(Server.preparing.delete(sale.offer(0))) fails e
+      and e.message == "Withdraw that offer before you delete it."
+
+    sale.staff.send(Server.preparing.withdraw(sale.offer(0)))
+    expect sale.folder(sale.buyer) == offers.Folder { buyer_name: "meg", standing: :buyer }
+    expect labels(sale.folder(sale.staff).drafts) == ["- Classic"]
+  })
+}
+
+test "an offer keeps its letter, and a new one takes the first that's free" {
+  play(() => {
+    sale = Sale("meg", [classic, gradual])
+    sale.staff.send(Server.preparing.withdraw(sale.offer(0)))
+    expect labels(sale.folder(sale.buyer).open) == ["B Gradual"]
+    sale.send(low_entry)
+    expect labels(sale.folder(sale.buyer).open) == ["A Low entry", "B Gradual"]
+  })
+}
+
+test "of seven offers that are sent at once, six get a letter" {
+  play(() => {
+    sale = Sale("meg", [])
+    drafts = List.filled_by(7, _ => sale.draft(classic))
+    replies = tasks.map_index(7, i => sale.staff.post_call(Server.preparing.send(drafts[i])))
+    expect replies.count(reply => reply.contains("six offers at a time")) == 1
+    expect sale.folder(sale.buyer).open.filter_map(offer => offer.letter) == Letter.all
+  })
+}
+
+test "an offer expires at its closing time, and staff can extend it" {
+  play(() => {
+    sale = Sale("meg", [Details { ..classic, closes_at: Clock.now() + 1h }])
+    (sent, unsent) = (sale.offer(0), sale.draft(sale.offer(0).value.details))
+    wait(1h)
+    folder = sale.folder(sale.buyer)
+    expect folder.open.is_empty() and labels(folder.expired) == ["A Classic"]
+    expect sale.staff.send(Server.preparing.send(unsent)) fails e
+      and e.message.contains("closing time has passed")
+    expect sale.draft(sent.value.details) fails e and e.message == "That time has already passed."
+
+    sale.revise(sent, Details { ..classic, closes_at: Clock.now() + 1h })
+    expect labels(sale.folder(sale.buyer).open) == ["A Classic"]
+  })
+}
+
+test "a screen that's out of date can't send or overwrite a colleague's revision" {
+  play(() => {
+    sale = Sale("meg", [])
+    stale = sale.draft(classic)
+    sale.revise(stale, gradual)
+    expect sale.staff.send(Server.preparing.send(stale)) fails e and e.code == "changed_elsewhere"
+    expect sale.revise(stale, low_entry) fails e and e.code == "changed_elsewhere"
+  })
+}
+
+test "a buyer can't prepare their own offers, even after joining the staff" {
+  play(() => {
+    sale = Sale("meg", [classic])
+    drafting = Server.preparing.draft(sale.buyer_id, gradual)
+    expect sale.buyer.send(drafting) fails e and e.kind is :forbidden
+    sale.staff.send(Server.people.set_role(sale.buyer_id, :staff))
+    expect signed_in("meg").send(drafting) fails e and e.message.contains("never their own")
+  })
+}
+
+test "another buyer and a visitor see nothing" {
+  play(() => {
+    (sale, other) = (Sale("meg", [classic]), Sale("ned", [gradual]))
+    expect labels(other.folder(other.buyer).open) == ["A Gradual"]
+    expect sale.folder(other.buyer) fails e and e.kind is :not_found
+    expect sale.folder(anonymous()) fails e and e.kind is :signed_out
+  })
+}
+
+test "deleting an invitation to the wrong address deletes the buyer too" {
+  play(() => {
+    admin = signed_in("admin")
+    id = admin.send(Server.buyers.add("Meg", "mge@example.com"))
+    _ = admin.send(Server.preparing.draft(id, classic))
+    admin.send(Server.people.withdraw(id))
+    expect admin.send(Server.buyers.list()).is_empty()
+    expect admin.send(Server.offers.folder(id)) fails e and e.kind is :not_found
+  })
+}
