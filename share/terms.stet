@@ -63,10 +63,10 @@ pub fn Terms.total_cost(self, year: Year) -> Money {
   @departure_fee(year) + @charges_paid(year)
 }
 
-// The year in which the fee reaches its cap, if it ever does.
+// The year in which the fee reaches its cap, or none if there's no fee.
 pub fn Terms.year_of_cap(self) -> Int? {
-  if @fee_per_year == 0 { return none }
-  max(1, @fee_cap.units.ceil_div(@fee_per_year.units))
+  if @fee_per_year == 0 or @fee_cap == 0 { return none }
+  @fee_cap.units.ceil_div(@fee_per_year.units)
 }
 
 pub proof fn staying_longer_never_returns_more(terms: Terms, earlier: Year, later: Year) {

@@ -6,7 +6,6 @@ import ./account { joined, signed_in }
 import ./main { play }
 import ./people { invited }
 import ./village { classic, Sale }
-import ./preparing
 
 // This fails if a user can see or change what's another's, or use what's only for staff. It finds
 // each export by itself, so keep it when you replace the example. If the app is meant to share
@@ -47,7 +46,7 @@ fn set_up_users(name: Str) -> Customer {
   details = Details { ..classic, inclusions: Inclusions.of("For {name}") else panic("too long") }
   sale = Sale(name, [classic])
   sale.revise(sale.offer(0), details)
-  sale.staff.send(Server.preparing.delete(sale.draft(details)))
+  _ = sale.draft(details)
   (signed_out, admin) = (joined("old-{name}"), signed_in("admin"))
   expect signed_out.post("/_calls/sign_out", "").status() == 204
   ((clerk, _), (leaver, leaver_id)) =

@@ -1,4 +1,5 @@
 import tasks
+import test_tabs { css }
 import server/scenarios { anonymous, wait }
 import ./account { signed_in }
 import ./buyers
@@ -102,5 +103,65 @@ test "deleting an invitation to the wrong address deletes the buyer too" {
     admin.send(Server.people.withdraw(id))
     expect admin.send(Server.buyers.list()).is_empty()
     expect admin.send(Server.offers.folder(id)) fails e and e.kind is :not_found
+  })
+}
+
+// ## Through the page
+
+test "staff write an offer, check its figures and send it" with test_tabs {
+  play(() => {
+    sale = Sale("meg", [])
+    tab = sale.staff.open_tab("/")
+    tab.click("meg")
+    tab.click("New offer")
+    tab.type("Name of the offer", "Classic")
+    tab.type("Home", "Villa 12")
+    tab.type("Entry price ($)", "600,000")
+    tab.type("Monthly charge ($)", "600")
+    tab.type("Departure fee each year (% of price)", "5")
+    tab.type("Cap on the fee (% of price)", "130")
+    tab.click("Save draft")
+    expect tab.is_visible("Enter a percentage from 0 to 100.")
+
+    tab.type("Cap on the fee (% of price)", "30")
+    expect tab.texts(css(".preview strong"))
+      == ["$570,000", "$510,000", "$420,000", "$420,000", "$420,000"]
+    expect tab.is_visible("Total cost $223,200")
+    tab.type("Open until (optional)", "2020-01-01T17:00")
+    tab.click("Save draft")
+    expect tab.is_visible("That time has already passed.")
+
+    tab.type("Open until (optional)", "")
+    tab.click("Save draft")
+    tab.click("Send Classic")
+    expect tab.texts(css("[aria-label=Sent] dd"))
+      == ["$600,000", "$600", "5% of the price a year", "30%, or $180,000", "Year 6"]
+    expect sale.offer(0).value.details == classic
+  })
+}
+
+test "staff copy, revise, withdraw and delete offers" with test_tabs {
+  play(() => {
+    sale = Sale("meg", [classic])
+    tab = sale.staff.open_tab("/buyers/{sale.buyer_id}")
+    tab.click("More for Classic")
+    tab.click("Make a copy")
+    tab.type("Name of the offer", "Twin")
+    tab.click("Save draft")
+    expect sale.folder(sale.staff).drafts[0].details == Details { ..classic, title: "Twin" }
+
+    tab.click("Revise Classic")
+    tab.type("Monthly charge ($)", "612.50")
+    tab.click("Save changes")
+    expect tab.is_visible("$612.50")
+
+    tab.click("More for Classic")
+    tab.click("Withdraw")
+    tab.click("Withdraw it")
+    tab.click("More for Twin")
+    tab.click("Delete")
+    tab.click("Delete it")
+    expect tab.texts(css("[aria-label=Drafts] h3")) == ["Classic"]
+    expect tab.count(css("[aria-label=Sent] h3")) == 0
   })
 }

@@ -1,6 +1,7 @@
 // The staff's list of buyers, and the form that adds one.
 import icons { Icon }
 import locale
+import router
 import extra/data_table { DataTable }
 import widgets/dialog
 import ../../src/buyers
@@ -26,6 +27,7 @@ pub view BuyerList() {
   <DataTable table={@table} label="Buyers" empty="Add a buyer, and then prepare their offers.">
     view cell(buyer, field) {
       match field {
+        "name" => <a class="row-link" href="/buyers/{buyer.id}">{buyer.name}</a>
         "added_at" => "{locale.moment_date(buyer.added_at)}"
         else => "{@table.cell_text(buyer, field)}"
       }
@@ -38,8 +40,8 @@ view NewBuyerDialog(on.close) {
   <dialog.Dialog aria-label="New buyer" on.close={on.close()}>
     <form
       on.submit={
-        _ = await Server.buyers.add(form)
-        await on.close()
+        id = await Server.buyers.add(form)
+        router.push("/buyers/{id}")
       }
     >
       <h2>"New buyer"</h2>
