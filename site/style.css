@@ -62,3 +62,37 @@ fieldset[name=code] { display: contents }
 .field-pairs { display: grid; gap: 1.25rem; align-content: start }
 .whole-row { grid-column: 1 / -1 }
 @media (min-width: 40rem) { .field-pairs { grid-template-columns: 1fr 1fr } }
+.offer.expired { background: var(--muted) }
+.offer.expired .letter { background: var(--muted-foreground) }
+
+/* Comparing */
+.privacy svg { display: inline; margin-inline-end: 0.4em; vertical-align: -0.15em }
+.explorer { display: grid; grid-template-columns: minmax(0, 1fr); gap: 1.5rem }
+
+.year-picker {
+  position: sticky;
+  top: 0.5rem;
+  z-index: 3;
+  display: flex;
+  flex-wrap: wrap;
+  align-items: center;
+  gap: 0.25rem 2rem;
+  padding: 0.75rem 1.25rem;
+  border: 1px solid color-mix(in srgb, var(--primary) 30%, transparent);
+  border-radius: var(--radius);
+  background: var(--selected);
+}
+.year-picker h2 { min-width: 11em; font-size: clamp(1.35rem, 3vw, 1.75rem); font-weight: 400 }
+.year-picker strong { color: var(--primary-text) }
+.year-controls { display: flex; flex: 1 1 16rem; align-items: center; gap: 1rem }
+.year-controls input { flex: 1; min-width: 0 }
+.year-controls button { width: 2.75rem; height: 2.75rem; border-radius: 50% }
+
+.outcomes { display: grid; grid-template-columns: repeat(auto-fit, minmax(min(19rem, 100%), 1fr)); gap: 1.25rem }
+.outcome { display: grid; gap: 0.5rem; align-content: start; break-inside: avoid }
+.outcome .letter { font-size: 1rem }
+.outcome.cheapest { outline: 2px solid var(--offer); outline-offset: -1px }
+.money-back { color: var(--muted-foreground) }
+.money-back strong { color: var(--foreground); font-size: 2rem; font-variant-numeric: tabular-nums; letter-spacing: -0.02em }
+.verdict { display: flex; align-items: center; gap: 0.4em; color: var(--muted-foreground) }
+.cheapest .verdict { color: var(--offer); font-weight: 700 }

@@ -6,6 +6,7 @@ import ./account_mail
 import ./buyers
 import ./offers
 import ./people
+import ./places
 import ./preparing
 import ./reset
 import ./state { database }
@@ -23,6 +24,7 @@ pub fn add(edit router: backend.Router) {
   buyers.add_routes(edit router)
   offers.add_routes(edit router)
   people.add_routes(edit router)
+  places.add_routes(edit router)
   preparing.add_routes(edit router)
   reset.add_routes(edit router)
   backend.add_sign_out(edit router, database)

@@ -5,6 +5,7 @@ import site
 import ./layout { Layout }
 import ./account_screen
 import ./buyer_screen
+import ./comparison_screen
 import ./home_screen
 import ./offer_forms
 import ./people_screen

@@ -17,6 +17,7 @@ view BuyerScreen(buyer_id: Text) at "/buyers/{buyer_id}" in Shell {
       <h1>{@folder.buyer_name}</h1>
       <p>"They see the offers that you send. You can't see which lengths of stay they try."</p>
     </hgroup>
+    <a class="button" href="/offers/{buyer_id}"><Icon name={icons.chart_line}/>"Preview"</a>
     <a class="button primary" href="/buyers/{buyer_id}/new"><Icon name={icons.plus}/>"New offer"</a>
   </header>
   <section aria-label="Sent">

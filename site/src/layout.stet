@@ -4,7 +4,7 @@ import icons { Icon }
 import router
 import widgets/dialog
 import widgets/toasts
-import ../../src/account
+import ../../src/places { Places }
 import ./sign_in { SignInAgain }
 
 pub const app_name = "If I Leave in Year Six"
@@ -30,35 +30,50 @@ pub view Doorstep(children: view()) in Layout { <main class="flow narrow">childr
 
 // Goes around the screens that need an account.
 pub view Shell(children: view()) in Layout {
-  live name = await Server.account.my_name()
-  live is_staff = await Server.account.is_staff()
-  live is_on_people = router.segments().first() == "people"
+  live mine = await Server.places.mine()
 
   task live { await Server.follow_changes() }
 
   <div class="shell">
     <header>
       <a class="brand" href="/"><Icon name={icons.trees}/>{app_name}</a>
-      if @is_staff {
-        <nav aria-label="Staff">
-          <a href="/" aria-current={if not @is_on_people { "page" }}>
-            <Icon name={icons.handshake}/>"Buyers"
-          </a>
-          <a href="/people" aria-current={if @is_on_people { "page" }}>
-            <Icon name={icons.users}/>"People"
-          </a>
-        </nav>
-      }
+      <Menu mine={@mine}/>
       <div class="row end">
         <a class="me" href="/account" aria-label="Your account">
-          <Avatar name={@name}/>
-          <span class="wide-only">{@name}</span>
+          <Avatar name={@mine.name}/>
+          <span class="wide-only">{@mine.name}</span>
         </a>
         <button class="ghost" on.click={Server.sign_out("/")}>"Sign out"</button>
       </div>
     </header>
     <main class="flow">children()</main>
   </div>
+}
+
+view Menu(mine: Places) {
+  live path = router.segments().join("/")
+
+  <nav>
+    if mine.is_staff {
+      <MenuLink href="/" is_current={@path == "" or @path.starts_with("buyers/")}>
+        <Icon name={icons.handshake}/>"Buyers"
+      </MenuLink>
+      <MenuLink href="/people" is_current={@path == "people"}>
+        <Icon name={icons.users}/>"People"
+      </MenuLink>
+    }
+    if mine.buyer_id is some(id) {
+      <MenuLink href="/offers/{id}" is_current={@path.starts_with("offers/{id}")}>
+        <Icon name={icons.chart_line}/>"My offers"
+      </MenuLink>
+    }
+  </nav>
+}
+
+view MenuLink(is_current: Bool, children: view(), ...a) {
+  <a aria-current={if is_current { "page" }} ...>
+    children()
+  </a>
 }
 
 // An input and its label. If what's typed is refused, Stet puts the reason after the label, inside

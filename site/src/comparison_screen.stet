@@ -1,0 +1,73 @@
+// Where a buyer compares their offers. The year that they try stays in this view: it isn't sent to
+// the server, put in the address or stored on the device.
+import icons { Icon }
+import ../../share/comparison { Quote }
+import ../../share/terms { Year }
+import ../../src/offers { Folder }
+import ./layout { Shell }
+import ./offer_card { ClosingTime, OfferHeading, TermList }
+import ./outcomes { Outcomes }
+import ./year_picker { YearPicker }
+
+view ComparisonScreen(buyer_id: Text) at "/offers/{buyer_id}" in Shell {
+  live folder = await Server.offers.folder(buyer_id)
+  live quotes = quotes_in(@folder)
+  live is_buyer = @folder.standing is :buyer
+  live heading: Text = if @is_buyer { "Your offers" } else { "{@folder.buyer_name}'s offers" }
+  var year: Year = 6
+
+  <title>{@heading}</title>
+  <hgroup>
+    <h1>{@heading}</h1>
+    <p class="privacy">
+      <Icon name={icons.lock}/>
+      match @folder.standing {
+        :buyer => "Try any length of stay. Sales staff can't see the years that you try."
+        :staff => "This is how the offers look to the buyer. You can't see the years that they try."
+      }
+    </p>
+  </hgroup>
+  if @quotes.is_empty() {
+    <p class="empty">
+      "There are no open offers just now. They'll appear here when the sales team sends them."
+    </p>
+  } else {
+    <div class="explorer">
+      <YearPicker year={edit @year} lead={if @is_buyer { "If I leave" } else { "If they leave" }}/>
+      <Outcomes quotes={@quotes} year={@year}/>
+    </div>
+  }
+  if not (@folder.open.is_empty() and @folder.expired.is_empty()) { <OfferTerms folder={@folder}/> }
+}
+
+// The offers that are still worth comparing.
+fn quotes_in(folder: Folder) -> List<Quote> {
+  folder.open.filter_map(offer => {
+    some(Quote { letter: try offer.letter, title: offer.details.title, terms: offer.details.terms })
+  })
+}
+
+view OfferTerms(folder: Folder) {
+  <section aria-label="The terms">
+    <h2>"The terms of each offer"</h2>
+    <div class="offer-cards">
+      for offer in folder.open {
+        <article class="card offer">
+          <OfferHeading letter={offer.letter} details={offer.details}/>
+          <TermList details={offer.details}/>
+          <ClosingTime details={offer.details}/>
+        </article>
+      }
+      for offer in folder.expired {
+        <article class="card offer expired">
+          <OfferHeading letter={offer.letter} details={offer.details}/>
+          <TermList details={offer.details}/>
+          <ClosingTime details={offer.details} label="Closed"/>
+          <footer class="alert warning">
+            "This offer has expired. The sales team can extend it."
+          </footer>
+        </article>
+      }
+    </div>
+  </section>
+}

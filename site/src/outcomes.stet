@@ -1,0 +1,46 @@
+// What each offer returns and costs in one year.
+import icons { Icon }
+import ../../share/comparison
+import ../../share/comparison { Quote }
+import ../../share/terms { Year }
+import ../../share/wording { dollars }
+import ./offer_card { LetterBadge, Term }
+
+pub view Outcomes(quotes: [Quote], year: Year) {
+  live winners = comparison.cheapest(quotes, year)
+
+  <div class="outcomes">
+    for quote in quotes {
+      terms = quote.terms
+      is_capped = terms.year_of_cap() is some(capped) and capped <= year
+      <article class="card outcome offer-{quote.letter.name}" class.cheapest={@winners.has(quote)}>
+        <div class="offer-heading"><LetterBadge letter={quote.letter}/><h3>{quote.title}</h3></div>
+        <p class="money-back"><strong>{dollars(terms.money_back(year))}</strong> " back"</p>
+        <dl class="terms">
+          <Term name="Entry price">{dollars(terms.entry_price)}</Term>
+          <Term name={if is_capped { "Departure fee (capped)" } else { "Departure fee" }}>
+            {dollars(terms.departure_fee(year))}
+          </Term>
+          <Term name="{12 * year} monthly charges">{dollars(terms.charges_paid(year))}</Term>
+          <Term name="Total cost (fee + charges)">
+            <strong>{dollars(terms.total_cost(year))}</strong>
+          </Term>
+        </dl>
+        if quotes.size > 1 {
+          <Verdict quote={quote} winners={@winners} year={year}/>
+        }
+      </article>
+    }
+  </div>
+}
+
+view Verdict(quote: Quote, winners: [Quote], year: Year) {
+  <p class="verdict">
+    if winners.has(quote) {
+      <Icon name={icons.badge_check}/>
+      if winners.size == 1 { "Cheapest" } else { "Equal cheapest" }
+    } else if winners.first() is some(winner) {
+      "Costs {dollars(quote.terms.total_cost(year) - winner.terms.total_cost(year))} more"
+    }
+  </p>
+}

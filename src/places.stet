@@ -1,0 +1,16 @@
+// Where a user can go, for the page's menu.
+import server/backend { User }
+import ./account
+import ./roles
+import ./state { State }
+
+// `buyer_id` is the user's own id, if they're a buyer.
+pub data Places { name: Text, is_staff: Bool, buyer_id: Text? }
+
+export query mine(user: User, db: State) -> Places {
+  Places {
+    name: account.name_of(db, user.id),
+    is_staff: roles.is_staff(user.role),
+    buyer_id: if db.buyers.has(user.id) { user.id } else { none },
+  }
+}
