@@ -96,3 +96,9 @@ fieldset[name=code] { display: contents }
 .money-back strong { color: var(--foreground); font-size: 2rem; font-variant-numeric: tabular-nums; letter-spacing: -0.02em }
 .verdict { display: flex; align-items: center; gap: 0.4em; color: var(--muted-foreground) }
 .cheapest .verdict { color: var(--offer); font-weight: 700 }
+
+.stretches { display: flex; flex-wrap: wrap; gap: 0.75rem }
+.stretch { display: grid; flex: 1 1 12rem; gap: 0.35rem; justify-content: start; align-content: start; padding: 0.75rem 1rem; border: 1px solid var(--border); border-radius: var(--radius); text-align: start }
+.stretch > span { display: flex; align-items: center; gap: 0.5rem }
+.stretch[aria-pressed=true] { border-color: var(--ring); background: var(--selected) }
+.charts { display: grid; grid-template-columns: repeat(auto-fit, minmax(min(26rem, 100%), 1fr)); gap: 1.25rem }

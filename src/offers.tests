@@ -1,5 +1,5 @@
 // The comparison, read back from the page. Every figure here was worked out by hand.
-import test_tabs { css }
+import test_tabs { BrowserTab, css }
 import server/scenarios { becomes_true, wait }
 import ./main { play }
 import ./village { classic, gradual, low_entry, Sale }
@@ -61,4 +61,42 @@ test "an offer that has expired is left out of the comparison" {
     expect tab.texts(css(".outcome.cheapest h3")) == ["Low entry"]
     expect tab.texts(css(".expired h3")) == ["Gradual"]
   })
+}
+
+test "the charts draw each offer, and mark the years in which the cheapest changes" {
+  play(() => {
+    tab = Sale("meg", [classic, gradual, low_entry]).buyer.open_tab("/")
+    expect tab.texts(css(".stretch small"))
+      == ["Cheapest in years 1 to 6", "Cheapest in years 7 to 17", "Cheapest in years 18 to 40"]
+    expect tab.texts(css(".stretch strong")) == ["Gradual", "Low entry", "Classic"]
+    expect tab.texts(css(".change-year")) == ["Year 7", "Year 18", "Year 7", "Year 18"]
+    expect tab.texts(css(".change .letter")) == ["C", "A", "C", "A"]
+
+    // The charts run from year 1 to year 20, so year 7 is 6/19 of the way across.
+    expect tab.texts(css(".chart-total_cost .year-tick")) == ["1", "5", "10", "15", "20"]
+    expect attribute(tab, ".chart-total_cost .change.tier-0", "style").contains("left: 31.57")
+
+    // Classic costs $37,200 in year 1, $223,200 in year 6 and $324,000 in year 20.
+    expect tab.texts(css(".chart-total_cost .dollar-tick"))
+      == ["$0", "$100K", "$200K", "$300K", "$400K", "$500K"]
+    costs = attribute(tab, ".chart-total_cost polyline.offer-a", "points")
+    expect costs.starts_with("0.00,92.56 ")
+      and costs.contains(" 26.32,55.36 ")
+      and costs.ends_with(" 100.00,35.20")
+    expect attribute(tab, ".chart-total_cost .dot.offer-a", "style").contains("top: 55.36")
+
+    // Low entry returns $414,000 in year 1, and $342,000 from year 3.
+    expect tab.texts(css(".chart-money_back .dollar-tick")).last() == "$800K"
+    returns = attribute(tab, ".chart-money_back polyline.offer-c", "points")
+    expect returns.starts_with("0.00,48.25 ") and returns.ends_with(" 100.00,57.25")
+
+    tab.click(css(".stretch:nth-child(2)"))
+    expect tab.is_visible("If I leave in year 7")
+    tab.type("Year of leaving", "33")
+    expect tab.texts(css(".chart-total_cost .year-tick")).last() == "35"
+  })
+}
+
+fn attribute(tab: BrowserTab, selector: Str, name: Str) -> Text {
+  tab.attribute(css(selector), name) else panic("it has no such attribute")
 }

@@ -7,6 +7,7 @@ import ../../src/offers { Folder }
 import ./layout { Shell }
 import ./offer_card { ClosingTime, OfferHeading, TermList }
 import ./outcomes { Outcomes }
+import ./over_the_years { OverTheYears }
 import ./year_picker { YearPicker }
 
 view ComparisonScreen(buyer_id: Text) at "/offers/{buyer_id}" in Shell {
@@ -35,6 +36,7 @@ view ComparisonScreen(buyer_id: Text) at "/offers/{buyer_id}" in Shell {
     <div class="explorer">
       <YearPicker year={edit @year} lead={if @is_buyer { "If I leave" } else { "If they leave" }}/>
       <Outcomes quotes={@quotes} year={@year}/>
+      <OverTheYears quotes={@quotes} year={edit @year}/>
     </div>
   }
   if not (@folder.open.is_empty() and @folder.expired.is_empty()) { <OfferTerms folder={@folder}/> }

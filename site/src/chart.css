@@ -1,0 +1,37 @@
+.chart { margin: 0; break-inside: avoid; print-color-adjust: exact }
+.chart figcaption { color: inherit }
+
+.plot { position: relative; height: 18rem; margin: 1.5rem 1.75rem 2rem 3.25rem; cursor: pointer; font-size: 0.875rem }
+.plot > * { position: absolute; pointer-events: none }
+.plot > svg { inset: 0; width: 100%; height: 100%; overflow: visible }
+polyline { fill: none; stroke: var(--offer); stroke-width: 3; stroke-linejoin: round; stroke-linecap: round; vector-effect: non-scaling-stroke }
+
+.dollar-tick { inset-inline: 0; border-top: 1px solid var(--border) }
+.dollar-tick span { position: absolute; right: calc(100% + 0.5rem); translate: 0 -50%; color: var(--muted-foreground) }
+.year-tick { top: calc(100% + 0.4rem); translate: -50%; color: var(--muted-foreground) }
+.axis-name { text-align: center; font-size: 0.875rem }
+
+.band { inset-block: 0; background: color-mix(in srgb, var(--offer) 9%, transparent) }
+.cursor { inset-block: 0; width: 2px; translate: -50%; background: var(--primary-text) }
+.dot { width: 0.9rem; height: 0.9rem; translate: -50% -50%; border: 2px solid var(--card); border-radius: 50%; background: var(--offer) }
+.line-end { left: calc(100% + 0.5rem); translate: 0 -50% }
+
+.change { inset-block: 0; border-left: 1.5px dashed var(--muted-foreground); --inset: 0.25rem }
+.change.tier-1 { --inset: 2rem }
+.change.tier-2 { --inset: 3.75rem }
+.change p {
+  position: absolute;
+  z-index: 1;
+  display: flex;
+  align-items: center;
+  gap: 0.3em;
+  padding: 0.1em 0.15em 0.1em 0.6em;
+  translate: -50%;
+  border: 1px solid var(--input);
+  border-radius: 1em;
+  background: var(--card);
+  font-size: 0.8rem;
+  font-weight: 600;
+  white-space: nowrap;
+  bottom: var(--inset);
+}

@@ -1,0 +1,117 @@
+// A line for each offer across the years, with a mark wherever the cheapest changes.
+import locale
+import ../../share/comparison { Quote, Stretch }
+import ../../share/terms { Money, Terms, Year }
+import ./chart_scale
+import ./chart_scale { Scale }
+import ./offer_card { LetterBadge }
+
+pub table Measure | title: Str   | hint: Str {
+  total_cost      | "Total cost" | "The departure fee and all monthly charges"
+  money_back      | "Money back" | "The entry price, less the departure fee"
+}
+
+pub fn Measure.amount(self, terms: Terms, year: Year) -> Money {
+  match self {
+    :total_cost => terms.total_cost(year)
+    :money_back => terms.money_back(year)
+  }
+}
+
+// Costs only rise and money back only falls, so each line is highest at one of its ends.
+fn scale_for(measure: Measure, quotes: [Quote], last: Year) -> Scale {
+  peaks =
+    quotes.map(quote => max(measure.amount(quote.terms, 1), measure.amount(quote.terms, last)))
+  Scale(last, peaks.max() else 0)
+}
+
+fn points_of(measure: Measure, terms: Terms, scale: Scale) -> Text {
+  var points = List<Text>()
+  for year in 1..=scale.last {
+    points.push("{scale.x(year).to_fixed(2)},{scale.y(measure.amount(terms, year)).to_fixed(2)}")
+  }
+
+  points.join(" ")
+}
+
+// It's wide enough for the chosen year and for every change. A click chooses another year.
+pub view Chart(measure: Measure, quotes: [Quote], stretches: [Stretch], edit year: Year) {
+  live last_change = stretches.last()?.first else 1
+  live scale = scale_for(measure, quotes, chart_scale.span_for(max(@year, @last_change)))
+
+  <figure class="card chart chart-{measure.name}">
+    <figcaption><h3>{measure.title}</h3><p class="muted">{measure.hint}</p></figcaption>
+    <div
+      class="plot"
+      role="img"
+      aria-label="{measure.title} under each offer, for years 1 to {@scale.last}"
+      on.click={@year = @scale.year_at(event.x / event.width)}
+    >
+      if quotes.size > 1 { <Bands stretches={stretches} scale={@scale}/> }
+      <Axes scale={@scale}/>
+      <div class="cursor" style.left="{@scale.x(@year)}%"></div>
+      <Lines measure={measure} quotes={quotes} scale={@scale} year={@year}/>
+      <Changes stretches={stretches} scale={@scale}/>
+    </div>
+    <p class="axis-name muted">"Year of leaving"</p>
+  </figure>
+}
+
+view Axes(scale: Scale) {
+  for dollars in scale.dollar_ticks() {
+    <div class="dollar-tick" style.top="{scale.y(Money(dollars))}%">
+      <span>{locale.money(dollars, "USD", compact: true)}</span>
+    </div>
+  }
+  for year in scale.year_ticks() {
+    <span class="year-tick" style.left="{scale.x(year)}%">"{year}"</span>
+  }
+}
+
+const letter_height = 8.5
+
+view Lines(measure: Measure, quotes: [Quote], scale: Scale, year: Year) {
+  live ends = quotes.map(quote => scale.y(measure.amount(quote.terms, scale.last)))
+  live letter_tops = chart_scale.spread(@ends, letter_height)
+
+  <svg viewBox="0 0 100 100" preserveAspectRatio="none">
+    for quote in quotes {
+      <polyline class="offer-{quote.letter.name}" points={points_of(measure, quote.terms, scale)}/>
+    }
+  </svg>
+  for i, quote in quotes {
+    <span
+      class="dot offer-{quote.letter.name}"
+      style.left="{scale.x(year)}%"
+      style.top="{scale.y(measure.amount(quote.terms, year))}%"
+    ></span>
+    <span class="line-end" style.top="{@letter_tops[i]}%">
+      <LetterBadge letter={quote.letter}/>
+    </span>
+  }
+}
+
+// Tints each run of years with the color of its cheapest offer. A tie is left plain.
+view Bands(stretches: [Stretch], scale: Scale) {
+  for stretch in stretches {
+    if stretch.cheapest is [winner] {
+      <div
+        class="band offer-{winner.letter.name}"
+        style.left="{scale.x(stretch.first)}%"
+        style.right="{100.0 - scale.x(min(stretch.last + 1, scale.last))}%"
+      ></div>
+    }
+  }
+}
+
+// The labels take turns on three rows, so that those for nearby years don't cover each other.
+view Changes(stretches: [Stretch], scale: Scale) {
+  for i, stretch in stretches if i > 0 {
+    <div class="change tier-{(i - 1) % 3}" style.left="{scale.x(stretch.first)}%">
+      <p>
+        <span class="change-year">"Year {stretch.first}"</span>
+        for winner in stretch.cheapest { <LetterBadge letter={winner.letter}/> }
+      </p>
+    </div>
+  }
+}

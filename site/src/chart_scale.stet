@@ -1,0 +1,63 @@
+// Where years and amounts go on a chart. Positions are percentages from its top left corner, so a
+// chart can take any size without scaling its text.
+import ../../share/terms { last_year, Money, Year }
+
+// The chart runs from year 1 to `last`, and from nothing up to `steps` times `step` dollars.
+pub type Scale { pub readonly last: Year, step: Int, steps: Int }
+
+const fewest_years = 15
+const most_steps = 5
+
+// How many years a chart needs in order to show `year`.
+pub fn span_for(year: Year) -> Year { max(fewest_years, min(last_year, year.ceil_div(5) * 5)) }
+
+pub fn Scale.new(last: Year, highest: Money) -> Scale {
+  require last > 1
+
+  dollars = max(1, highest.to_int(:ceiling))
+  step = round_number_from(dollars.ceil_div(most_steps))
+  Scale { last, step, steps: dollars.ceil_div(step) }
+}
+
+// The first of 1, 2, 5, 10, 20, 50 and so on that's at least `least`.
+fn round_number_from(least: Int) -> Int {
+  var power = 1
+  while 5 * power < least { power *= 10 }
+  if power >= least { power } else if 2 * power >= least { 2 * power } else { 5 * power }
+}
+
+pub fn Scale.x(self, year: Int) -> F64 { F64(year - 1) * 100.0 / F64(@last - 1) }
+
+pub fn Scale.y(self, amount: Money) -> F64 { 100.0 - F64(amount) * 100.0 / F64(@step * @steps) }
+
+// The year that's nearest to a point, which is `fraction` of the way across.
+pub fn Scale.year_at(self, fraction: F64) -> Year {
+  (1.0 + fraction * F64(@last - 1)).round().to_int_clamped(1, @last)
+}
+
+pub fn Scale.dollar_ticks(self) -> List<Int> { List.filled_by(@steps + 1, i => i * @step) }
+
+pub fn Scale.year_ticks(self) -> List<Int> { List.filled_by(@last / 5 + 1, i => max(1, 5 * i)) }
+
+// Moves labels apart until each is `gap` from the next, keeping their order and staying above 100.
+pub fn spread(heights: [F64], gap: F64) -> List<F64> {
+  var placed = heights.map(height => height)
+  var top_first = List.filled_by(heights.size, i => i)
+  top_first.sort_with((a, b) => heights[a] < heights[b])
+
+  var highest_free = 0.0
+  for rank, i in top_first {
+    lowest_free = 100.0 - gap * F64(heights.size - 1 - rank)
+    placed[i] = min(max(heights[i], highest_free), lowest_free)
+    highest_free = placed[i] + gap
+  }
+
+  placed
+}
+
+expect span_for(1) == 15 and span_for(16) == 20 and span_for(40) == 40
+expect Scale(15, 402_000).dollar_ticks() == [0, 100_000, 200_000, 300_000, 400_000, 500_000]
+expect Scale(15, 0).dollar_ticks() == [0, 1]
+expect Scale(15, 0).year_at(0.5) == 8 and Scale(15, 0).year_at(1.2) == 15
+expect spread([50.0, 20.0, 48.0], 8.0) == [56.0, 20.0, 48.0]
+expect spread([100.0, 100.0], 8.0) == [92.0, 100.0]

@@ -1,0 +1,53 @@
+// The offers across all the years: which is cheapest when, and the two charts.
+import ../../share/comparison
+import ../../share/comparison { Quote, Stretch }
+import ../../share/terms { Year }
+import ./chart { Chart, Measure }
+import ./offer_card { LetterBadge }
+
+pub view OverTheYears(quotes: [Quote], edit year: Year) {
+  live stretches = comparison.stretches(quotes)
+
+  <hgroup>
+    <h2>"Over the years"</h2>
+    if quotes.size > 1 { <p>{count_changes(@stretches)}</p> }
+  </hgroup>
+  if quotes.size > 1 {
+    <div class="stretches">
+      for stretch in @stretches { <StretchButton stretch={stretch} year={edit @year}/> }
+    </div>
+  }
+  <div class="charts">
+    for measure in Measure.all {
+      <Chart measure={measure} quotes={quotes} stretches={@stretches} year={edit @year}/>
+    }
+  </div>
+}
+
+fn count_changes(stretches: [Stretch]) -> Text {
+  match stretches.size - 1 {
+    0 => "The cheapest offer is the same in every year."
+    1 => "The cheapest offer changes once. A dashed line marks the year."
+    2 => "The cheapest offer changes twice. Dashed lines mark the years."
+    else => "The cheapest offer changes {stretches.size - 1} times. Dashed lines mark the years."
+  }
+}
+
+view StretchButton(stretch: Stretch, edit year: Year) {
+  <button
+    class="plain stretch"
+    aria-pressed={stretch.first <= @year <= stretch.last}
+    on.click={@year = stretch.first}
+  >
+    <small>
+      if stretch.first == stretch.last {
+        "Cheapest in year {stretch.first}"
+      } else {
+        "Cheapest in years {stretch.first} to {stretch.last}"
+      }
+    </small>
+    for winner in stretch.cheapest {
+      <span><LetterBadge letter={winner.letter}/><strong>{winner.title}</strong></span>
+    }
+  </button>
+}
