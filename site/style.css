@@ -10,8 +10,11 @@
   --radius: 0.625rem;
 }
 
+/* Gaps do the spacing everywhere. */
+:where(.card, .explorer, .offer-heading) :where(h2, h3, p, dl) { margin-block: 0 }
+
 h1 { font-size: clamp(1.75rem, 4vw, 2.25rem) }
-h2 { font-size: 1.4rem }
+h2 { font-family: var(--font-heading); font-size: 1.55rem }
 h3 { font-size: 1.25rem }
 
 .brand { font-family: var(--font-heading) }

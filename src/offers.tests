@@ -74,7 +74,7 @@ test "the charts draw each offer, and mark the years in which the cheapest chang
 
     // The charts run from year 1 to year 20, so year 7 is 6/19 of the way across.
     expect tab.texts(css(".chart-total_cost .year-tick")) == ["1", "5", "10", "15", "20"]
-    expect attribute(tab, ".chart-total_cost .change.tier-0", "style").contains("left: 31.57")
+    expect attribute(tab, ".chart-total_cost line:first-child", "x1") == "31.58%"
 
     // Classic costs $37,200 in year 1, $223,200 in year 6 and $324,000 in year 20.
     expect tab.texts(css(".chart-total_cost .dollar-tick"))
@@ -83,7 +83,7 @@ test "the charts draw each offer, and mark the years in which the cheapest chang
     expect costs.starts_with("0.00,92.56 ")
       and costs.contains(" 26.32,55.36 ")
       and costs.ends_with(" 100.00,35.20")
-    expect attribute(tab, ".chart-total_cost .dot.offer-a", "style").contains("top: 55.36")
+    expect attribute(tab, ".chart-total_cost circle.offer-a", "cy") == "55.36%"
 
     // Low entry returns $414,000 in year 1, and $342,000 from year 3.
     expect tab.texts(css(".chart-money_back .dollar-tick")).last() == "$800K"

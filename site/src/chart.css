@@ -13,14 +13,12 @@ polyline { fill: none; stroke: var(--offer); stroke-width: 3; stroke-linejoin: r
 
 .band { inset-block: 0; background: color-mix(in srgb, var(--offer) 9%, transparent) }
 .cursor { inset-block: 0; width: 2px; translate: -50%; background: var(--primary-text) }
-.dot { width: 0.9rem; height: 0.9rem; translate: -50% -50%; border: 2px solid var(--card); border-radius: 50%; background: var(--offer) }
+circle { fill: var(--offer); stroke: var(--card); stroke-width: 2 }
 .line-end { left: calc(100% + 0.5rem); translate: 0 -50% }
 
-.change { inset-block: 0; border-left: 1.5px dashed var(--muted-foreground); --inset: 0.25rem }
-.change.tier-1 { --inset: 2rem }
-.change.tier-2 { --inset: 3.75rem }
-.change p {
-  position: absolute;
+line { stroke: var(--muted-foreground); stroke-width: 1.5; stroke-dasharray: 5 4 }
+.change {
+  bottom: 0.25rem;
   z-index: 1;
   display: flex;
   align-items: center;
@@ -33,5 +31,6 @@ polyline { fill: none; stroke: var(--offer); stroke-width: 3; stroke-linejoin: r
   font-size: 0.8rem;
   font-weight: 600;
   white-space: nowrap;
-  bottom: var(--inset);
 }
+.change.tier-1 { bottom: 2rem }
+.change.tier-2 { bottom: 3.75rem }

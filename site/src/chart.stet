@@ -79,12 +79,19 @@ view Lines(measure: Measure, quotes: [Quote], scale: Scale, year: Year) {
       <polyline class="offer-{quote.letter.name}" points={points_of(measure, quote.terms, scale)}/>
     }
   </svg>
+
+  // The drawing above is stretched to fit, which would squash a circle.
+  <svg>
+    for quote in quotes {
+      <circle
+        class="offer-{quote.letter.name}"
+        cx="{scale.x(year).to_fixed(2)}%"
+        cy="{scale.y(measure.amount(quote.terms, year)).to_fixed(2)}%"
+        r="6"
+      />
+    }
+  </svg>
   for i, quote in quotes {
-    <span
-      class="dot offer-{quote.letter.name}"
-      style.left="{scale.x(year)}%"
-      style.top="{scale.y(measure.amount(quote.terms, year))}%"
-    ></span>
     <span class="line-end" style.top="{@letter_tops[i]}%">
       <LetterBadge letter={quote.letter}/>
     </span>
@@ -106,12 +113,16 @@ view Bands(stretches: [Stretch], scale: Scale) {
 
 // The labels take turns on three rows, so that those for nearby years don't cover each other.
 view Changes(stretches: [Stretch], scale: Scale) {
-  for i, stretch in stretches if i > 0 {
-    <div class="change tier-{(i - 1) % 3}" style.left="{scale.x(stretch.first)}%">
-      <p>
-        <span class="change-year">"Year {stretch.first}"</span>
-        for winner in stretch.cheapest { <LetterBadge letter={winner.letter}/> }
-      </p>
-    </div>
+  <svg>
+    for stretch in stretches if stretch.first > 1 {
+      x = scale.x(stretch.first)
+      <line x1="{x.to_fixed(2)}%" x2="{x.to_fixed(2)}%" y2="100%"/>
+    }
+  </svg>
+  for i, stretch in stretches if stretch.first > 1 {
+    <p class="change tier-{(i - 1) % 3}" style.left="{scale.x(stretch.first)}%">
+      <span class="change-year">"Year {stretch.first}"</span>
+      for winner in stretch.cheapest { <LetterBadge letter={winner.letter}/> }
+    </p>
   }
 }

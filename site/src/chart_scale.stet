@@ -39,25 +39,27 @@ pub fn Scale.dollar_ticks(self) -> List<Int> { List.filled_by(@steps + 1, i => i
 
 pub fn Scale.year_ticks(self) -> List<Int> { List.filled_by(@last / 5 + 1, i => max(1, 5 * i)) }
 
-// Moves labels apart until each is `gap` from the next, keeping their order and staying above 100.
-pub fn spread(heights: [F64], gap: F64) -> List<F64> {
-  var placed = heights.map(height => height)
-  var top_first = List.filled_by(heights.size, i => i)
-  top_first.sort_with((a, b) => heights[a] < heights[b])
+// Moves labels apart until each is `gap` from the next. Each goes halfway between where those above
+// would push it and where those below would, so a crowd stays centered on its lines.
+pub fn spread(tops: [F64], gap: F64) -> List<F64> {
+  var order = List.filled_by(tops.size, i => i)
+  order.sort_with((a, b) => tops[a] < tops[b])
 
-  var highest_free = 0.0
-  for rank, i in top_first {
-    lowest_free = 100.0 - gap * F64(heights.size - 1 - rank)
-    placed[i] = min(max(heights[i], highest_free), lowest_free)
-    highest_free = placed[i] + gap
+  var lowered: List<F64> = tops, raised: List<F64> = tops
+  for rank in 1..order.size {
+    lowered[order[rank]] = max(lowered[order[rank]], lowered[order[rank - 1]] + gap)
   }
 
-  placed
+  for rank in reverse 1..order.size {
+    raised[order[rank - 1]] = min(raised[order[rank - 1]], raised[order[rank]] - gap)
+  }
+
+  List.filled_by(tops.size, i => (lowered[i] + raised[i]) / 2.0)
 }
 
 expect span_for(1) == 15 and span_for(16) == 20 and span_for(40) == 40
 expect Scale(15, 402_000).dollar_ticks() == [0, 100_000, 200_000, 300_000, 400_000, 500_000]
 expect Scale(15, 0).dollar_ticks() == [0, 1]
 expect Scale(15, 0).year_at(0.5) == 8 and Scale(15, 0).year_at(1.2) == 15
-expect spread([50.0, 20.0, 48.0], 8.0) == [56.0, 20.0, 48.0]
-expect spread([100.0, 100.0], 8.0) == [92.0, 100.0]
+expect spread([50.0, 20.0, 48.0], 8.0) == [53.0, 20.0, 45.0]
+expect spread([50.0, 50.0, 50.0], 8.0) == [42.0, 50.0, 58.0]
