@@ -105,3 +105,6 @@ fieldset[name=code] { display: contents }
 .stretch > span { display: flex; align-items: center; gap: 0.5rem }
 .stretch[aria-pressed=true] { border-color: var(--ring); background: var(--selected) }
 .charts { display: grid; grid-template-columns: repeat(auto-fit, minmax(min(26rem, 100%), 1fr)); gap: 1.25rem }
+.explorer [role=tabpanel] { padding: 0 }
+.year-table tr:has(.chosen-year) { --row-background: var(--selected); font-weight: 700 }
+@media screen { .year-table { max-height: 28rem; isolation: isolate } }

@@ -97,6 +97,20 @@ test "the charts draw each offer, and mark the years in which the cheapest chang
   })
 }
 
+test "the tables give the same figures year by year" {
+  play(() => {
+    tab = Sale("meg", [classic, gradual, low_entry]).buyer.open_tab("/")
+    tab.click("Cost table")
+    expect tab.texts(css("th")) == ["Year", "A: Classic", "B: Gradual", "C: Low entry"]
+    expect tab.texts(css("tr:has(.chosen-year) td"))
+      == ["6", "$223,200", "Cheapest $167,400", "$176,400"]
+    tab.click("Money back table")
+    tab.click("A year later")
+    expect tab.texts(css("tr:has(.chosen-year) td"))
+      == ["7", "$420,000", "$513,500", "Cheapest $342,000"]
+  })
+}
+
 fn attribute(tab: BrowserTab, selector: Str, name: Str) -> Text {
   tab.attribute(css(selector), name) else panic("it has no such attribute")
 }

@@ -1,12 +1,21 @@
-// The offers across all the years: which is cheapest when, and the two charts.
+// The offers across all the years: which is cheapest when, and the charts and tables.
+import widgets/tabs
 import ../../share/comparison
 import ../../share/comparison { Quote, Stretch }
 import ../../share/terms { Year }
 import ./chart { Chart, Measure }
 import ./offer_card { LetterBadge }
+import ./year_table { YearTable }
+
+table Display | label: Str {
+  charts      | "Charts"
+  costs       | "Cost table"
+  returns     | "Money back table"
+}
 
 pub view OverTheYears(quotes: [Quote], edit year: Year) {
   live stretches = comparison.stretches(quotes)
+  var display = Display.charts
 
   <hgroup>
     <h2>"Over the years"</h2>
@@ -17,11 +26,26 @@ pub view OverTheYears(quotes: [Quote], edit year: Year) {
       for stretch in @stretches { <StretchButton stretch={stretch} year={edit @year}/> }
     </div>
   }
-  <div class="charts">
-    for measure in Measure.all {
-      <Chart measure={measure} quotes={quotes} stretches={@stretches} year={edit @year}/>
+  <tabs.Tabs
+    id="display"
+    aria-label="How to show the years"
+    items={Display.all}
+    selected={@display}
+    on.select={@display = value}
+  >
+    view label(choice) { {choice.label} }
+  </tabs.Tabs>
+  <tabs.Panel id="display">
+    match @display {
+      :charts => <div class="charts">
+        for measure in Measure.all {
+          <Chart measure={measure} quotes={quotes} stretches={@stretches} year={edit @year}/>
+        }
+      </div>
+      :costs => <YearTable measure={:total_cost} quotes={quotes} year={@year}/>
+      :returns => <YearTable measure={:money_back} quotes={quotes} year={@year}/>
     }
-  </div>
+  </tabs.Panel>
 }
 
 fn count_changes(stretches: [Stretch]) -> Text {
