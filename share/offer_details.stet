@@ -1,4 +1,5 @@
 // What staff write in an offer, which is also what a buyer agrees to.
+import ./comparison { Letter, Quote }
 import ./terms { Terms }
 
 pub type Title = Text
@@ -20,4 +21,8 @@ pub data Details {
 
 pub fn Details.has_expired(self, now: Moment) -> Bool {
   @closes_at is some(closing) and closing <= now
+}
+
+pub fn Details.quote(self, letter: Letter) -> Quote {
+  Quote { letter, title: @title, terms: @terms }
 }

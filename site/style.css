@@ -108,3 +108,8 @@ fieldset[name=code] { display: contents }
 .explorer [role=tabpanel] { padding: 0 }
 .year-table tr:has(.chosen-year) { --row-background: var(--selected); font-weight: 700 }
 @media screen { .year-table { max-height: 28rem; isolation: isolate } }
+
+/* The contract */
+.contract { display: grid; grid-template-columns: repeat(auto-fit, minmax(min(19rem, 100%), 1fr)); gap: 1.5rem 4rem; align-items: center; border: 2px solid var(--primary) }
+.contract > .stack { --gap: 0.5rem }
+.seal { width: 3rem; height: 3rem; color: var(--primary-text) }

@@ -1,7 +1,7 @@
 // The staff's list of prospective residents.
 import calls
 import fields
-import server/backend { After, Staff, Tx }
+import server/backend { After, Now, Staff, Tx }
 import server/members
 import server/password_reset
 import ./account
@@ -10,16 +10,30 @@ import ./account_mail
 import ./roles
 import ./state { Buyer, database, State }
 
-pub data ListedBuyer { key id: Text, name: Text, email: Text, added_at: Moment }
+pub type Progress = needs_offers | deciding | accepted
+
+pub data ListedBuyer { key id: Text, name: Text, email: Text, progress: Progress, added_at: Moment }
 
 pub ListedBuyer is fields.Fields
 
-export query list(_: Staff, db: State) -> List<ListedBuyer> {
-  db.buyers.all().map(row => listed(db, row.key(), row.value()))
+export query list(_: Staff, db: State, now: Now) -> List<ListedBuyer> {
+  db.buyers.all().map(row => {
+    (id, Buyer { email, added_at }) = (row.key(), row.value())
+    ListedBuyer {
+      id,
+      name: account.name_of(db, id),
+      email,
+      progress: progress_of(db, id, now),
+      added_at,
+    }
+  })
 }
 
-fn listed(db: State, id: Str, buyer: Buyer) -> ListedBuyer {
-  ListedBuyer { id, name: account.name_of(db, id), email: buyer.email, added_at: buyer.added_at }
+fn progress_of(db: State, buyer_id: Str, now: Moment) -> Progress {
+  if db.contracts.has(buyer_id) { return :accepted }
+
+  sent = db.offers.all().under(buyer_id).values().filter(offer => offer.letter is not none)
+  if sent.all(offer => offer.details.has_expired(now)) { :needs_offers } else { :deciding }
 }
 
 // Makes someone a buyer, and returns their id. If they have no password yet, they're mailed a link

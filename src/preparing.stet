@@ -1,13 +1,19 @@
 // How staff prepare offers. An offer starts as a draft, is sent to the buyer, and becomes a draft
 // again if it's withdrawn.
 import calls { Edit, Seen }
-import server/backend { Tx, User }
+import server/backend { Now, Tx, User }
 import ../share/comparison { Letter }
 import ../share/offer_details { Details }
 import ./access
 import ./offers
 import ./offers { Offer }
 import ./state { State }
+
+// The staff's screens await this, so that nobody else is shown them.
+export query folder(user: User, db: State, now: Now, buyer_id: Text) -> offers.Folder {
+  _ = access.permit(db, user, buyer_id, :prepare_offers)
+  offers.folder(user, db, now, buyer_id)
+}
 
 // Returns the new draft's id.
 export mutation draft(

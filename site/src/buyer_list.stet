@@ -4,14 +4,24 @@ import locale
 import router
 import extra/data_table { DataTable }
 import widgets/dialog
-import ../../src/buyers
+import ../../src/buyers { Progress }
 import ./layout { Field }
+
+table label_of(progress: Progress) -> Str {
+  :needs_offers => "Needs offers"
+  :deciding     => "Deciding"
+  :accepted     => "Accepted"
+}
+
+const progress_options =
+  Progress.all.map(it => data_table.FilterOption { value: it.name, label: label_of(it) })
 
 pub view BuyerList() {
   live everyone = Server.buyers.list()
   live columns = [
     data_table.column("name", "Buyer"),
     data_table.column("email", "Email"),
+    data_table.column("progress", "Progress", options: progress_options),
     data_table.column("added_at", "Added", searchable: false),
   ]
   live table = data_table.table(@everyone, buyer => buyer.id, @columns, default_sort: "name")
@@ -28,6 +38,13 @@ pub view BuyerList() {
     view cell(buyer, field) {
       match field {
         "name" => <a class="row-link" href="/buyers/{buyer.id}">{buyer.name}</a>
+        "progress" => <span
+          class="badge"
+          class.success={buyer.progress is :accepted}
+          class.warning={buyer.progress is :needs_offers}
+        >
+          {label_of(buyer.progress)}
+        </span>
         "added_at" => "{locale.moment_date(buyer.added_at)}"
         else => "{@table.cell_text(buyer, field)}"
       }

@@ -5,11 +5,12 @@ import widgets/dialog
 import widgets/menus
 import ../../src/offers { Folder, Offer }
 import ../../src/preparing
+import ./acceptance { ContractCard }
 import ./layout { Shell }
 import ./offer_card { ClosingTime, OfferHeading, TermList }
 
 view BuyerScreen(buyer_id: Text) at "/buyers/{buyer_id}" in Shell {
-  live folder = await Server.offers.folder(buyer_id)
+  live folder = await Server.preparing.folder(buyer_id)
 
   <title>{@folder.buyer_name}</title>
   <header>
@@ -18,25 +19,37 @@ view BuyerScreen(buyer_id: Text) at "/buyers/{buyer_id}" in Shell {
       <p>"They see the offers that you send. You can't see which lengths of stay they try."</p>
     </hgroup>
     <a class="button" href="/offers/{buyer_id}"><Icon name={icons.chart_line}/>"Preview"</a>
-    <a class="button primary" href="/buyers/{buyer_id}/new"><Icon name={icons.plus}/>"New offer"</a>
+    if @folder.contract is none {
+      <a class="button primary" href="/buyers/{buyer_id}/new">
+        <Icon name={icons.plus}/>"New offer"
+      </a>
+    }
   </header>
+  if @folder.contract is some(contract) {
+    <ContractCard contract={contract} buyer_name={@folder.buyer_name}/>
+  } else {
+    <OffersByStage folder={@folder}/>
+  }
+}
+
+view OffersByStage(folder: Folder) {
   <section aria-label="Sent">
     <h2>"Sent"</h2>
-    if @folder.open.is_empty() {
+    if folder.open.is_empty() {
       <p class="empty">
-        "{@folder.buyer_name} has no offers to look at. Prepare one, and then send it."
+        "{folder.buyer_name} has no offers to look at. Prepare one, and then send it."
       </p>
     }
-    <OfferCards offers={@folder.open}/>
+    <OfferCards offers={folder.open}/>
   </section>
-  if not @folder.expired.is_empty() {
+  if not folder.expired.is_empty() {
     <section aria-label="Expired">
       <h2>"Expired"</h2>
-      <OfferCards offers={@folder.expired} closing_label="Closed"/>
+      <OfferCards offers={folder.expired} closing_label="Closed"/>
     </section>
   }
-  if not @folder.drafts.is_empty() {
-    <section aria-label="Drafts"><h2>"Drafts"</h2><OfferCards offers={@folder.drafts}/></section>
+  if not folder.drafts.is_empty() {
+    <section aria-label="Drafts"><h2>"Drafts"</h2><OfferCards offers={folder.drafts}/></section>
   }
 }
 

@@ -1,9 +1,11 @@
 // Where a buyer compares their offers. The year that they try stays in this view: it isn't sent to
 // the server, put in the address or stored on the device.
 import icons { Icon }
+import locale
 import ../../share/comparison { Quote }
 import ../../share/terms { Year }
 import ../../src/offers { Folder }
+import ./acceptance { AcceptButton, ContractCard }
 import ./layout { Shell }
 import ./offer_card { ClosingTime, OfferHeading, TermList }
 import ./outcomes { Outcomes }
@@ -14,7 +16,7 @@ view ComparisonScreen(buyer_id: Text) at "/offers/{buyer_id}" in Shell {
   live folder = await Server.offers.folder(buyer_id)
   live quotes = quotes_in(@folder)
   live is_buyer = @folder.standing is :buyer
-  live heading: Text = if @is_buyer { "Your offers" } else { "{@folder.buyer_name}'s offers" }
+  live heading = heading_of(@folder)
   var year: Year = 6
 
   <title>{@heading}</title>
@@ -28,6 +30,9 @@ view ComparisonScreen(buyer_id: Text) at "/offers/{buyer_id}" in Shell {
       }
     </p>
   </hgroup>
+  if @folder.contract is some(contract) {
+    <ContractCard contract={contract} buyer_name={@folder.buyer_name}/>
+  }
   if @quotes.is_empty() {
     <p class="empty">
       "There are no open offers just now. They'll appear here when the sales team sends them."
@@ -42,11 +47,15 @@ view ComparisonScreen(buyer_id: Text) at "/offers/{buyer_id}" in Shell {
   if not (@folder.open.is_empty() and @folder.expired.is_empty()) { <OfferTerms folder={@folder}/> }
 }
 
-// The offers that are still worth comparing.
+fn heading_of(folder: Folder) -> Text {
+  subject = if folder.contract is none { "offers" } else { "contract" }
+  if folder.standing is :buyer { "Your {subject}" } else { "{folder.buyer_name}'s {subject}" }
+}
+
+// The contract, or else the offers that can still be accepted.
 fn quotes_in(folder: Folder) -> List<Quote> {
-  folder.open.filter_map(offer => {
-    some(Quote { letter: try offer.letter, title: offer.details.title, terms: offer.details.terms })
-  })
+  if folder.contract is some(contract) { return [contract.details.quote(contract.letter)] }
+  folder.open.filter_map(offer => offer.letter.map(letter => offer.details.quote(letter)))
 }
 
 view OfferTerms(folder: Folder) {
@@ -58,6 +67,10 @@ view OfferTerms(folder: Folder) {
           <OfferHeading letter={offer.letter} details={offer.details}/>
           <TermList details={offer.details}/>
           <ClosingTime details={offer.details}/>
+          <footer class="stack">
+            <small class="muted">"Last updated {locale.moment_date(offer.changed_at)}"</small>
+            if folder.standing is :buyer { <AcceptButton offer={offer}/> }
+          </footer>
         </article>
       }
       for offer in folder.expired {

@@ -14,7 +14,7 @@ fn find_offer(folder: Folder, id: Str) -> Offer? {
 
 // `like` is the id of an offer to start from.
 view NewOfferScreen(buyer_id: Text, like: Text = "") at "/buyers/{buyer_id}/new" in Shell {
-  live folder = await Server.offers.folder(buyer_id)
+  live folder = await Server.preparing.folder(buyer_id)
   var draft = Draft<Details>.blank().preset((edit new) => {
     if find_offer(@folder, like) is some(original) { new.set(original.details) }
   })
@@ -38,7 +38,7 @@ view NewOfferScreen(buyer_id: Text, like: Text = "") at "/buyers/{buyer_id}/new"
 }
 
 view ReviseOfferScreen(buyer_id: Text, id: Text) at "/buyers/{buyer_id}/offers/{id}" in Shell {
-  live folder = await Server.offers.folder(buyer_id)
+  live folder = await Server.preparing.folder(buyer_id)
 
   <title>"Revise an offer"</title>
   <h1>"Revise an offer for {@folder.buyer_name}"</h1>

@@ -1,0 +1,52 @@
+// Accepting an offer, and the contract that comes of it.
+import calls
+import icons { Icon }
+import locale
+import widgets/dialog
+import ../../src/accepting
+import ../../src/offers { Contract, Offer }
+import ./offer_card { OfferHeading, TermList }
+
+pub view AcceptButton(offer: Offer) {
+  live decision = calls.deciding_on(offer)
+  var is_asking = false
+
+  <button on.click={@is_asking = true}>"Accept {offer.details.title}…"</button>
+  if @is_asking {
+    <dialog.AlertDialog aria-label="Accept this offer?" on.close={@is_asking = false}>
+      <form on.submit={await Server.accepting.accept(@decision.seen)}>
+        <h2>"Accept this offer?"</h2>
+        <div class="card offer">
+          <OfferHeading letter={offer.letter} details={offer.details}/>
+          <TermList details={offer.details}/>
+        </div>
+        <p>"These terms will be fixed for good, and your other offers will close."</p>
+        <label>
+          <input type="checkbox" required data-never-store=""/>
+          "I understand that this can't be undone"
+        </label>
+        <footer>
+          <button class="primary">"Accept this offer"</button>
+          <button type="button" on.click={@is_asking = false}>"Not yet"</button>
+        </footer>
+      </form>
+    </dialog.AlertDialog>
+  }
+}
+
+pub view ContractCard(contract: Contract, buyer_name: Str) {
+  <div class="card contract">
+    <div class="stack">
+      <Icon name={icons.badge_check} class="seal"/>
+      <h2>"Accepted by {buyer_name}"</h2>
+      <p>{locale.date_time(contract.accepted_at, date_style: :long)}</p>
+      <p class="muted">
+        "These terms are fixed for good. Nobody can change them, not even the sales team."
+      </p>
+    </div>
+    <div class="offer">
+      <OfferHeading letter={contract.letter} details={contract.details}/>
+      <TermList details={contract.details}/>
+    </div>
+  </div>
+}
