@@ -53,3 +53,4 @@ Staff add buyers, and can disable the account of a buyer or a relative. Admins a
 - An offer may have a closing time. After that it's left out of the comparison, unless staff extend it.
 - A buyer can allow at most eight relatives at a time.
 - Deleting an invitation that was never taken up also deletes that person's offers, and their place as anyone's relative.
+- Inviting someone again replaces their link to choose a password. A buyer can't replace a link if that person is also a buyer or another buyer's relative, but staff can.

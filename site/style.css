@@ -113,3 +113,7 @@ fieldset[name=code] { display: contents }
 .contract { display: grid; grid-template-columns: repeat(auto-fit, minmax(min(19rem, 100%), 1fr)); gap: 1.5rem 4rem; align-items: center; border: 2px solid var(--primary) }
 .contract > .stack { --gap: 0.5rem }
 .seal { width: 3rem; height: 3rem; color: var(--primary-text) }
+
+.assurances { display: grid; gap: 0.6rem; margin: 0; padding: 0; list-style: none }
+.assurances li { display: flex; gap: 0.6rem; margin: 0 }
+.assurances svg { flex: none; margin-top: 0.2em; color: var(--primary-text) }

@@ -3,10 +3,11 @@
 import calls
 import server/backend { User }
 import ./roles
+import ./roles { Role }
 import ./state { Contract, Offer, State }
 
 // What a user is to a buyer.
-pub type Standing = buyer | staff
+pub type Standing = buyer | relative | staff
 
 pub type Action = look | prepare_offers | accept
 
@@ -17,6 +18,7 @@ fn standing_of(db: State, user: User, buyer_id: Str) -> Standing? {
   // A buyer who joins the staff is still just the buyer in their own affairs.
   if user.id == buyer_id { return :buyer }
   if roles.is_staff(user.role) { return :staff }
+  if db.relatives.has((buyer_id, user.id)) { return :relative }
   none
 }
 
@@ -32,10 +34,35 @@ table refusal(action: Action, standing: Standing) -> Str? {
 // Fails unless `user` may do `action` for this buyer. A stranger can't tell whether the buyer
 // exists.
 pub fn permit(db: State, user: User, buyer_id: Str, action: Action) -> Standing {
+  // Nobody but the buyer and the staff can do anything without the buyer's permission, and even
+  // then they can only look.
+  claim if succeeds and user.id != buyer_id and user.role < Role.staff.rank() {
+    action is :look and db.relatives.has((buyer_id, user.id))
+  }
+
+  claim if action is :accept {
+    succeeds == (user.id == buyer_id and db.buyers.has(buyer_id))
+  }
+
+  claim if action is :look and db.buyers.has(buyer_id) and db.relatives.has((buyer_id, user.id)) {
+    succeeds
+  }
+
   standing = standing_of(db, user, buyer_id)
     else fail calls.not_found("These offers aren't being shared with you.")
   if refusal(action, standing) is some(reason) { fail calls.forbidden(reason) }
   standing
+}
+
+// For an export that's always about the user's own affairs.
+pub fn require_buyer(db: State, user: User) {
+  if not db.buyers.has(user.id) { fail calls.forbidden("Only a buyer can do that.") }
+}
+
+// The ids of the buyers who let this user look.
+pub fn shared_with(db: State, user: User) -> List<Text> {
+  buyer_ids = db.relatives.all_with_key(it => it.relative, user.id).map(row => row.key().0)
+  buyer_ids.filter(id => standing_of(db, user, id) == :relative)
 }
 
 // A buyer's offers with their ids, oldest first. Only staff get the drafts.

@@ -5,6 +5,7 @@ import ../share/offer_details { Details, Inclusions }
 import ./account { joined, signed_in }
 import ./main { play }
 import ./people { invited }
+import ./relatives { new_relative }
 import ./village { classic, Sale }
 
 // This fails if a user can see or change what's another's, or use what's only for staff. It finds
@@ -15,6 +16,8 @@ test "each route keeps users apart" with scenarios {
   access_test.run(play, set_up_users, [
     :shared("/_calls/account/join"),
     :shared("/_calls/reset/*"),
+    // Two buyers may invite the same person, as a couple might their daughter.
+    :shared_input("/_calls/relatives/invite", "email"),
   ])
 }
 
@@ -47,12 +50,13 @@ fn set_up_users(name: Str) -> Customer {
   sale = Sale(name, [classic])
   sale.revise(sale.offer(0), details)
   _ = sale.draft(details)
+  (relative, _) = new_relative(sale.buyer, "kin-{name}")
   (signed_out, admin) = (joined("old-{name}"), signed_in("admin"))
   expect signed_out.post("/_calls/sign_out", "").status() == 204
   ((clerk, _), (leaver, leaver_id)) =
     (invited("clerk-{name}", :staff), invited("left-{name}", :staff))
   Customer {
-    people: [sale.buyer],
+    people: [sale.buyer, relative],
     staff: [copy admin, copy clerk],  // They may see every user's data.
     staff_only: ["/_calls/people/*", "/_calls/buyers/*", "/_calls/preparing/*"],
     refused: [(signed_out, "/_calls/account/my_name"), (clerk, only_for_admins)],

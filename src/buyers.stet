@@ -7,7 +7,7 @@ import server/password_reset
 import ./account
 import ./account { UserName }
 import ./account_mail
-import ./roles
+import ./people
 import ./state { Buyer, database, State }
 
 pub type Progress = needs_offers | deciding | accepted
@@ -47,15 +47,9 @@ data NewBuyer { name: UserName, email: Text }
 
 NewBuyer is backend.Change {
   fn save(self, staff: Staff, edit db: State, edit tx: Tx) -> Text {
-    known = tx.members.by_name(@email)
-    if known is some(person) and roles.is_staff(person.role) {
-      fail calls.invalid("That address belongs to a member of staff.", field: "email")
-    }
-
-    member = if known is some(person) and not person.invited {
-      copy person
-    } else {
-      password_reset.invite(edit tx, @email, members.as_staff(staff), database)
+    member = match people.find_customer(tx, @email) {
+      some(known) if not known.invited => known
+      else => password_reset.invite(edit tx, @email, members.as_staff(staff), database)
     }
 
     if not db.buyers.has(member.id) {

@@ -4,6 +4,7 @@
 //
 // Nothing here sets a password or an address, since whoever can do that can sign in as anyone, and
 // read what's private to them. People choose their own passwords, by a link that's mailed to them.
+import calls
 import server/backend { After, Staff, Tx }
 import server/members
 import server/password_reset
@@ -68,6 +69,21 @@ Invitation is backend.Change {
   }
 }
 
+// Returns the account that has this address, if any, and refuses one that can't be made a buyer or
+// a relative.
+pub fn find_customer(tx: Tx, email: Str) -> members.Member? {
+  known = try tx.members.by_name(email)
+  if roles.is_staff(known.role) {
+    fail calls.invalid("That address belongs to a member of staff.", field: "email")
+  }
+
+  if known.disabled {
+    fail calls.invalid("That account has been disabled.", field: "email")
+  }
+
+  known
+}
+
 // Removes someone who hasn't taken up their invitation, which ends their link and frees their
 // address.
 export mutation withdraw(staff: Staff, edit db: State, edit tx: Tx, id: Text) {
@@ -77,6 +93,9 @@ export mutation withdraw(staff: Staff, edit db: State, edit tx: Tx, id: Text) {
   db.names.remove(id)
   db.buyers.remove(id)
   for key in db.offers.all().under(id).keys() { db.offers.remove((id, key.1)) }
+  for key in db.relatives.all_with_key(it => it.relative, id).keys() {
+    db.relatives.remove((key.0, id))
+  }
 }
 
 export mutation set_role(staff: Staff, edit _db: State, edit tx: Tx, id: Text, role: Role) {

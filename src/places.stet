@@ -1,16 +1,21 @@
 // Where a user can go, for the page's menu.
 import server/backend { User }
+import ./access
 import ./account
 import ./roles
 import ./state { State }
 
+// A buyer who lets the user look.
+pub data Sharer { key id: Text, name: Text }
+
 // `buyer_id` is the user's own id, if they're a buyer.
-pub data Places { name: Text, is_staff: Bool, buyer_id: Text? }
+pub data Places { name: Text, is_staff: Bool, buyer_id: Text?, shared: List<Sharer> }
 
 export query mine(user: User, db: State) -> Places {
   Places {
     name: account.name_of(db, user.id),
     is_staff: roles.is_staff(user.role),
     buyer_id: if db.buyers.has(user.id) { user.id } else { none },
+    shared: access.shared_with(db, user).map(id => Sharer { id, name: account.name_of(db, id) }),
   }
 }

@@ -9,6 +9,7 @@ import ./offers
 import ./people
 import ./places
 import ./preparing
+import ./relatives
 import ./reset
 import ./state { database }
 
@@ -28,6 +29,7 @@ pub fn add(edit router: backend.Router) {
   people.add_routes(edit router)
   places.add_routes(edit router)
   preparing.add_routes(edit router)
+  relatives.add_routes(edit router)
   reset.add_routes(edit router)
   backend.add_sign_out(edit router, database)
   router.background(() => account_mail.send_codes(database))

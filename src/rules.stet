@@ -6,12 +6,23 @@ import ./state { State }
 
 // ## People
 
+// A buyer gives a name to a relative who has none yet.
 pub fn names_are_respected(before: State, after: State, tx: Tx) -> Bool {
-  after.names.all_changes(before.names, (id, _, _) => id == tx.user_id or roles.is_staff(tx.role))
+  after.names.all_changes(before.names, (id, old_name, _) => {
+    old_name is none or id == tx.user_id or roles.is_staff(tx.role)
+  })
 }
 
 pub fn only_staff_add_buyers(before: State, after: State, tx: Tx) -> Bool {
   after.buyers.all_changes(before.buyers, (_, _, _) => roles.is_staff(tx.role))
+}
+
+// A permission also goes when its relative's account does.
+pub fn only_the_buyer_shares(before: State, after: State, tx: Tx) -> Bool {
+  after.relatives.all_changes(before.relatives, (key, _, permission) => {
+    (buyer_id, relative_id) = key
+    buyer_id == tx.user_id or (permission is none and not after.names.has(relative_id))
+  })
 }
 
 // ## Offers

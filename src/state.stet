@@ -33,6 +33,18 @@ pub OfferIndexes is store.Indexes<OfferKey, Offer> {
 // An accepted offer. It has its own copy of the details, so it depends on no other row.
 pub data Contract { offer_id: Text, letter: Letter, details: Details, accepted_at: Moment }
 
+// A buyer's permission for someone to look. The name is the one that the buyer calls them by.
+pub data Relative { name: UserName, email: Text, since: Moment }
+
+// The buyer's id, and then the relative's.
+pub type RelativeKey = (Text, Text)
+
+pub data RelativeIndexes { relative: store.Index<Text> }
+
+pub RelativeIndexes is store.Indexes<RelativeKey, Relative> {
+  fn add_keys(edit self, key: RelativeKey, _relative: Relative) { @relative.add(key.1) }
+}
+
 pub type State {
   // By user id. Show these to others, and not email addresses.
   pub names: store.Table<Text, UserName> = store.Table(),
@@ -40,6 +52,8 @@ pub type State {
   pub offers: store.Table<OfferKey, Offer, store.InMemory, OfferIndexes> = store.Table(),
   // By the buyer's id, so nobody can have two.
   pub contracts: store.Table<Text, Contract> = store.Table(),
+  pub relatives: store.Table<RelativeKey, Relative, store.InMemory, RelativeIndexes> =
+    store.Table(),
 }
 
 pub State is store.Tables
@@ -66,7 +80,7 @@ pub State is saved_state.Stored {
   // nothing is saved.
   fn rules(before: State, after: State, edit tx: saved_state.Tx) {
     // A new table won't compile until it's listed here, as a reminder to give it a rule.
-    State { names: _, buyers: _, offers: _, contracts: _ } = after
+    State { names: _, buyers: _, offers: _, contracts: _, relatives: _ } = after
 
     kept_names = tx.keeps_rule(
       "only staff change someone else's name",
@@ -107,5 +121,11 @@ pub State is saved_state.Stored {
       rules.contracts_copy_open_offers(before, after, tx),
     )
     proved require kept_terms
+
+    kept_sharing = tx.keeps_rule(
+      "only the buyer decides who can look",
+      rules.only_the_buyer_shares(before, after, tx),
+    )
+    proved require kept_sharing
   }
 }

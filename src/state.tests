@@ -84,3 +84,15 @@ test "a contract has the terms of an offer that was open" {
   too_late = Contract { ..contract, details: expired }
   expect not is_allowed("meg", before, db => db.contracts.put("meg", too_late))
 }
+
+test "only the buyer decides who can look" {
+  rae = Relative { name: "Rae", email: "rae@example.com", since: now }
+  expect is_allowed("meg", village(), db => db.relatives.put(("meg", "rae"), rae))
+  expect not is_allowed(each("rae", "sam"), village(), db => db.relatives.put(("meg", "rae"), rae))
+
+  var shared = village()
+  shared.names.insert("rae", "Rae")
+  shared.relatives.insert(("meg", "rae"), rae)
+  expect is_allowed("meg", shared, db => db.relatives.remove(("meg", "rae")))
+  expect not is_allowed("sam", shared, db => db.relatives.remove(("meg", "rae")))
+}

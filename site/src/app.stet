@@ -6,6 +6,7 @@ import ./layout { Layout }
 import ./account_screen
 import ./buyer_screen
 import ./comparison_screen
+import ./family_screen
 import ./home_screen
 import ./offer_forms
 import ./people_screen

@@ -26,6 +26,7 @@ view ComparisonScreen(buyer_id: Text) at "/offers/{buyer_id}" in Shell {
       <Icon name={icons.lock}/>
       match @folder.standing {
         :buyer => "Try any length of stay. Sales staff can't see the years that you try."
+        :relative => "You can look for as long as {@folder.buyer_name} allows. Only they can accept an offer."
         :staff => "This is how the offers look to the buyer. You can't see the years that they try."
       }
     </p>

@@ -11,6 +11,8 @@ view HomeScreen() at "/" in Shell {
     <BuyerList/>
   } else if @mine.buyer_id is some(buyer_id) {
     <GoToOffers buyer_id={buyer_id}/>
+  } else if @mine.shared.first() is some(sharer) {
+    <GoToOffers buyer_id={sharer.id}/>
   } else {
     <h1>"Welcome, {@mine.name}"</h1>
     <p class="empty">"Nobody is sharing their offers with you at the moment."</p>

@@ -66,6 +66,14 @@ view Menu(mine: Places) {
       <MenuLink href="/offers/{id}" is_current={@path.starts_with("offers/{id}")}>
         <Icon name={icons.chart_line}/>"My offers"
       </MenuLink>
+      <MenuLink href="/family" is_current={@path == "family"}>
+        <Icon name={icons.heart_handshake}/>"Family"
+      </MenuLink>
+    }
+    for sharer in mine.shared {
+      <MenuLink href="/offers/{sharer.id}" is_current={@path == "offers/{sharer.id}"}>
+        <Icon name={icons.eye}/>{sharer.name}
+      </MenuLink>
     }
   </nav>
 }

@@ -1,0 +1,64 @@
+// How a buyer lets a relative look, and stops them again.
+import calls
+import server/backend { After, Tx, User }
+import server/members
+import server/password_reset
+import ./access
+import ./account { UserName }
+import ./account_mail
+import ./people
+import ./state { database, State }
+
+const most_relatives = 8
+
+pub data Relative { key id: Text, name: Text, email: Text, since: Moment }
+
+export query list(user: User, db: State) -> List<Relative> {
+  access.require_buyer(db, user)
+  db.relatives.all().under(user.id).map(row => {
+    state.Relative { name, email, since } = row.value()
+    Relative { id: row.key().1, name, email, since }
+  })
+}
+
+// If the relative has no password yet, inviting them again replaces a link that has expired.
+export mutation invite(_: User, name: UserName, email: Text) -> After<Invitation, ()> {
+  account_mail.check_can_send()
+  After(Invitation { name, email })
+}
+
+data Invitation { name: UserName, email: Text }
+
+Invitation is backend.Change {
+  fn save(self, user: User, edit db: State, edit tx: Tx) {
+    access.require_buyer(db, user)
+    member = match people.find_customer(tx, @email) {
+      some(known) if not known.invited or is_expected_by_others(db, user, known.id) => known
+      else => password_reset.invite(edit tx, @email, members.allowed_by_app(), database)
+    }
+
+    if member.id == user.id {
+      fail calls.invalid("That's your own address.", field: "email")
+    }
+
+    key: state.RelativeKey = (user.id, member.id)
+    if not db.relatives.has(key) and db.relatives.count_under(user.id) >= most_relatives {
+      fail calls.invalid("Up to {most_relatives} people can look. Stop sharing with one first.")
+    }
+
+    since = db.relatives.get(key)?.since else tx.now
+    db.relatives.put(key, state.Relative { name: @name, email: member.name, since })
+    if not db.names.has(member.id) { db.names.insert(member.id, @name) }
+  }
+}
+
+// A new link ends the old one, which a buyer mustn't do to an invitation that someone else sent.
+fn is_expected_by_others(db: State, user: User, invitee_id: Str) -> Bool {
+  db.buyers.has(invitee_id)
+    or db.relatives.all_with_key(it => it.relative, invitee_id).keys().any(key => key.0 != user.id)
+}
+
+export mutation stop_sharing(user: User, edit db: State, relative_id: Text) {
+  access.require_buyer(db, user)
+  db.relatives.remove((user.id, relative_id))
+}

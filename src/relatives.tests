@@ -1,0 +1,129 @@
+import test_tabs { css }
+import server/scenarios { TestClient, anonymous, becomes_true, checkpoint, kill, start }
+import ./accepting
+import ./account { mailed_code, signed_in }
+import ./main { play }
+import ./places
+import ./preparing
+import ./reset
+import ./village { classic, gradual, Sale }
+import ./buyers
+
+with scenarios
+
+// Has a buyer invite someone new, who then chooses a password. Returns the relative and their id.
+pub fn new_relative(buyer: TestClient, name: Str) -> (TestClient, Text) {
+  since = checkpoint()
+  buyer.send(Server.relatives.invite(name, "{name}@example.com"))
+  anonymous().send(Server.reset.set_password(mailed_code(name, since), "a-password"))
+  allowed = buyer.send(Server.relatives.list())
+  (signed_in(name), copy (allowed.first_where(it => it.name == name) else panic("not listed")).id)
+}
+
+test "a relative can look only while the buyer allows it" {
+  play(() => {
+    (sale, other) = (Sale("meg", [classic]), Sale("ned", [gradual]))
+    _ = sale.draft(gradual)
+    (rae, rae_id) = new_relative(sale.buyer, "rae")
+    expect sale.folder(rae).open == sale.folder(sale.buyer).open
+    expect sale.folder(rae).drafts.is_empty()
+    expect other.folder(rae) fails e and e.kind is :not_found
+
+    other.buyer.send(Server.relatives.stop_sharing(rae_id))
+    expect sale.folder(rae).standing is :relative
+
+    sale.buyer.send(Server.relatives.stop_sharing(rae_id))
+    kill()
+    start([])
+    expect sale.folder(rae) fails e and e.kind is :not_found
+    expect rae.send(Server.places.mine()).shared.is_empty()
+
+    sale.buyer.send(Server.relatives.invite("rae", "RAE@example.com"))
+    expect sale.folder(rae).standing is :relative
+  })
+}
+
+test "a relative can't accept, prepare offers or invite anyone else" {
+  play(() => {
+    sale = Sale("meg", [classic])
+    (rae, _) = new_relative(sale.buyer, "rae")
+    expect rae.send(Server.accepting.accept(sale.offer(0))) fails e
+      and e.message == "Only the buyer can accept an offer."
+    expect rae.send(Server.preparing.withdraw(sale.offer(0))) fails e and e.kind is :forbidden
+    expect rae.send(Server.relatives.invite("Al", "al@example.com")) fails e
+      and e.message == "Only a buyer can do that."
+  })
+}
+
+test "a buyer can't invite themselves, the staff or a ninth relative" {
+  play(() => {
+    meg = Sale("meg", []).buyer
+    expect meg.send(Server.relatives.invite("Me", "meg@example.com")) fails e
+      and e.message == "That's your own address."
+    expect meg.send(Server.relatives.invite("Sam", "Admin@example.com")) fails e
+      and e.message == "That address belongs to a member of staff."
+
+    for i in [1, 2, 3, 4, 5, 6, 7, 8, 8] {
+      meg.send(Server.relatives.invite("Kin", "kin{i}@example.com"))
+    }
+
+    expect meg.send(Server.relatives.invite("Kin", "kin9@example.com")) fails e
+      and e.message.starts_with("Up to 8 people")
+  })
+}
+
+test "a buyer can't spoil a link that someone else had sent" {
+  play(() => {
+    (sale, since) = (Sale("meg", []), checkpoint())
+    _ = sale.staff.send(Server.buyers.add("Ned", "ned@example.com"))
+    code = mailed_code("ned", since)
+    for _ in 0..2 {
+      sale.buyer.send(Server.relatives.invite("Ned", "ned@example.com"))
+    }
+
+    anonymous().send(Server.reset.set_password(code, "a-password"))
+  })
+}
+
+test "deleting a relative's unused invitation takes them off the buyer's list" {
+  play(() => {
+    sale = Sale("meg", [])
+    sale.buyer.send(Server.relatives.invite("Rae", "rae@example.com"))
+    sale.staff.send(Server.people.withdraw(sale.buyer.send(Server.relatives.list())[0].id))
+    expect sale.buyer.send(Server.relatives.list()).is_empty()
+  })
+}
+
+// ## Through the page
+
+test "the offers leave a relative's open page when the buyer stops sharing" with test_tabs {
+  play(() => {
+    sale = Sale("meg", [classic, gradual])
+    theirs = new_relative(sale.buyer, "rae").0.open_tab("/")
+    expect theirs.texts(css("h1")) == ["meg's offers"]
+    expect theirs.texts(css(".money-back strong")) == ["$420,000", "$533,000"]
+    expect not theirs.is_visible("Accept Classic…")
+
+    sale.buyer.open_tab("/family").click("Stop sharing with rae")
+    expect becomes_true(15s, () => theirs.is_visible("These offers aren't being shared with you."))
+    expect not theirs.screen().contains("Classic")
+  })
+}
+
+test "a buyer invites another buyer, who keeps their own name and offers" with test_tabs {
+  play(() => {
+    (sale, other) = (Sale("meg", [classic]), Sale("ned", [gradual]))
+    tab = sale.buyer.open_tab("/")
+    tab.click("Family")
+    tab.type("Their name", "Brother Ned")
+    tab.type("Their email", "ned@example.com")
+    tab.click("Send invitation")
+    expect tab.texts(css(".list strong")) == ["Brother Ned"]
+
+    theirs = other.buyer.open_tab("/")
+    expect theirs.texts(css(".outcome h3")) == ["Gradual"]
+    theirs.click("meg")
+    expect theirs.texts(css(".outcome h3")) == ["Classic"]
+    expect other.buyer.send(Server.places.mine()).name == "ned"
+  })
+}
