@@ -117,3 +117,8 @@ fieldset[name=code] { display: contents }
 .assurances { display: grid; gap: 0.6rem; margin: 0; padding: 0; list-style: none }
 .assurances li { display: flex; gap: 0.6rem; margin: 0 }
 .assurances svg { flex: none; margin-top: 0.2em; color: var(--primary-text) }
+
+.stays li > div { overflow-wrap: anywhere }
+.save-stay { display: flex; flex-flow: row wrap; align-items: end; gap: 0.75rem; max-width: none }
+.save-stay > div { flex: 1 1 16rem }
+@media print { .save-stay, .year-controls { display: none } }

@@ -2,14 +2,15 @@
 // the user itself.
 import calls
 import server/backend { User }
+import server/private_rows
 import ./roles
 import ./roles { Role }
-import ./state { Contract, Offer, State }
+import ./state { Contract, Offer, State, Stay }
 
 // What a user is to a buyer.
 pub type Standing = buyer | relative | staff
 
-pub type Action = look | prepare_offers | accept
+pub type Action = look | read_stays | prepare_offers | accept
 
 // Returns none for a stranger.
 fn standing_of(db: State, user: User, buyer_id: Str) -> Standing? {
@@ -25,6 +26,8 @@ fn standing_of(db: State, user: User, buyer_id: Str) -> Standing? {
 // Says why an action isn't allowed, or gives none if it is. The first row that matches wins.
 table refusal(action: Action, standing: Standing) -> Str? {
   :look           | _      => none
+  :read_stays     | :staff => "Staff can't see a buyer's lengths of stay."
+  :read_stays     | _      => none
   :prepare_offers | :staff => none
   :prepare_offers | _      => "Only staff can prepare offers, and never their own."
   :accept         | :buyer => none
@@ -89,4 +92,15 @@ pub fn permit_preparing(db: State, user: User, buyer_id: Str) {
 pub fn offer_to_prepare(db: State, user: User, buyer_id: Str, id: Str) -> Offer {
   permit_preparing(db, user, buyer_id)
   db.offers.get((buyer_id, id)) else fail calls.not_found("That offer has been deleted.")
+}
+
+// The only way to look inside a buyer's saved stays, as a claim in main.stet says.
+pub fn stays(db: State, user: User, buyer_id: Str) -> List<Stay> {
+  claim if succeeds {
+    user.id == buyer_id or (user.role < Role.staff.rank() and db.relatives.has((buyer_id, user.id)))
+  }
+
+  _ = permit(db, user, buyer_id, :read_stays)
+  stored = db.stays.get(buyer_id) else return []
+  stored.read(private_rows.read_as(buyer_id)) else panic("stays are saved under their owner's id")
 }

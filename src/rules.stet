@@ -25,6 +25,10 @@ pub fn only_the_buyer_shares(before: State, after: State, tx: Tx) -> Bool {
   })
 }
 
+pub fn only_the_buyer_saves_stays(before: State, after: State, tx: Tx) -> Bool {
+  after.stays.all_changes(before.stays, (buyer_id, _, _) => buyer_id == tx.user_id)
+}
+
 // ## Offers
 
 pub fn only_staff_prepare_offers(before: State, after: State, tx: Tx) -> Bool {

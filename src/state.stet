@@ -1,10 +1,12 @@
 // What the server saves, and the rules that it follows. Rows are held in memory, and each change is
 // synced to a log on disk before the reply is sent.
 import server/members
+import server/private_rows { Private }
 import server/saved_state
 import server/store
 import ../share/comparison { Letter }
 import ../share/offer_details { Details }
+import ../share/terms { Year }
 import ./roles { Role }
 import ./rules
 
@@ -45,6 +47,10 @@ pub RelativeIndexes is store.Indexes<RelativeKey, Relative> {
   fn add_keys(edit self, key: RelativeKey, _relative: Relative) { @relative.add(key.1) }
 }
 
+pub type Note = Text where it.char_count() <= 200, "Keep the note to 200 characters."
+
+pub data Stay { year: Year, note: Note }
+
 pub type State {
   // By user id. Show these to others, and not email addresses.
   pub names: store.Table<Text, UserName> = store.Table(),
@@ -54,6 +60,8 @@ pub type State {
   pub contracts: store.Table<Text, Contract> = store.Table(),
   pub relatives: store.Table<RelativeKey, Relative, store.InMemory, RelativeIndexes> =
     store.Table(),
+  // By the buyer's id. Any code can read a key, so the years are only inside the private row.
+  pub stays: store.Table<Text, Private<List<Stay>>> = store.Table(),
 }
 
 pub State is store.Tables
@@ -80,7 +88,7 @@ pub State is saved_state.Stored {
   // nothing is saved.
   fn rules(before: State, after: State, edit tx: saved_state.Tx) {
     // A new table won't compile until it's listed here, as a reminder to give it a rule.
-    State { names: _, buyers: _, offers: _, contracts: _, relatives: _ } = after
+    State { names: _, buyers: _, offers: _, contracts: _, relatives: _, stays: _ } = after
 
     kept_names = tx.keeps_rule(
       "only staff change someone else's name",
@@ -127,5 +135,11 @@ pub State is saved_state.Stored {
       rules.only_the_buyer_shares(before, after, tx),
     )
     proved require kept_sharing
+
+    kept_stays = tx.keeps_rule(
+      "only the buyer changes their saved stays",
+      rules.only_the_buyer_saves_stays(before, after, tx),
+    )
+    proved require kept_stays
   }
 }

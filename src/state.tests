@@ -96,3 +96,13 @@ test "only the buyer decides who can look" {
   expect is_allowed("meg", shared, db => db.relatives.remove(("meg", "rae")))
   expect not is_allowed("sam", shared, db => db.relatives.remove(("meg", "rae")))
 }
+
+test "only the buyer changes their saved stays" {
+  stays: List<Stay> = [Stay { year: 6, note: "" }]
+  expect is_allowed("meg", village(), db => db.stays.put("meg", Private("meg", stays)))
+  expect not is_allowed(
+    each("rae", "sam"),
+    village(),
+    db => db.stays.put("meg", Private("meg", stays)),
+  )
+}

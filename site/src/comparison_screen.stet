@@ -1,5 +1,5 @@
-// Where a buyer compares their offers. The year that they try stays in this view: it isn't sent to
-// the server, put in the address or stored on the device.
+// Where a buyer compares their offers. The year that they try stays in this view: it isn't put in
+// the address or stored on the device, and only reaches the server if they save it.
 import icons { Icon }
 import locale
 import ../../share/comparison { Quote }
@@ -10,6 +10,7 @@ import ./layout { Shell }
 import ./offer_card { ClosingTime, OfferHeading, TermList }
 import ./outcomes { Outcomes }
 import ./over_the_years { OverTheYears }
+import ./saved_stays { SavedStays }
 import ./year_picker { YearPicker }
 
 view ComparisonScreen(buyer_id: Text) at "/offers/{buyer_id}" in Shell {
@@ -43,6 +44,9 @@ view ComparisonScreen(buyer_id: Text) at "/offers/{buyer_id}" in Shell {
       <YearPicker year={edit @year} lead={if @is_buyer { "If I leave" } else { "If they leave" }}/>
       <Outcomes quotes={@quotes} year={@year}/>
       <OverTheYears quotes={@quotes} year={edit @year}/>
+      if @folder.standing is not :staff {
+        <SavedStays buyer_id={buyer_id} quotes={@quotes} is_buyer={@is_buyer} year={edit @year}/>
+      }
     </div>
   }
   if not (@folder.open.is_empty() and @folder.expired.is_empty()) { <OfferTerms folder={@folder}/> }

@@ -1,0 +1,68 @@
+import test_tabs { css }
+import server/scenarios { anonymous }
+import server/two_worlds
+import ./account { signed_in }
+import ./main { play }
+import ./people { invited }
+import ./relatives { new_relative }
+import ./village { classic, gradual, low_entry, Sale }
+
+with scenarios
+
+test "a buyer saves stays, which their relative can see but not change" with test_tabs {
+  play(() => {
+    sale = Sale("meg", [classic, gradual, low_entry])
+    tab = sale.buyer.open_tab("/")
+    for (year, note) in [(12, "When I'm 90"), (3, ""), (20, "")] {
+      tab.type("Year of leaving", "{year}")
+      tab.type("Why this year? (optional)", note)
+      tab.click("Save year {year}")
+    }
+
+    tab.click("Save year 20")
+    expect tab.is_visible("You've already saved that year.")
+    tab.click("Remove year 20")
+
+    theirs = new_relative(sale.buyer, "rae").0.open_tab("/")
+    expect theirs.texts(css(".stays button")) == ["Year 3", "Year 12"]
+    expect theirs.texts(css(".stays strong")) == ["When I'm 90"]
+    expect theirs.texts(css(".stays small"))
+      == ["Gradual is cheapest, at $83,700.", "Low entry is cheapest, at $244,800."]
+    theirs.click("Year 12")
+    expect theirs.is_visible("If they leave in year 12")
+
+    office = sale.staff.open_tab("/offers/{sale.buyer_id}")
+    expect office.is_visible("If they leave in year 6") and not office.is_visible("Saved stays")
+  })
+}
+
+test "staff can't read a buyer's stays, even one who used to look as a relative" {
+  play(() => {
+    sale = Sale("meg", [classic])
+    (rae, rae_id) = new_relative(sale.buyer, "rae")
+    sale.buyer.send(Server.stays.save(4, "My hip"))
+    reading = Server.stays.list(sale.buyer_id)
+    expect rae.send(reading) == [Stay { year: 4, note: "My hip" }]
+    expect rae.send(Server.stays.remove(4)) fails e and e.kind is :forbidden
+
+    sale.staff.send(Server.people.set_role(rae_id, :staff))
+    expect signed_in(each("admin", "rae")).send(reading) fails e
+      and e.message == "Staff can't see a buyer's lengths of stay."
+  })
+}
+
+test "nothing that staff or strangers call tells them that a stay was saved" {
+  set_time_limit(5m)
+  two_worlds.run(play, worlds => {
+    (sale, (clerk, _)) = (Sale("meg", [classic]), invited("sam", :staff))
+    (former_relative, id) = new_relative(sale.buyer, "rae")
+    sale.buyer.send(Server.relatives.stop_sharing(id))
+    _ = worlds.secretly(
+      owner: sale.buyer,
+      outsiders: [copy sale.staff, clerk, former_relative, anonymous()],
+      () => sale.buyer.post_call(Server.stays.save(4, "My hip")),
+    )
+
+    sale.send(gradual)
+  })
+}
