@@ -40,7 +40,7 @@ pub fn permit(db: State, user: User, buyer_id: Str, action: Action) -> Standing 
   // Nobody but the buyer and the staff can do anything without the buyer's permission, and even
   // then they can only look.
   claim if succeeds and user.id != buyer_id and user.role < Role.staff.rank() {
-    action is :look and db.relatives.has((buyer_id, user.id))
+    (action is :look | :read_stays) and db.relatives.has((buyer_id, user.id))
   }
 
   claim if action is :accept {

@@ -6,6 +6,7 @@ import ./main { play }
 import ./people { invited }
 import ./relatives { new_relative }
 import ./village { classic, gradual, low_entry, Sale }
+import ./buyers
 
 with scenarios
 
@@ -59,10 +60,13 @@ test "nothing that staff or strangers call tells them that a stay was saved" {
     sale.buyer.send(Server.relatives.stop_sharing(id))
     _ = worlds.secretly(
       owner: sale.buyer,
-      outsiders: [copy sale.staff, clerk, former_relative, anonymous()],
+      outsiders: [copy sale.staff, copy clerk, former_relative, anonymous()],
       () => sale.buyer.post_call(Server.stays.save(4, "My hip")),
     )
 
     sale.send(gradual)
+    for staff in [copy sale.staff, copy clerk] {
+      staff.send(Server.people.withdraw(staff.send(Server.buyers.add("Al", "al@example.com"))))
+    }
   })
 }

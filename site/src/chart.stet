@@ -34,24 +34,26 @@ fn points_of(measure: Measure, terms: Terms, scale: Scale) -> Text {
   points.join(" ")
 }
 
-// It's wide enough for the chosen year and for every change. A click chooses another year.
+// It's wide enough for the chosen year and for every change. A click chooses another year, as
+// the slider does for a keyboard.
 pub view Chart(measure: Measure, quotes: [Quote], stretches: [Stretch], edit year: Year) {
   live last_change = stretches.last()?.first else 1
   live scale = scale_for(measure, quotes, chart_scale.span_for(max(@year, @last_change)))
 
   <figure class="card chart chart-{measure.name}">
     <figcaption><h3>{measure.title}</h3><p class="muted">{measure.hint}</p></figcaption>
-    <div
-      class="plot"
-      role="img"
-      aria-label="{measure.title} under each offer, for years 1 to {@scale.last}"
-      on.click={@year = @scale.year_at(event.x / event.width)}
-    >
-      if quotes.size > 1 { <Bands stretches={stretches} scale={@scale}/> }
-      <Axes scale={@scale}/>
-      <div class="cursor" style.left="{@scale.x(@year)}%"></div>
-      <Lines measure={measure} quotes={quotes} scale={@scale} year={@year}/>
-      <Changes stretches={stretches} scale={@scale}/>
+    <div role="img" aria-label="{measure.title} under each offer, for years 1 to {@scale.last}">
+      <div
+        class="plot"
+        role="presentation"
+        on.click={@year = @scale.year_at(event.x / event.width)}
+      >
+        if quotes.size > 1 { <Bands stretches={stretches} scale={@scale}/> }
+        <Axes scale={@scale}/>
+        <div class="cursor" style.left="{@scale.x(@year)}%"></div>
+        <Lines measure={measure} quotes={quotes} scale={@scale} year={@year}/>
+        <Changes stretches={stretches} scale={@scale}/>
+      </div>
     </div>
     <p class="axis-name muted">"Year of leaving"</p>
   </figure>
