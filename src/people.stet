@@ -13,7 +13,7 @@ import ./account { UserName }
 import ./account_mail
 import ./roles
 import ./roles { Role }
-import ./state { database, State }
+import ./state { database, RelativeKey, State }
 
 // If the role went to whoever joined first, a stranger could take over a new server. If no admin
 // can sign in, a new ADMIN_EMAIL adds another, who can then disable the old ones.
@@ -92,9 +92,23 @@ export mutation withdraw(staff: Staff, edit db: State, edit tx: Tx, id: Text) {
 
   db.names.remove(id)
   db.buyers.remove(id)
-  for key in db.offers.all().under(id).keys() { db.offers.remove((id, key.1)) }
-  for key in db.relatives.all_with_key(it => it.relative, id).keys() {
-    db.relatives.remove((key.0, id))
+  _ = db.offers.remove_range(:under(id))
+  remove_as_relative(edit db.relatives, id)
+}
+
+fn remove_as_relative(edit relatives: state.Relatives, id: Str) {
+  claim has_lost_only(relatives, old relatives, id)
+
+  for (buyer_id, _) in relatives.all_with_key(it => it.relative, id).keys() {
+    invariant has_lost_only(relatives, old relatives, id)
+
+    relatives.remove((buyer_id, id))
+  }
+}
+
+spec fn has_lost_only(after: state.Relatives, before: state.Relatives, id: Str) -> Bool {
+  every key: RelativeKey {
+    identical(after.row(key), before.row(key)) or (key.1 == id and after.row(key) is none)
   }
 }
 

@@ -47,6 +47,8 @@ pub RelativeIndexes is store.Indexes<RelativeKey, Relative> {
   fn add_keys(edit self, key: RelativeKey, _relative: Relative) { @relative.add(key.1) }
 }
 
+pub type Relatives = store.Table<RelativeKey, Relative, store.InMemory, RelativeIndexes>
+
 pub type Note = Text where it.char_count() <= 200, "Keep the note to 200 characters."
 
 pub data Stay { year: Year, note: Note }
@@ -58,8 +60,7 @@ pub type State {
   pub offers: store.Table<OfferKey, Offer, store.InMemory, OfferIndexes> = store.Table(),
   // By the buyer's id, so nobody can have two.
   pub contracts: store.Table<Text, Contract> = store.Table(),
-  pub relatives: store.Table<RelativeKey, Relative, store.InMemory, RelativeIndexes> =
-    store.Table(),
+  pub relatives: Relatives = store.Table(),
   // By the buyer's id. Any code can read a key, so the years are only inside the private row.
   pub stays: store.Table<Text, Private<List<Stay>>> = store.Table(),
 }
