@@ -2,6 +2,7 @@
 import calls { Seen }
 import server/backend { Tx, User }
 import ./access
+import ./notices
 import ./offers
 import ./offers { Offer }
 import ./state { Contract, State }
@@ -28,4 +29,5 @@ export mutation accept(user: User, edit db: State, edit tx: Tx, seen: Seen<Offer
   seen.check_unchanged(offers.shown(buyer_id, id, saved), message: revised)
   contract = Contract { offer_id: id, letter, details: saved.details, accepted_at: tx.now }
   db.contracts.insert(buyer_id, contract)
+  notices.offer_accepted(db, edit tx, buyer_id, saved.details)
 }

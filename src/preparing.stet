@@ -5,6 +5,7 @@ import server/backend { Now, Tx, User }
 import ../share/comparison { Letter }
 import ../share/offer_details { Details }
 import ./access
+import ./notices
 import ./offers
 import ./offers { Offer }
 import ./state { State }
@@ -60,6 +61,7 @@ export mutation send(user: User, edit db: State, edit tx: Tx, seen: Seen<Offer>)
     it => db.offers.count_by(index => index.letter, (buyer_id, Int(it))) == 0
   ) else fail calls.invalid("A buyer can have six offers at a time. Withdraw one first.")
   db.offers.put((buyer_id, id), state.Offer { ..saved, letter, changed_at: tx.now })
+  notices.offer_sent(db, edit tx, buyer_id, saved.details)
 }
 
 export mutation withdraw(user: User, edit db: State, edit tx: Tx, seen: Seen<Offer>) {

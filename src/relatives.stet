@@ -6,6 +6,7 @@ import server/password_reset
 import ./access
 import ./account { UserName }
 import ./account_mail
+import ./notices
 import ./people
 import ./state { database, State }
 
@@ -49,6 +50,7 @@ Invitation is backend.Change {
     since = db.relatives.get(key)?.since else tx.now
     db.relatives.put(key, state.Relative { name: @name, email: member.name, since })
     if not db.names.has(member.id) { db.names.insert(member.id, @name) }
+    notices.relative_invited(edit tx, account.name_of(db, user.id), member.name)
   }
 }
 

@@ -1,0 +1,43 @@
+import server/scenarios { Checkpoint, checkpoint, wait }
+import ./accepting
+import ./main { play }
+import ./relatives
+import ./village { classic, gradual, Sale }
+
+with scenarios
+
+fn mail_to(name: Str, since: Checkpoint) -> List<Text> {
+  wait(30s)
+  since.outgoing_calls("MAIL {name}@example.com").map(sent => copy sent.body)
+}
+
+test "a buyer hears of an offer when it's sent, and is mailed the terms that they accept" {
+  play(() => {
+    (sale, since) = (Sale("meg", []), checkpoint())
+    _ = sale.draft(gradual)
+    expect mail_to("meg", since).is_empty()
+
+    sale.send(classic)
+    expect mail_to("meg", since)[0].lines() == [
+      "The sales team has sent you an offer for Villa 12, called Classic.",
+      "",
+      "https://app.example/offers/{sale.buyer_id}",
+    ]
+
+    sale.buyer.send(Server.accepting.accept(sale.offer(0)))
+    expect mail_to("meg", since)[1].lines()[2..6] == [
+      "Entry price: $600,000",
+      "Monthly charge: $600",
+      "Departure fee: 5% of the price a year",
+      "Fee capped at: 30%, or $180,000",
+    ]
+  })
+}
+
+test "a relative is told who has invited them" {
+  play(() => {
+    (sale, since) = (Sale("meg", []), checkpoint())
+    sale.buyer.send(Server.relatives.invite("Rae", "rae@example.com"))
+    expect mail_to("rae", since).count(text => text.starts_with("meg has invited you")) == 1
+  })
+}
