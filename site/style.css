@@ -21,6 +21,19 @@ h3 { font-size: 1.25rem }
 .me { display: flex; align-items: center; gap: 0.5rem; color: inherit; text-decoration: none }
 
 /* Signing in */
+.welcome {
+  display: grid;
+  grid-template-columns: repeat(auto-fit, minmax(min(22rem, 100%), 1fr));
+  gap: 2.5rem;
+  align-content: center;
+  align-items: center;
+  max-width: 64rem;
+  min-height: 100dvh;
+  margin-inline: auto;
+  padding: 2rem 1.25rem;
+}
+.welcome h1 { font-size: clamp(2.25rem, 5vw, 3.25rem) }
+.lead { color: var(--muted-foreground); font-size: 1.35rem }
 .sign-in { width: 100%; max-width: 24rem; margin-inline: auto }
 .signed-out { visibility: hidden }
 .sign-in-again { width: 26rem; border: 0; background: none; box-shadow: none }

@@ -43,6 +43,9 @@ view ComparisonScreen(buyer_id: Text) at "/offers/{buyer_id}" in Shell {
     <div class="explorer">
       <YearPicker year={edit @year} lead={if @is_buyer { "If I leave" } else { "If they leave" }}/>
       <Outcomes quotes={@quotes} year={@year}/>
+      <small class="muted">
+        "These figures are for leaving at the end of the year. They make no allowance for inflation, interest or a change in the home's value."
+      </small>
       <OverTheYears quotes={@quotes} year={edit @year}/>
       if @folder.standing is not :staff {
         <SavedStays buyer_id={buyer_id} quotes={@quotes} is_buyer={@is_buyer} year={edit @year}/>
