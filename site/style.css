@@ -11,7 +11,7 @@
 }
 
 /* Gaps do the spacing everywhere. */
-:where(.card, .explorer, .offer-heading) :where(h2, h3, p, dl) { margin-block: 0 }
+:where(.card, .explorer, .offer-heading) :where(h2, h3, p, dl, ul), .offer-heading { margin-block: 0 }
 
 h1 { font-size: clamp(1.75rem, 4vw, 2.25rem) }
 h2 { font-family: var(--font-heading); font-size: 1.55rem }
@@ -75,6 +75,7 @@ fieldset[name=code] { display: contents }
 .terms dd { margin: 0; text-align: end; font-variant-numeric: tabular-nums }
 .inclusions { white-space: pre-line; overflow-wrap: anywhere; font-size: 0.95rem }
 
+.offer-form { max-width: none }
 .field-pairs { display: grid; gap: 1.25rem; align-content: start }
 .whole-row { grid-column: 1 / -1 }
 @media (min-width: 40rem) { .field-pairs { grid-template-columns: 1fr 1fr } }
@@ -86,9 +87,6 @@ fieldset[name=code] { display: contents }
 .explorer { display: grid; grid-template-columns: minmax(0, 1fr); gap: 1.5rem }
 
 .year-picker {
-  position: sticky;
-  top: 0.5rem;
-  z-index: 3;
   display: flex;
   flex-wrap: wrap;
   align-items: center;
@@ -97,6 +95,11 @@ fieldset[name=code] { display: contents }
   border: 1px solid color-mix(in srgb, var(--primary) 30%, transparent);
   border-radius: var(--radius);
   background: var(--selected);
+}
+/* It stays under the top bar as the page scrolls, unless that would fill a short window. */
+@media screen and (min-height: 36rem) {
+  .year-picker { position: sticky; top: 3.75rem; z-index: 3; box-shadow: 0 -0.75rem 0 0.1rem var(--background) }
+  :root:has(.year-picker) { scroll-padding-top: 12rem }
 }
 .year-picker h2 { min-width: 11em; font-size: clamp(1.35rem, 3vw, 1.75rem); font-weight: 400 }
 .year-picker strong { color: var(--primary-text) }
@@ -107,14 +110,18 @@ fieldset[name=code] { display: contents }
 .outcomes { display: grid; grid-template-columns: repeat(auto-fit, minmax(min(19rem, 100%), 1fr)); gap: 1.25rem }
 .outcome { display: grid; gap: 0.5rem; align-content: start; break-inside: avoid }
 .outcome .letter { font-size: 1rem }
-.outcome.cheapest { outline: 2px solid var(--offer); outline-offset: -1px }
+@media (min-width: 48rem) {
+  .outcome:only-child { grid-template-columns: 1fr 1fr; column-gap: 4rem }
+  .outcome:only-child .terms { grid-area: 1 / 2 / 3 }
+}
+.outcome.cheapest:not(:only-child) { outline: 2px solid var(--offer); outline-offset: -1px }
 .money-back { color: var(--muted-foreground) }
 .money-back strong { color: var(--foreground); font-size: 2rem; font-variant-numeric: tabular-nums; letter-spacing: -0.02em }
 .verdict { display: flex; align-items: center; gap: 0.4em; color: var(--muted-foreground) }
 .cheapest .verdict { color: var(--offer); font-weight: 700 }
 
 .stretches { display: flex; flex-wrap: wrap; gap: 0.75rem }
-.stretch { display: grid; flex: 1 1 12rem; gap: 0.35rem; justify-content: start; align-content: start; padding: 0.75rem 1rem; border: 1px solid var(--border); border-radius: var(--radius); text-align: start }
+.stretch { display: grid; flex: 1 1 14rem; gap: 0.35rem; justify-content: start; align-content: start; padding: 0.75rem 1rem; border: 1px solid var(--border); border-radius: var(--radius); text-align: start }
 .stretch > span { display: flex; align-items: center; gap: 0.5rem }
 .stretch[aria-pressed=true] { border-color: var(--ring); background: var(--selected) }
 .charts { display: grid; grid-template-columns: repeat(auto-fit, minmax(min(26rem, 100%), 1fr)); gap: 1.25rem }
@@ -131,7 +138,9 @@ fieldset[name=code] { display: contents }
 .assurances li { display: flex; gap: 0.6rem; margin: 0 }
 .assurances svg { flex: none; margin-top: 0.2em; color: var(--primary-text) }
 
-.stays li > div { overflow-wrap: anywhere }
+.list li > div, .list li > div > * { white-space: normal; overflow-wrap: anywhere }
+.stays li > button:first-child { min-width: 5.5rem }
 .save-stay { display: flex; flex-flow: row wrap; align-items: end; gap: 0.75rem; max-width: none }
+.save-stay > button { align-self: end }
 .save-stay > div { flex: 1 1 16rem }
 @media print { .save-stay, .year-controls { display: none } }

@@ -112,8 +112,9 @@ test "an acceptance can be sent again after a crash or a failed disk" {
 
 // ## Through the page
 
-fn begin_accepting(tab: BrowserTab, title: Str) {
-  tab.click("Accept {title}…")
+fn begin_accepting(tab: BrowserTab, letter: Str) {
+  tab.click("Accept offer {letter}…")
+  tab.click("Accept this offer")  // This does nothing until the box is ticked.
   tab.click("I understand that this can't be undone")
 }
 
@@ -122,10 +123,11 @@ test "a buyer accepts, even if the reply is lost, and both sides see the contrac
     sale = Sale("meg", [classic, gradual])
     (_, _) = (Sale("ned", [classic]), Sale("oz", []))
     tab = sale.buyer.open_tab("/")
-    begin_accepting(tab, "Gradual")
+    begin_accepting(tab, "B")
     tab.set_network(each(:ok, :lost_reply(1)))
     tab.click("Accept this offer")
     expect becomes_true(45s, () => tab.is_visible("Accepted by meg"))
+    expect tab.is_focused(css("#contract"))
     agreed: List<Text> = [
       "$650,000",
       "$700",
@@ -135,7 +137,7 @@ test "a buyer accepts, even if the reply is lost, and both sides see the contrac
     ]
     expect tab.texts(css(".contract dd")) == agreed
     expect tab.texts(css(".money-back strong")) == ["$533,000"]
-    expect not tab.is_visible("Accept Classic…")
+    expect not tab.is_visible("Accept offer A…")
 
     office = sale.staff.open_tab("/")
     expect office.texts(css("tbody .badge")) == ["Accepted", "Deciding", "Needs offers"]
@@ -148,7 +150,7 @@ test "a revision that arrives while the buyer is confirming stops them" with tes
   play(() => {
     sale = Sale("meg", [classic])
     tab = sale.buyer.open_tab("/")
-    begin_accepting(tab, "Classic")
+    begin_accepting(tab, "A")
     sale.revise(sale.offer(0), dearer)
     expect becomes_true(15s, () => tab.has_text(css("dialog"), "60%, or $360,000"))
     tab.click("Accept this offer")

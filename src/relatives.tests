@@ -102,7 +102,7 @@ test "the offers leave a relative's open page when the buyer stops sharing" with
     theirs = new_relative(sale.buyer, "rae").0.open_tab("/")
     expect theirs.texts(css("h1")) == ["meg's offers"]
     expect theirs.texts(css(".money-back strong")) == ["$420,000", "$533,000"]
-    expect not theirs.is_visible("Accept Classic…")
+    expect not theirs.is_visible("Accept offer A…")
 
     sale.buyer.open_tab("/family").click("Stop sharing with rae")
     expect becomes_true(15s, () => theirs.is_visible("These offers aren't being shared with you."))

@@ -11,10 +11,17 @@ pub view AcceptButton(offer: Offer) {
   live decision = calls.deciding_on(offer)
   var is_asking = false
 
-  <button on.click={@is_asking = true}>"Accept {offer.details.title}…"</button>
+  if offer.letter is some(letter) {
+    <button on.click={@is_asking = true}>"Accept offer {letter.capital()}…"</button>
+  }
   if @is_asking {
     <dialog.AlertDialog aria-label="Accept this offer?" on.close={@is_asking = false}>
-      <form on.submit={await Server.accepting.accept(@decision.seen)}>
+      <form
+        on.submit={
+          await Server.accepting.accept(@decision.seen)
+          Window.focus("contract")
+        }
+      >
         <h2>"Accept this offer?"</h2>
         <div class="card offer">
           <OfferHeading letter={offer.letter} details={offer.details}/>
@@ -35,7 +42,7 @@ pub view AcceptButton(offer: Offer) {
 }
 
 pub view ContractCard(contract: Contract, buyer_name: Str) {
-  <div class="card contract">
+  <div class="card contract" id="contract" tabindex="-1">
     <div class="stack">
       <Icon name={icons.badge_check} class="seal"/>
       <h2>"Accepted by {buyer_name}"</h2>

@@ -18,7 +18,7 @@ circle { fill: var(--offer); stroke: var(--card); stroke-width: 2 }
 
 line { stroke: var(--muted-foreground); stroke-width: 1.5; stroke-dasharray: 5 4 }
 .change {
-  bottom: 0.25rem;
+  --inset: 0.25rem;
   z-index: 1;
   display: flex;
   align-items: center;
@@ -32,5 +32,9 @@ line { stroke: var(--muted-foreground); stroke-width: 1.5; stroke-dasharray: 5 4
   font-weight: 600;
   white-space: nowrap;
 }
-.change.tier-1 { bottom: 2rem }
-.change.tier-2 { bottom: 3.75rem }
+.change.tier-1 { --inset: 2rem }
+.change.tier-2 { --inset: 3.75rem }
+
+/* The labels go on the side that the lines leave emptier. */
+.chart-total_cost .change { top: var(--inset) }
+.chart-money_back .change { bottom: var(--inset) }

@@ -25,6 +25,7 @@ view NewOfferScreen(buyer_id: Text, like: Text = "") at "/buyers/{buyer_id}/new"
     <p>"It stays a draft until you send it."</p>
   </hgroup>
   <form
+    class="offer-form"
     edits={edit @draft}
     key={like}
     on.submit={
@@ -62,6 +63,7 @@ view RevisionForm(offer: Offer) {
     </p>
   }
   <form
+    class="offer-form"
     edits={edit @draft}
     key={offer.id}
     on.submit={

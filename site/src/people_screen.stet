@@ -1,4 +1,5 @@
 // The staff's list of accounts. For anyone else the query is refused, and they get the error page.
+import widgets/dialog
 import ../../src/account
 import ../../src/people { Person }
 import ../../src/roles { Role }
@@ -69,7 +70,17 @@ view PersonRow(person: Person, is_admin: Bool) {
       if person.is_invited {
         <button
           aria-label="Delete {person.email}"
-          on.click={await Server.people.withdraw(person.id)}
+          on.click={
+            detail = "Any offers that were prepared for them will be deleted too."
+            if await dialog.confirm(
+              "Delete this invitation?",
+              detail: detail,
+              accept: "Delete it",
+              is_destructive: true,
+            ) {
+              await Server.people.withdraw(person.id)
+            }
+          }
         >
           "Delete"
         </button>

@@ -14,10 +14,11 @@ Row is fields.Fields
 const rows = List.filled_by(last_year, i => Row { year: i + 1 })
 
 pub view YearTable(measure: Measure, quotes: [Quote], year: Year) {
-  live columns = [data_table.column("year", "Year", sortable: false)] + quotes.map(quote => {
-    label: Text = "{quote.letter.capital()}: {quote.title}"
-    data_table.column(quote.letter.name, label, numeric: true, has_data: false)
-  })
+  live columns = [data_table.column("year", "Year", sortable: false, width: 72)]
+    + quotes.map(quote => {
+      label: Text = "{quote.letter.capital()}: {quote.title}"
+      data_table.column(quote.letter.name, label, numeric: true, has_data: false)
+    })
 
   live table = data_table.table(rows, row => "{row.year}", @columns, is_paged: false)
 
