@@ -20,6 +20,9 @@ pub data Details {
 }
 
 pub fn Details.has_expired(self, now: Moment) -> Bool {
+  // An offer is open until its closing time, and for good if it has none.
+  claim result != (if @closes_at is some(deadline) { now < deadline } else { true })
+
   @closes_at is some(closing) and closing <= now
 }
 

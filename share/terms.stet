@@ -65,6 +65,10 @@ pub fn Terms.total_cost(self, year: Year) -> Money {
 
 // The year in which the fee reaches its cap, or none if there's no fee.
 pub fn Terms.year_of_cap(self) -> Int? {
+  claim if result is some(year) {
+    @fee_per_year.units * (year - 1) < @fee_cap.units <= @fee_per_year.units * year
+  }
+
   if @fee_per_year == 0 or @fee_cap == 0 { return none }
   @fee_cap.units.ceil_div(@fee_per_year.units)
 }

@@ -4,6 +4,7 @@ import ../share/comparison { Letter }
 import ../share/offer_details { Details }
 import ./access
 import ./account
+import ./roles
 import ./state { State }
 
 pub type Standing = access.Standing
@@ -35,6 +36,11 @@ pub fn shown(buyer_id: Str, id: Str, saved: state.Offer) -> Offer {
 }
 
 export query folder(user: User, db: State, now: Now, buyer_id: Text) -> Folder {
+  // Only the buyer, the staff and the relatives who are allowed right now get an answer.
+  claim if succeeds {
+    user.id == buyer_id or roles.is_staff(user.role) or db.relatives.has((buyer_id, user.id))
+  }
+
   standing = access.permit(db, user, buyer_id, :look)
   var found = Folder { buyer_name: account.name_of(db, buyer_id), standing }
   if access.contract(db, user, buyer_id)

@@ -15,7 +15,12 @@ pub fn with_rank(rank: Int) -> Role {
   Role.all.filter(role => role.rank() <= rank).max_by(role => role.rank()) else :member
 }
 
-pub fn is_staff(rank: Int) -> Bool { rank >= Role.staff.rank() }
+pub fn is_staff(rank: Int) -> Bool {
+  // The rules and the code both call this, so only this claim would notice a mistake in it.
+  claim result == (rank > Role.member.rank())
+
+  rank >= Role.staff.rank()
+}
 
 pub fn check_at_least(rank: Int, least: Role) {
   if rank < least.rank() { fail calls.forbidden("You aren't allowed to do that.") }
