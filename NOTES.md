@@ -54,3 +54,8 @@ Staff add buyers, and can disable the account of a buyer or a relative. Admins a
 - A buyer can allow at most eight relatives at a time.
 - Deleting an invitation that was never taken up also deletes that person's offers, and their place as anyone's relative.
 - Inviting someone again replaces their link to choose a password. A buyer can't replace a link if that person is also a buyer or another buyer's relative, but staff can.
+- An entry price is from $1 to $100,000,000, and a monthly charge is at most $100,000.
+- A buyer is mailed when an offer is sent, and is mailed the terms that they accept. A revision or a withdrawal shows on their page, and sends no mail.
+- A withdrawn offer goes back to the staff's drafts.
+- All staff work with all buyers. Their list of people includes relatives, but doesn't say whose they are.
+- Disabling a buyer's account doesn't stop their relatives from looking.
