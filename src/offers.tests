@@ -68,6 +68,7 @@ test "the charts draw each offer, and mark the years in which the cheapest chang
     tab = Sale("meg", [classic, gradual, low_entry]).buyer.open_tab("/")
     expect tab.texts(css(".stretch small"))
       == ["Cheapest in years 1 to 6", "Cheapest in years 7 to 17", "Cheapest in years 18 to 40"]
+    expect tab.is_visible("The cheapest offer changes twice. Dashed lines mark the years.")
     expect tab.texts(css(".stretch strong")) == ["Gradual", "Low entry", "Classic"]
     expect tab.texts(css(".change-year")) == ["Year 7", "Year 18", "Year 7", "Year 18"]
     expect tab.texts(css(".change .letter")) == ["C", "A", "C", "A"]
@@ -84,6 +85,7 @@ test "the charts draw each offer, and mark the years in which the cheapest chang
       and costs.contains(" 26.32,55.36 ")
       and costs.ends_with(" 100.00,35.20")
     expect attribute(tab, ".chart-total_cost circle.offer-a", "cy") == "55.36%"
+    expect attribute(tab, ".chart-total_cost circle.offer-a", "cx") == "26.32%"
 
     // Low entry returns $414,000 in year 1, and $342,000 from year 3.
     expect tab.texts(css(".chart-money_back .dollar-tick")).last() == "$800K"

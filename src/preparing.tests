@@ -56,6 +56,7 @@ test "an offer expires at its closing time, and staff can extend it" {
     (sent, unsent) = (sale.offer(0), sale.draft(sale.offer(0).value.details))
     wait(1h)
     folder = sale.folder(sale.buyer)
+    expect sale.staff.send(Server.buyers.list())[0].progress is :needs_offers
     expect folder.open.is_empty() and labels(folder.expired) == ["A Classic"]
     expect sale.staff.send(Server.preparing.send(unsent)) fails e
       and e.message.contains("closing time has passed")
