@@ -22,6 +22,15 @@ pub fn cheapest(quotes: [Quote], year: Year) -> List<Quote> {
       or any other in quotes { other.terms.total_cost(year) < quote.terms.total_cost(year) }
   }
 
+  // There's always a cheapest, unless there's nothing to compare.
+  claim result.is_empty() == quotes.is_empty()
+
+  spec lowest = quotes.min_by(quote => quote.terms.total_cost(year).units)
+  prove if lowest is some(best) {
+    quotes.has(best)
+      and quotes.all(other => best.terms.total_cost(year) <= other.terms.total_cost(year))
+  }
+
   quotes.filter(quote => {
     quotes.all(other => quote.terms.total_cost(year) <= other.terms.total_cost(year))
   })
@@ -32,6 +41,28 @@ pub data Stretch { key first: Year, last: Year, cheapest: List<Quote> }
 
 // Divides all the years into stretches. The cheapest changes at the start of each but the first.
 pub fn stretches(quotes: [Quote]) -> List<Stretch> {
+  // Each year is in just one stretch, and they're in order.
+  claim result.size > 0 and result[0].first == 1 and result[result.size - 1].last == last_year
+  claim every stretch in result { stretch.first <= stretch.last }
+  claim every i in 1..result.size { result[i].first == result[i - 1].last + 1 }
+
+  // No change is missed, and none is made up.
+  claim every stretch in result { holds_throughout(stretch, quotes) }
+  claim every i in 1..result.size { result[i].cheapest != result[i - 1].cheapest }
+
+  // Nobody is steered to an offer in a year when another would cost them less.
+  claim every stretch in result {
+    every year: Year {
+      if stretch.first <= year <= stretch.last {
+        every winner in stretch.cheapest {
+          every other in quotes {
+            winner.terms.total_cost(year) <= other.terms.total_cost(year)
+          }
+        }
+      }
+    }
+  }
+
   var found = List<Stretch>()
   var current = Stretch { first: 1, last: 1, cheapest: cheapest(quotes, 1) }
   for year in 2..=last_year {
@@ -45,4 +76,10 @@ pub fn stretches(quotes: [Quote]) -> List<Stretch> {
 
   found.push(current)
   found
+}
+
+spec fn holds_throughout(stretch: Stretch, quotes: [Quote]) -> Bool {
+  every year: Year {
+    if stretch.first <= year <= stretch.last { stretch.cheapest == cheapest(quotes, year) }
+  }
 }

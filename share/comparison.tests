@@ -1,4 +1,4 @@
-import ./terms { classic, gradual, low_entry }
+import ./terms { classic, EntryPrice, gradual, low_entry, MonthlyCharge, Percent }
 
 fn quotes_of(all_terms: [Terms]) -> List<Quote> {
   List.filled_by(min(all_terms.size, Letter.all.size), i => {
@@ -39,4 +39,88 @@ test "each year is in one stretch, and each new stretch is a change" (all_terms:
   }
 
   for i in 1..found.size { expect found[i - 1].cheapest != found[i].cheapest }
+}
+
+// ## Against a plain ledger
+
+// Generated terms may or may not cross or tie. These round figures often do, and the test counts
+// how often.
+fn round_terms() -> List<Terms> {
+  var found = List<Terms>()
+  for entry_price in [EntryPrice(120_000), 240_000] {
+    for monthly_charge in [MonthlyCharge(0), 100, 300] {
+      for (fee_per_year, fee_cap) in round_fees {
+        found.push(Terms { entry_price, monthly_charge, fee_per_year, fee_cap })
+      }
+    }
+  }
+
+  found
+}
+
+const round_fees: List<(Percent, Percent)> = [(0, 0), (1, 30), (2, 15), (10, 10), (5, 40)]
+
+// What a stay has cost by the end of each year, in cents. It adds up one year at a time, and uses
+// none of the app's sums.
+fn ledger(terms: Terms) -> List<Int> {
+  one_percent = terms.entry_price.units / 100
+  var costs = List<Int>(), fee = 0, charges = 0
+  for _ in 0..40 {
+    fee += one_percent * terms.fee_per_year.units / 100
+    fee = min(fee, one_percent * terms.fee_cap.units / 100)
+    for _ in 0..12 { charges += terms.monthly_charge.units }
+    costs.push(fee + charges)
+  }
+
+  costs
+}
+
+// What `summary` should give, by the ledgers.
+fn summary_by_ledger(all_terms: [Terms]) -> List<Text> {
+  ledgers = all_terms.map(ledger)
+  winners = List.filled_by(40, at => {
+    var letters = ""
+    for i, costs in ledgers {
+      if costs[at] == ledgers.map(it => it[at]).min() { letters.add("ABCDEF"[i..i + 1]) }
+    }
+
+    letters
+  })
+
+  var runs = List<Text>(), first = 1
+  for year in 1..=40 {
+    if year == 40 or winners[year] != winners[year - 1] {
+      runs.push("{first}-{year} {winners[year - 1]}")
+      first = year + 1
+    }
+  }
+
+  runs
+}
+
+test "every pair of round offers changes places in the years that a ledger says" {
+  var crossings = 0, passing_ties = 0, double_crossings = 0, last_year_changes = 0
+  for one in round_terms() {
+    for other in round_terms() {
+      found = summary([one, other])
+      expect found == summary_by_ledger([one, other])
+
+      winners = found.map(run => Text(run.cut(' ').1 else ""))
+      outright = winners.filter(letters => letters != "AB")
+      if outright.has("A") and outright.has("B") { crossings += 1 }
+      if winners == ["A", "AB", "B"] { passing_ties += 1 }
+      if outright == ["A", "B", "A"] { double_crossings += 1 }
+      if found.any(run => run.starts_with("40-40")) { last_year_changes += 1 }
+    }
+  }
+
+  // Otherwise this test could pass without ever seeing the cheapest change.
+  expect crossings == 284 and passing_ties == 82
+  expect double_crossings == 12 and last_year_changes == 12
+}
+
+test "up to six round offers agree with their ledgers too" (picks: List<u8>) {
+  choices = round_terms()
+  all_terms = picks[..min(picks.size, 6)].map(pick => choices[Int(pick) % choices.size])
+  expect summary(all_terms) == summary_by_ledger(all_terms)
 }

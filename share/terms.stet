@@ -32,7 +32,11 @@ fn Terms.share_of_price(self, basis_points: Int) -> Money {
 }
 
 // The cap in dollars.
-pub fn Terms.highest_fee(self) -> Money { @share_of_price(@fee_cap.units) }
+pub fn Terms.highest_fee(self) -> Money {
+  claim result.units == @entry_price.units * @fee_cap.units / 10_000
+
+  @share_of_price(@fee_cap.units)
+}
 
 pub fn Terms.departure_fee(self, year: Year) -> Money {
   claim result.units
@@ -47,6 +51,8 @@ pub fn Terms.departure_fee(self, year: Year) -> Money {
 }
 
 pub fn Terms.money_back(self, year: Year) -> Money {
+  claim result.units == @entry_price.units - @departure_fee(year).units
+
   // Leaving never puts anyone in debt, and never returns more than they paid.
   claim 0 <= result <= @entry_price
 
