@@ -70,8 +70,29 @@ pub fn shared_with(db: State, user: User) -> List<Text> {
 
 // A buyer's offers with their ids, oldest first. Only staff get the drafts.
 pub fn offers(db: State, user: User, buyer_id: Str) -> List<(Text, Offer)> {
+  claim if succeeds {
+    every (id, saved) in result { identical(db.offers.row((buyer_id, id)), some(saved)) }
+  }
+
+  claim if succeeds {
+    every id: Text {
+      if db.offers.row((buyer_id, id)) is some(saved) and saved.letter is not none {
+        result.has((id, saved))
+      }
+    }
+  }
+
   standing = permit(db, user, buyer_id, :look)
-  all_offers = db.offers.all().under(buyer_id).map(row => (row.key().1, row.value()))
+  rows = db.offers.all().under(buyer_id).to_list()
+  prove every id: Text {
+    if db.offers.row((buyer_id, id)) is some(saved) { rows.has(((buyer_id, id), saved)) }
+  }
+
+  all_offers = rows.map(((key, saved)) => (copy key.1, copy saved))
+  prove every id: Text {
+    if db.offers.row((buyer_id, id)) is some(saved) { all_offers.has((id, saved)) }
+  }
+
   all_offers.filter(((_, saved)) => standing is :staff or saved.letter is not none)
 }
 

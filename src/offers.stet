@@ -36,9 +36,42 @@ pub fn shown(buyer_id: Str, id: Str, saved: state.Offer) -> Offer {
 }
 
 export query folder(user: User, db: State, now: Now, buyer_id: Text) -> Folder {
-  // Only the buyer, the staff and the relatives who are allowed right now get an answer.
+  // The buyer, the staff and the relatives who are allowed right now get an answer, and nobody
+  // else does.
+  claim succeeds
+    == (db.buyers.has(buyer_id)
+      and (user.id == buyer_id
+        or roles.is_staff(user.role)
+        or db.relatives.has((buyer_id, user.id))))
+
+  claim if succeeds { shows_the_saved_contract(result, db, buyer_id) }
+
+  // Each offer that's shown is one of this buyer's, as it was saved. An open one has been sent and
+  // hasn't expired.
   claim if succeeds {
-    user.id == buyer_id or roles.is_staff(user.role) or db.relatives.has((buyer_id, user.id))
+    every offer in result.open { is_saved(offer, db, buyer_id) and is_open(offer, now) }
+  }
+
+  claim if succeeds {
+    every offer in result.expired { is_saved(offer, db, buyer_id) and is_expired(offer, now) }
+  }
+
+  claim if succeeds {
+    every offer in result.drafts { is_saved(offer, db, buyer_id) and offer.letter is none }
+  }
+
+  // Only staff get drafts, and never those that are meant for themselves.
+  claim if succeeds and not result.drafts.is_empty() {
+    roles.is_staff(user.role) and user.id != buyer_id
+  }
+
+  // Until the buyer accepts, no offer that they could accept is left out of the comparison.
+  claim if succeeds and not db.contracts.has(buyer_id) {
+    every id: Text {
+      if db.offers.row((buyer_id, id)) is some(saved) and is_open(shown(buyer_id, id, saved), now) {
+        result.open.has(shown(buyer_id, id, saved))
+      }
+    }
   }
 
   standing = access.permit(db, user, buyer_id, :look)
@@ -49,7 +82,14 @@ export query folder(user: User, db: State, now: Now, buyer_id: Text) -> Folder {
     return found
   }
 
-  for (id, saved) in access.offers(db, user, buyer_id) {
+  visible = access.offers(db, user, buyer_id)
+  for done, (id, saved) in visible {
+    invariant every (earlier_id, earlier) in visible[..done] {
+      if is_open(shown(buyer_id, earlier_id, earlier), now) {
+        found.open.has(shown(buyer_id, earlier_id, earlier))
+      }
+    }
+
     offer = shown(buyer_id, id, saved)
     if saved.letter is none {
       found.drafts.push(offer)
@@ -62,4 +102,32 @@ export query folder(user: User, db: State, now: Now, buyer_id: Text) -> Folder {
 
   found.open.sort_by(offer => Int(offer.letter else panic("an open offer has a letter")))
   found
+}
+
+// The contract that's shown is the saved one, whoever looks and whatever has become of the offers.
+pub spec fn shows_the_saved_contract(found: Folder, db: State, buyer_id: Str) -> Bool {
+  saved = db.contracts.row(buyer_id) else return found.contract is none
+  found.contract is some(contract)
+    and contract.details == saved.details
+    and contract.letter == saved.letter
+    and contract.accepted_at == saved.accepted_at
+    and found.open.is_empty()
+    and found.expired.is_empty()
+    and found.drafts.is_empty()
+}
+
+spec fn is_saved(offer: Offer, db: State, buyer_id: Str) -> Bool {
+  offer.buyer_id == buyer_id
+    and db.offers.row((buyer_id, offer.id)) is some(saved)
+    and offer.letter == saved.letter
+    and offer.details == saved.details
+    and offer.changed_at == saved.changed_at
+}
+
+spec fn is_open(offer: Offer, now: Moment) -> Bool {
+  offer.letter is not none and not offer.details.has_expired(now)
+}
+
+spec fn is_expired(offer: Offer, now: Moment) -> Bool {
+  offer.letter is not none and offer.details.has_expired(now)
 }

@@ -2,7 +2,8 @@
 // the address or stored on the device, and only reaches the server if they save it.
 import icons { Icon }
 import locale
-import ../../share/comparison { Quote }
+import ../../share/comparison { Letter, Quote }
+import ../../share/offer_details { Details }
 import ../../share/terms { Year }
 import ../../src/offers { Folder }
 import ./acceptance { AcceptButton, ContractCard }
@@ -62,8 +63,30 @@ fn heading_of(folder: Folder) -> Text {
 
 // The contract, or else the offers that can still be accepted.
 fn quotes_in(folder: Folder) -> List<Quote> {
+  claim if folder.contract is some(contract) {
+    result.size == 1 and is_quote_of(result[0], contract.letter, contract.details)
+  }
+
+  // No draft or expired offer is compared, and no open one is left out.
+  claim if folder.contract is none {
+    every quote in result {
+      any offer in folder.open { is_quote_of(quote, offer.letter, offer.details) }
+    }
+  }
+
+  claim if folder.contract is none {
+    every offer in folder.open {
+      offer.letter is none
+        or any quote in result { is_quote_of(quote, offer.letter, offer.details) }
+    }
+  }
+
   if folder.contract is some(contract) { return [contract.details.quote(contract.letter)] }
   folder.open.filter_map(offer => offer.letter.map(letter => offer.details.quote(letter)))
+}
+
+spec fn is_quote_of(quote: Quote, letter: Letter?, details: Details) -> Bool {
+  letter == quote.letter and quote.title == details.title and quote.terms == details.terms
 }
 
 view OfferTerms(folder: Folder) {
