@@ -62,9 +62,25 @@ pub fn require_buyer(db: State, user: User) {
   if not db.buyers.has(user.id) { fail calls.forbidden("Only a buyer can do that.") }
 }
 
+// The buyer allows this user right now, and they haven't joined the staff.
+pub spec fn is_allowed_relative(db: State, user: User, buyer_id: Str) -> Bool {
+  db.buyers.has(buyer_id)
+    and db.relatives.has((buyer_id, user.id))
+    and user.id != buyer_id
+    and user.role < Role.staff.rank()
+}
+
 // The ids of the buyers who let this user look.
 pub fn shared_with(db: State, user: User) -> List<Text> {
-  buyer_ids = db.relatives.all_with_key(it => it.relative, user.id).map(row => row.key().0)
+  claim every id in result { is_allowed_relative(db, user, id) }
+  claim every id: Text { if is_allowed_relative(db, user, id) { result.has(id) } }
+
+  keys = db.relatives.all_with_key(it => it.relative, user.id).keys()
+  prove every id: Text { if db.relatives.has((id, user.id)) { keys.has((id, user.id)) } }
+
+  buyer_ids = keys.map(key => copy key.0)
+  prove every id: Text { if db.relatives.has((id, user.id)) { buyer_ids.has(id) } }
+
   buyer_ids.filter(id => standing_of(db, user, id) == :relative)
 }
 

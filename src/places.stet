@@ -12,6 +12,18 @@ pub data Sharer { key id: Text, name: Text }
 pub data Places { name: Text, is_staff: Bool, buyer_id: Text?, shared: List<Sharer> }
 
 export query mine(user: User, db: State) -> Places {
+  // The menu has just the buyers who allow this user right now, each under their own name.
+  claim succeeds and every sharer in result.shared {
+    access.is_allowed_relative(db, user, sharer.id)
+      and sharer.name == (db.names.row(sharer.id) else "")
+  }
+
+  claim succeeds and every id: Text {
+    if access.is_allowed_relative(db, user, id) {
+      any sharer in result.shared { sharer.id == id }
+    }
+  }
+
   Places {
     name: account.name_of(db, user.id),
     is_staff: roles.is_staff(user.role),

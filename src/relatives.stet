@@ -61,6 +61,13 @@ fn is_expected_by_others(db: State, user: User, invitee_id: Str) -> Bool {
 }
 
 export mutation stop_sharing(user: User, edit db: State, relative_id: Text) {
+  // A buyer can always stop a relative, and that stops nobody else.
+  claim succeeds == db.buyers.has(user.id)
+  claim if succeeds { not db.relatives.has((user.id, relative_id)) }
+  claim every key: state.RelativeKey {
+    key == (user.id, relative_id) or identical(db.relatives.row(key), old db.relatives.row(key))
+  }
+
   access.require_buyer(db, user)
   db.relatives.remove((user.id, relative_id))
 }

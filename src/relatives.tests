@@ -127,3 +127,20 @@ test "a buyer invites another buyer, who keeps their own name and offers" with t
     expect other.buyer.send(Server.places.mine()).name == "ned"
   })
 }
+
+test "a relative's menu has just the buyers who allow them now" with test_tabs {
+  play(() => {
+    (meg, ned, _) = (Sale("meg", [classic]), Sale("ned", [gradual]), Sale("oz", [classic]))
+    (rae, rae_id) = new_relative(meg.buyer, "rae")
+    ned.buyer.send(Server.relatives.invite("Rae", "rae@example.com"))
+    tab = rae.open_tab("/account")
+    expect tab.texts(css("nav a")).sorted() == ["meg", "ned"]
+
+    meg.buyer.send(Server.relatives.stop_sharing(rae_id))
+    expect becomes_true(15s, () => tab.texts(css("nav a")) == ["ned"])
+
+    meg.staff.send(Server.people.set_role(rae_id, :staff))
+    expect signed_in("rae").open_tab("/account", browser: "office").texts(css("nav a"))
+      == ["Buyers", "People"]
+  })
+}
