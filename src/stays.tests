@@ -1,5 +1,5 @@
 import test_tabs { css }
-import server/scenarios { anonymous }
+import server/scenarios { Reply, TestClient, anonymous, becomes_true, wait }
 import server/two_worlds
 import ./account { signed_in }
 import ./main { play }
@@ -52,21 +52,56 @@ test "staff can't read a buyer's stays, even one who used to look as a relative"
   })
 }
 
-test "nothing that staff or strangers call tells them that a stay was saved" {
-  set_time_limit(5m)
+test "a relative's open page gets no more stays once they join the staff" with test_tabs {
+  play(() => {
+    sale = Sale("meg", [classic])
+    (rae, rae_id) = new_relative(sale.buyer, "rae")
+    tab = rae.open_tab("/")
+    sale.buyer.send(Server.stays.save(4, "My hip"))
+    expect becomes_true(15s, () => tab.is_visible("My hip"))
+    expect tab.received_text().contains("My hip")
+
+    sale.staff.send(Server.people.set_role(rae_id, each(:staff, :admin)))
+    sale.buyer.send(Server.stays.save(9, "My knee"))
+    wait(1m)
+    expect not tab.is_visible("My hip") and not tab.received_text().contains("My knee")
+  })
+}
+
+// ## In two worlds
+
+// Plays a scene with the buyer's secret call and without it, and fails if an outsider can tell
+// which. Meg has already saved the years in `saved`.
+fn check_is_secret(saved: [Year], secret: fn(TestClient) -> Reply) {
   two_worlds.run(play, worlds => {
     (sale, (clerk, _)) = (Sale("meg", [classic]), invited("sam", :staff))
     (former_relative, id) = new_relative(sale.buyer, "rae")
     sale.buyer.send(Server.relatives.stop_sharing(id))
+
+    // Meg still allows Kit, who is on the staff now.
+    sale.staff.send(Server.people.set_role(new_relative(sale.buyer, "kit").1, :staff))
+    all_staff = [copy sale.staff, clerk, signed_in("kit")]
+    for year in saved { sale.buyer.send(Server.stays.save(year, "My knee")) }
+
     _ = worlds.secretly(
       owner: sale.buyer,
-      outsiders: [copy sale.staff, copy clerk, former_relative, anonymous()],
-      () => sale.buyer.post_call(Server.stays.save(4, "My hip")),
+      outsiders: all_staff + [former_relative, anonymous()],
+      () => secret(sale.buyer),
     )
 
     sale.send(gradual)
-    for staff in [copy sale.staff, copy clerk] {
+    for staff in all_staff {
       staff.send(Server.people.withdraw(staff.send(Server.buyers.add("Al", "al@example.com"))))
     }
   })
+}
+
+test "nothing that staff or strangers call tells them that a stay was saved" {
+  set_time_limit(10m)
+  check_is_secret([], buyer => buyer.post_call(Server.stays.save(4, "My hip")))
+}
+
+test "nothing that staff or strangers call tells them that a stay was removed" {
+  set_time_limit(10m)
+  check_is_secret([4], buyer => buyer.post_call(Server.stays.remove(4)))
 }
