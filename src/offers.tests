@@ -116,3 +116,34 @@ test "the tables give the same figures year by year" {
 fn attribute(tab: BrowserTab, selector: Str, name: Str) -> Text {
   tab.attribute(css(selector), name) else panic("it has no such attribute")
 }
+
+// Clicks a chart at `fraction` of the way across.
+pub fn click_chart(tab: BrowserTab, measure: Str, fraction: F64) {
+  plot = css(".chart-{measure} .plot")
+  box = tab.bounding_box(plot)
+  tab.point_at(plot, box.width * fraction, box.height / 2.0)
+  tab.pointer_down()
+  tab.pointer_up()
+}
+
+test "a click on either chart chooses the nearest year" {
+  play(() => {
+    tab = Sale("meg", [classic, gradual, low_entry]).buyer.open_tab("/")
+    tab.resize(each(1280, 390), 800)
+
+    // The charts run from year 1 to year 20, so year 7 is from 5.5/19 to 6.5/19 of the way across.
+    for measure in ["total_cost", "money_back"] {
+      for (fraction, year) in [(0.01, 1), (0.28, 6), (0.30, 7), (0.33, 7), (0.35, 8), (0.99, 20)] {
+        click_chart(tab, measure, fraction)
+        expect tab.texts(css(".year-picker strong")) == ["{year}"]
+      }
+    }
+
+    expect tab.texts(css(".outcome dd strong")) == ["$324,000", "$402,000", "$336,000"]
+
+    // Now they run to year 35, so halfway is year 18.
+    tab.type("Year of leaving", "33")
+    click_chart(tab, "total_cost", 0.5)
+    expect tab.texts(css(".year-picker strong")) == ["18"]
+  })
+}
