@@ -73,13 +73,19 @@ pub spec fn is_allowed_relative(db: State, user: User, buyer_id: Str) -> Bool {
 // The ids of the buyers who let this user look.
 pub fn shared_with(db: State, user: User) -> List<Text> {
   claim every id in result { is_allowed_relative(db, user, id) }
-  claim every id: Text { if is_allowed_relative(db, user, id) { result.has(id) } }
+  claim every id: Text {
+    if is_allowed_relative(db, user, id) { result.has(id) }
+  }
 
   keys = db.relatives.all_with_key(it => it.relative, user.id).keys()
-  prove every id: Text { if db.relatives.has((id, user.id)) { keys.has((id, user.id)) } }
+  prove every id: Text {
+    if db.relatives.has((id, user.id)) { keys.has((id, user.id)) }
+  }
 
   buyer_ids = keys.map(key => copy key.0)
-  prove every id: Text { if db.relatives.has((id, user.id)) { buyer_ids.has(id) } }
+  prove every id: Text {
+    if db.relatives.has((id, user.id)) { buyer_ids.has(id) }
+  }
 
   buyer_ids.filter(id => standing_of(db, user, id) == :relative)
 }

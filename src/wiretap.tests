@@ -18,7 +18,9 @@ pub fn requests_during(steps: fn()) -> List<Text> {
 }
 
 // The server also reads the mail relay's replies, which begin with a number.
-fn is_from_relay(bytes: Str) -> Bool { bytes.size > 3 and bytes.bytes[..3].all(it => it.is_digit()) }
+fn is_from_relay(bytes: Str) -> Bool {
+  bytes.size > 3 and bytes.bytes[..3].all(it => it.is_digit())
+}
 
 fn tapped_main() -> u8 {
   with Net = Tap {} { main.main() }
