@@ -116,7 +116,7 @@ pub spec fn shows_the_saved_contract(found: Folder, db: State, buyer_id: Str) ->
     and found.drafts.is_empty()
 }
 
-spec fn is_saved(offer: Offer, db: State, buyer_id: Str) -> Bool {
+pub spec fn is_saved(offer: Offer, db: State, buyer_id: Str) -> Bool {
   offer.buyer_id == buyer_id
     and db.offers.row((buyer_id, offer.id)) is some(saved)
     and offer.letter == saved.letter
@@ -124,7 +124,7 @@ spec fn is_saved(offer: Offer, db: State, buyer_id: Str) -> Bool {
     and offer.changed_at == saved.changed_at
 }
 
-spec fn is_open(offer: Offer, now: Moment) -> Bool {
+pub spec fn is_open(offer: Offer, now: Moment) -> Bool {
   offer.letter is not none and not offer.details.has_expired(now)
 }
 

@@ -51,6 +51,13 @@ pub fn contracts_never_change(before: State, after: State) -> Bool {
   after.contracts.all_old_rows(before.contracts, _ => false)
 }
 
+// Nobody is shown a contract whose buyer has gone, so that would be as bad as removing it.
+pub fn contracts_keep_their_buyers(before: State, after: State) -> Bool {
+  after.buyers.all_changes(before.buyers, (id, _, buyer) => {
+    buyer is not none or not after.contracts.has(id)
+  })
+}
+
 pub fn only_the_buyer_accepts(before: State, after: State, tx: Tx) -> Bool {
   after.contracts.all_changes(before.contracts, (buyer_id, _, _) => buyer_id == tx.user_id)
 }

@@ -121,6 +121,12 @@ pub State is saved_state.Stored {
     )
     proved require kept_forever
 
+    kept_resident = tx.keeps_rule(
+      "a buyer who has a contract is never removed",
+      rules.contracts_keep_their_buyers(before, after),
+    )
+    proved require kept_resident
+
     kept_consent =
       tx.keeps_rule("only the buyer can accept", rules.only_the_buyer_accepts(before, after, tx))
     proved require kept_consent

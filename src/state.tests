@@ -42,6 +42,8 @@ test "only staff change someone else's name" {
 test "only staff add or remove a buyer" {
   expect is_allowed("sam", village(), db => db.buyers.put("rae", buyer()))
   expect not is_allowed("rae", village(), db => db.buyers.put("rae", buyer()))
+  expect is_allowed("sam", village(), db => db.buyers.remove("meg"))
+  expect not is_allowed(each("meg", "rae"), village(), db => db.buyers.remove("meg"))
 }
 
 test "only staff prepare offers, and never for themselves" {
@@ -66,6 +68,10 @@ test "an accepted offer keeps its terms forever" {
   expect not is_allowed("meg", before, db => db.contracts.put("meg", swapped))
 }
 
+test "a buyer who has a contract is never removed" {
+  expect not is_allowed("sam", after_accepting(), db => db.buyers.remove("meg"))
+}
+
 test "only the buyer can accept" {
   expect is_allowed("meg", village(), db => db.contracts.put("meg", contract))
   expect not is_allowed(each("rae", "sam", ""), village(), db => db.contracts.put("meg", contract))
@@ -74,6 +80,8 @@ test "only the buyer can accept" {
 test "a contract has the terms of an offer that was open" {
   altered = Contract { ..contract, details: other_details }
   expect not is_allowed("meg", village(), db => db.contracts.put("meg", altered))
+  mislettered = Contract { ..contract, letter: :b }
+  expect not is_allowed("meg", village(), db => db.contracts.put("meg", mislettered))
 
   var before = village()
   before.offers.put(("meg", "sent"), draft)
