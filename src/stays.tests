@@ -1,6 +1,9 @@
 import test_tabs { css }
 import server/scenarios { Reply, TestClient, anonymous, becomes_true, wait }
 import server/two_worlds
+import ../share/offer_details { Details }
+import ../share/terms { Terms }
+import ./accepting
 import ./account { signed_in }
 import ./main { play }
 import ./people { invited }
@@ -34,6 +37,30 @@ test "a buyer saves stays, which their relative can see but not change" with tes
 
     office = sale.staff.open_tab("/offers/{sale.buyer_id}")
     expect office.is_visible("If they leave in year 6") and not office.is_visible("Saved stays")
+  })
+}
+
+test "a saved stay names every offer in a tie, and then describes the contract" with test_tabs {
+  play(() => {
+    // This and Classic both cost $252,000 in year 10, when Gradual costs $279,000.
+    terms = Terms { ..classic.terms, monthly_charge: 2_100, fee_per_year: 0 }
+    sale = Sale("meg", [classic, gradual, Details { ..classic, title: "No fee", terms }])
+    for year in [9, 10, 11] { sale.buyer.send(Server.stays.save(year, "")) }
+    tab = sale.buyer.open_tab("/")
+    expect tab.texts(css(".stays small")) == [
+      "No fee is cheapest, at $226,800.",
+      "Classic and No fee are cheapest, at $252,000.",
+      "Classic is cheapest, at $259,200.",
+    ]
+
+    // Gradual is the cheapest in none of those years.
+    sale.buyer.send(Server.accepting.accept(sale.offer(1)))
+    expect becomes_true(15s, () => tab.is_visible("Your contract"))
+    expect tab.texts(css(".stays small")) == [
+      "It costs $251,100, with $474,500 back.",
+      "It costs $279,000, with $455,000 back.",
+      "It costs $306,900, with $435,500 back.",
+    ]
   })
 }
 
