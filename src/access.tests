@@ -1,12 +1,16 @@
+import calls { Seen }
 import server/access_test { Customer }
 import server/scenarios { anonymous }
 import server/two_worlds
 import ../share/offer_details { Details, Inclusions }
+import ./accepting
 import ./account { joined, signed_in }
 import ./main { play }
+import ./offers
 import ./people { invited }
 import ./relatives { new_relative }
-import ./village { classic, Sale }
+import ./village { classic, gradual, low_entry, Sale }
+import ./preparing
 
 // This fails if a user can see or change what's another's, or use what's only for staff. It finds
 // each export by itself, so keep it when you replace the example. If the app is meant to share
@@ -62,4 +66,26 @@ fn set_up_users(name: Str) -> Customer {
     refused: [(signed_out, "/_calls/account/my_name"), (clerk, only_for_admins)],
     leavers: [(leaver, admin.new_call(Server.people.set_disabled(leaver_id, true)))],
   }
+}
+
+test "nothing that a buyer or their relative calls tells them that there's a draft" with scenarios {
+  set_time_limit(10m)
+  two_worlds.run(play, worlds => {
+    sale = Sale("meg", [classic])
+    (relative, _) = new_relative(sale.buyer, "rae")
+    drafted = worlds.secretly(
+      owner: sale.staff,
+      outsiders: [copy sale.buyer, copy relative],
+      () => sale.staff.post_call(Server.preparing.draft(sale.buyer_id, gradual)),
+    )
+
+    // They try to accept it, having somehow learned its id.
+    id = Text(drafted.body.replace(`"`, ""))
+    guess = Seen.of(offers.Offer { ..sale.offer(0).value, id, details: gradual })
+    expect sale.buyer.send(Server.accepting.accept(guess)) fails e
+      and e.message == "The sales team has withdrawn that offer."
+    expect relative.send(Server.accepting.accept(guess)) fails e and e.kind is :forbidden
+
+    sale.send(low_entry)
+  })
 }
