@@ -6,7 +6,8 @@ import ../share/terms { Terms }
 import ./main { play }
 import ./people
 import ./preparing
-import ./village { classic, gradual, Sale }
+import ./relatives { new_relative }
+import ./village { classic, gradual, low_entry, Sale }
 
 with scenarios
 
@@ -156,5 +157,33 @@ test "a revision that arrives while the buyer is confirming stops them" with tes
     tab.click("Accept this offer")
     expect tab.has_text(css("dialog"), "has changed since")
     expect sale.folder(sale.buyer).contract is none
+  })
+}
+
+test "the dialog and everyone's contract show all of the offer that was accepted" with test_tabs {
+  play(() => {
+    chosen = Details { ..low_entry, inclusions: "A garage, and the gardening." }
+    sale = Sale("meg", [classic, chosen])
+    (rae, _) = new_relative(sale.buyer, "rae")
+    tab = sale.buyer.open_tab("/")
+    begin_accepting(tab, "B")
+    agreed: List<Text> = [
+      "B",
+      "Low entry",
+      "Flat 3",
+      "$450,000",
+      "$950",
+      "8% of the price a year",
+      "24%, or $108,000",
+      "Year 3",
+      "A garage, and the gardening.",
+    ]
+    parts: Text = ".offer :is(.letter, h3, hgroup p, dd, .inclusions)"
+    expect tab.texts(css("dialog {parts}")) == agreed
+
+    tab.click("Accept this offer")
+    for viewer in [copy sale.buyer, rae, copy sale.staff] {
+      expect viewer.open_tab("/offers/{sale.buyer_id}").texts(css(".contract {parts}")) == agreed
+    }
   })
 }
