@@ -55,6 +55,7 @@ fn set_up_users(name: Str) -> Customer {
   sale.revise(sale.offer(0), details)
   _ = sale.draft(details)
   (relative, _) = new_relative(sale.buyer, "kin-{name}")
+  (former_relative, former_id) = new_relative(sale.buyer, "former-{name}")
   (signed_out, admin) = (joined("old-{name}"), signed_in("admin"))
   expect signed_out.post("/_calls/sign_out", "").status() == 204
   ((clerk, _), (leaver, leaver_id)) =
@@ -64,7 +65,10 @@ fn set_up_users(name: Str) -> Customer {
     staff: [copy admin, copy clerk],  // They may see every user's data.
     staff_only: ["/_calls/people/*", "/_calls/buyers/*", "/_calls/preparing/*"],
     refused: [(signed_out, "/_calls/account/my_name"), (clerk, only_for_admins)],
-    leavers: [(leaver, admin.new_call(Server.people.set_disabled(leaver_id, true)))],
+    leavers: [
+      (leaver, admin.new_call(Server.people.set_disabled(leaver_id, true))),
+      (former_relative, sale.buyer.new_call(Server.relatives.stop_sharing(former_id))),
+    ],
   }
 }
 

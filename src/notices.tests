@@ -1,6 +1,7 @@
 import server/scenarios { Checkpoint, checkpoint, wait }
 import ./accepting
 import ./main { play }
+import ./preparing
 import ./relatives
 import ./village { classic, gradual, Sale }
 
@@ -39,5 +40,15 @@ test "a relative is told who has invited them" {
     (sale, since) = (Sale("meg", []), checkpoint())
     sale.buyer.send(Server.relatives.invite("Rae", "rae@example.com"))
     expect mail_to("rae", since).count(text => text.starts_with("meg has invited you")) == 1
+  })
+}
+
+test "a revision or a withdrawal sends no mail" {
+  play(() => {
+    (sale, since) = (Sale("meg", []), checkpoint())
+    sale.send(classic)
+    sale.revise(sale.offer(0), gradual)
+    sale.staff.send(Server.preparing.withdraw(sale.offer(0)))
+    expect mail_to("meg", since).size == 1
   })
 }

@@ -1,6 +1,6 @@
 import tasks
 import test_tabs { css }
-import server/scenarios { anonymous, wait }
+import server/scenarios { anonymous, stored_rows, wait }
 import ./account { signed_in }
 import ./buyers
 import ./main { play }
@@ -35,6 +35,8 @@ test "an offer keeps its letter, and a new one takes the first that's free" {
     sale = Sale("meg", [classic, gradual])
     sale.staff.send(Server.preparing.withdraw(sale.offer(0)))
     expect labels(sale.folder(sale.buyer).open) == ["B Gradual"]
+    expect sale.staff.send(Server.preparing.send(sale.offer(0))) fails e
+      and e.message == "That offer has already been sent."
     sale.send(low_entry)
     expect labels(sale.folder(sale.buyer).open) == ["A Low entry", "B Gradual"]
   })
@@ -101,7 +103,9 @@ test "deleting an invitation to the wrong address deletes the buyer too" {
     admin = signed_in("admin")
     id = admin.send(Server.buyers.add("Meg", "mge@example.com"))
     _ = admin.send(Server.preparing.draft(id, classic))
+    expect stored_rows("offers").size == 1
     admin.send(Server.people.withdraw(id))
+    expect stored_rows("offers").is_empty()
     expect admin.send(Server.buyers.list()).is_empty()
     expect admin.send(Server.offers.folder(id)) fails e and e.kind is :not_found
   })

@@ -3,6 +3,7 @@ import server/scenarios { TestClient, anonymous, becomes_true, checkpoint, kill,
 import ./accepting
 import ./account { mailed_code, signed_in }
 import ./main { play }
+import ./people
 import ./places
 import ./preparing
 import ./reset
@@ -82,6 +83,38 @@ test "a buyer can't spoil a link that someone else had sent" {
     }
 
     anonymous().send(Server.reset.set_password(code, "a-password"))
+  })
+}
+
+test "inviting a relative again replaces their link, until a second buyer has invited them" {
+  play(() => {
+    (meg, ned) = (Sale("meg", []).buyer, Sale("ned", []).buyer)
+    inviting = Server.relatives.invite("Rae", "rae@example.com")
+    codes = List.filled_by(2, _ => {
+      since = checkpoint()
+      meg.send(inviting)
+      mailed_code("rae", since)
+    })
+
+    ned.send(inviting)
+    meg.send(inviting)
+    expect anonymous().send(Server.reset.set_password(codes[0], "a-password")) fails e
+      and e.kind is :invalid
+    anonymous().send(Server.reset.set_password(codes[1], "a-password"))
+  })
+}
+
+test "a disabled relative can't look or be invited, but a disabled buyer's relative can look" {
+  play(() => {
+    sale = Sale("meg", [classic])
+    ((rae, _), (kit, kit_id)) = (new_relative(sale.buyer, "rae"), new_relative(sale.buyer, "kit"))
+    sale.staff.send(Server.people.set_disabled(kit_id, true))
+    expect sale.folder(kit) fails e and e.kind is :signed_out
+    expect sale.buyer.send(Server.relatives.invite("Kit", "kit@example.com")) fails e
+      and e.message == "That account has been disabled."
+
+    sale.staff.send(Server.people.set_disabled(sale.buyer_id, true))
+    expect sale.folder(rae).open.size == 1
   })
 }
 

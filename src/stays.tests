@@ -1,5 +1,5 @@
 import test_tabs { css }
-import server/scenarios { Reply, TestClient, anonymous, becomes_true, wait }
+import server/scenarios { Reply, TestClient, anonymous, becomes_true, checkpoint, wait }
 import server/two_worlds
 import ../share/offer_details { Details }
 import ../share/terms { Terms }
@@ -92,6 +92,28 @@ test "a relative's open page gets no more stays once they join the staff" with t
     sale.buyer.send(Server.stays.save(9, "My knee"))
     wait(1m)
     expect not tab.is_visible("My hip") and not tab.received_text().contains("My knee")
+  })
+}
+
+// Admins may run the server, so its log counts as something that staff can read.
+test "a saved stay reaches neither the log nor any mail" {
+  play(() => {
+    (sale, since) = (Sale("meg", [classic]), checkpoint())
+    sale.buyer.send(Server.stays.save(37, "My hip"))
+    expect sale.buyer.send(Server.stays.save(37, "My hip")) fails e and e.kind is :invalid
+    _ = new_relative(sale.buyer, "rae")
+    sale.buyer.send(Server.accepting.accept(sale.offer(0)))
+    sale.buyer.send(Server.stays.remove(37))
+    wait(1m)
+
+    expect since.places_reached("My hip").is_empty()
+    expect since.places_reached("Villa 12") == [:mail("meg@example.com")]
+
+    // An id or a time may have those digits too, so this looks for them as a word.
+    mail = since.outgoing_calls("MAIL").map(sent => copy sent.body)
+    words = (since.log_lines() + mail).join(" ").words().list()
+    expect words.has("/_calls/stays/remove")
+    expect not words.any(word => word.replace(`"`, "").cut_last('=').1 == "37" or word == "37")
   })
 }
 
