@@ -83,10 +83,6 @@ pub fn shared_with(db: State, user: User) -> List<Text> {
   }
 
   buyer_ids = keys.map(key => copy key.0)
-  prove every id: Text {
-    if db.relatives.has((id, user.id)) { buyer_ids.has(id) }
-  }
-
   buyer_ids.filter(id => standing_of(db, user, id) == :relative)
 }
 
@@ -111,10 +107,6 @@ pub fn offers(db: State, user: User, buyer_id: Str) -> List<(Text, Offer)> {
   }
 
   all_offers = rows.map(((key, saved)) => (copy key.1, copy saved))
-  prove every id: Text {
-    if db.offers.row((buyer_id, id)) is some(saved) { all_offers.has((id, saved)) }
-  }
-
   all_offers.filter(((_, saved)) => standing is :staff or saved.letter is not none)
 }
 

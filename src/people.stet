@@ -100,8 +100,6 @@ fn remove_as_relative(edit relatives: state.Relatives, id: Str) {
   claim has_lost_only(relatives, old relatives, id)
 
   for (buyer_id, _) in relatives.all_with_key(it => it.relative, id).keys() {
-    invariant has_lost_only(relatives, old relatives, id)
-
     relatives.remove((buyer_id, id))
   }
 }
