@@ -9,20 +9,35 @@ Open http://127.0.0.1:8081, sign in, and add a buyer. `stet run` prints the mail
 To check it, run `stet prove --thorough` and `stet test --thorough --scripts`. That needs Node 22.15 or later, and Chromium.
 
 ## What's proved
-- The departure fee never exceeds its cap. The money back is between nothing and the entry price, and every cent that's paid is either a cost or comes back.
-- The offers that are picked as a year's cheapest are just those that no other beats. Choosing the offers to compare, and finding the years of change, are only tested.
-- No call to the server changes or removes a contract, or changes a buyer's offers once they have one.
-- Only the buyer can accept, and only an offer that has been sent and hasn't expired. The contract has the terms that their page sent back. That the page sends what it showed is only tested.
-- Only staff change offers, and never their own. Only the buyer can let a relative look, or change the saved stays.
-- The query for a buyer's offers answers only the buyer, the staff and the relatives who are allowed at that moment. That no other call gives them away is only tested.
-- Only one function can open saved stays, and it refuses everyone but the buyer and their allowed relatives who aren't staff.
+**The sums**
+- The departure fee never exceeds its cap. The money back is the entry price less that fee, and is never below nothing. Every cent that's paid is either a cost or comes back.
+- The offers that are picked as a year's cheapest are just those that no other beats.
+- The runs of years cover years 1 to 40, each once. Every year of a run has that run's cheapest offers, and a new run starts just where they change, including at a tie's start and end.
 
-The proofs take Stet's store and sign-in on trust. Whoever can read the server's disk can read saved stays.
+**Offers and contracts**
+- No call to the server changes or removes a contract, removes its buyer, or changes their offers.
+- Only the buyer can accept, and only an offer that has been sent and hasn't expired. If they have no contract, and the offer is still as they saw it, they aren't refused. The contract has the terms that their page sent back. That the page sends what it showed is only tested.
+- Only staff change offers, and never their own.
+- The query for a buyer's offers gives the saved contract if there is one, and then no offers. Otherwise each offer in it is that buyer's, as it was saved, and only staff get drafts.
+- The offers that are compared are just those that had been sent and hadn't expired when the server answered, or else the contract. Their order, and that none comes twice, are only tested.
+
+**Who may look**
+- That query answers the buyer, the staff and the relatives who are allowed at that moment, and nobody else. That no other call gives the offers away is only tested.
+- Only the buyer can let a relative look, and they can always stop one. The list that's sent for a relative's menu has just the buyers who allow them at that moment.
+- Only the buyer changes their saved stays. Only one function can open those, and it refuses everyone but the buyer and their allowed relatives who aren't staff.
+- For everyone else, saving or removing a stay changes no answer or refusal from the queries in src/privacy.stet. Those are all that are handed the saved data today, and a new one has to be added there. The staff's list of people, and the mutations, are only tested.
+
+**Where the proofs stop**
+- They end at the values that the page is given, and say nothing of what it draws, of how long a reply takes, or of a call that panics.
+- They take Stet's store and sign-in on trust. Whoever can read the server's disk can read saved stays, and its log says who saved or removed one, though not for which year.
+- The rules about changes don't cover rows that another release has saved. They're also checked at run time on every change, and none may skip its proof.
 
 ## What's only tested
-- Everything on the page, whose figures, tables and charts are compared with answers that were worked out by hand.
-- That trying a year needs no server, and that no reply tells staff that a stay was saved.
-- That drafts stay hidden, and the mail that's sent.
+- Everything that the page draws. Its figures, tables and charts are compared with answers that were worked out by hand.
+- That the page sends and stores nothing that depends on the years that a buyer tries. src/tried_years.tests compares all that reaches the server from two visits, for each way of choosing a year, through to accepting. The compiler also checks that the files for the slider, the charts and the tables don't call the server or change the address.
+- That no reply to any call tells staff that a stay was saved or removed, even if they're also a relative, or tells a buyer that there's a draft.
+- That a buyer and their relatives can read saved stays, and that staff's changes to an offer do what they asked.
+- Invitations, disabled accounts, the mail that's sent, and that no stay's year or note reaches the log.
 - Stale screens, races, lost replies, crashes and restarts.
 
 ## Finding your way
