@@ -34,7 +34,7 @@ To check it, run `stet prove --thorough` and `stet test --thorough --scripts`. T
 
 ## What's only tested
 - Everything that the page draws. Its figures, tables and charts are compared with answers that were worked out by hand.
-- That the page sends and stores nothing that depends on the years that a buyer tries. src/tried_years.tests compares all that reaches the server from two visits, for each way of choosing a year, through to accepting. The compiler also checks that the files for the slider, the charts and the tables don't call the server or change the address.
+- That the page sends and stores nothing that depends on the years that a buyer tries. src/tried_years.tests compares all that reaches the server from two visits, for each way of choosing a year, through to accepting. The compiler also checks that the files for the slider, the charts and the tables don't themselves call the server or change the address.
 - That no reply to any call tells staff that a stay was saved or removed, even if they're also a relative, or tells a buyer that there's a draft.
 - That a buyer and their relatives can read saved stays, and that staff's changes to an offer do what they asked.
 - Invitations, disabled accounts, the mail that's sent, and that no stay's year or note reaches the log.
