@@ -1,5 +1,5 @@
 import test_tabs { css }
-import server/scenarios { TestClient, anonymous, becomes_true, checkpoint, kill, start }
+import server/scenarios { TestClient, anonymous, becomes_true, checkpoint, kill, start, wait }
 import ./accepting
 import ./account { mailed_code, signed_in }
 import ./main { play }
@@ -124,6 +124,24 @@ test "deleting a relative's unused invitation takes them off the buyer's list" {
     sale.buyer.send(Server.relatives.invite("Rae", "rae@example.com"))
     sale.staff.send(Server.people.withdraw(sale.buyer.send(Server.relatives.list())[0].id))
     expect sale.buyer.send(Server.relatives.list()).is_empty()
+  })
+}
+
+// ## What one buyer can cost
+
+test "a buyer can send 30 invitations in a day, even if they stop each relative again" {
+  play(() => {
+    (meg, ned) = (Sale("meg", []).buyer, Sale("ned", []).buyer)
+    for i in 0..30 {
+      meg.send(Server.relatives.invite("Kin", "kin{i}@example.com"))
+      meg.send(Server.relatives.stop_sharing(meg.send(Server.relatives.list())[0].id))
+    }
+
+    inviting = Server.relatives.invite("Rae", "rae@example.com")
+    expect meg.send(inviting) fails e and e.message.contains("try again tomorrow")
+    ned.send(inviting)
+    wait(24h)
+    meg.send(inviting)
   })
 }
 
