@@ -145,6 +145,38 @@ test "a buyer can send 30 invitations in a day, even if they stop each relative 
   })
 }
 
+// Whatever a buyer can repeat that might send mail or add an account.
+type Chore = invite_someone_new | invite_the_same | stop_everyone | ask_for_a_link | accept
+
+test "however a buyer spends a day, they cause few mails and accounts" (routine: [Chore; 3]) {
+  set_time_limit(5m)
+  play(() => {
+    sale = Sale("meg", [classic])
+    (meg, seen) = (copy sale.buyer, sale.offer(0))
+    wait(1m)
+    (since, accounts) = (checkpoint(), sale.staff.send(Server.people.list()).size)
+    for round in 0..40 {
+      for turn, chore in routine {
+        match chore {
+          :invite_someone_new =>
+            _ = meg.post_call(Server.relatives.invite("Kin", "kin{round}-{turn}@example.com"))
+          :invite_the_same => _ = meg.post_call(Server.relatives.invite("Rae", "rae@example.com"))
+          :stop_everyone => for kin in meg.send(Server.relatives.list()) {
+            meg.send(Server.relatives.stop_sharing(kin.id))
+          }
+          :ask_for_a_link => _ = meg.post_call(Server.reset.send_link("meg@example.com"))
+          :accept => _ = meg.post_call(Server.accepting.accept(seen))
+        }
+      }
+    }
+
+    // An invitation is a notice and a link. Meg may also have had one link and her terms.
+    wait(1m)
+    expect since.outgoing_calls("MAIL").size <= 30 * 2 + 2
+    expect sale.staff.send(Server.people.list()).size <= accounts + 30
+  })
+}
+
 // ## Through the page
 
 test "the offers leave a relative's open page when the buyer stops sharing" with test_tabs {
