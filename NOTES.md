@@ -53,6 +53,7 @@ Staff add buyers, and can disable the account of a buyer or a relative. Admins a
 - Staff can revise an offer that has been sent, until the buyer accepts one. Accepting closes all the others.
 - An offer may have a closing time. After that it's left out of the comparison, unless staff extend it.
 - A buyer can allow at most eight relatives at a time.
+- A buyer can try 30 invitations in any 24 hours, counting those that are refused. A restart of the server resets the count.
 - Deleting an invitation that was never taken up also deletes that person's offers, and their place as anyone's relative.
 - Inviting someone again replaces their link to choose a password. A buyer can't replace a link if that person is also a buyer or another buyer's relative, but staff can.
 - An entry price is from $1 to $100,000,000, and a monthly charge is at most $100,000.

@@ -3,6 +3,7 @@ import calls
 import server/backend { After, Tx, User }
 import server/members
 import server/password_reset
+import server/rate
 import ./access
 import ./account { UserName }
 import ./account_mail
@@ -11,6 +12,10 @@ import ./people
 import ./state { database, State }
 
 const most_relatives = 8
+
+// Each invitation sends mail, and may add an account. This is enough to mistype every relative's
+// address, mend it, and then remind them.
+const daily_invitations = rate.Rate { name: "invitations", n: 30, per: 24h }
 
 pub data Relative { key id: Text, name: Text, email: Text, since: Moment }
 
@@ -23,8 +28,12 @@ export query list(user: User, db: State) -> List<Relative> {
 }
 
 // If the relative has no password yet, inviting them again replaces a link that has expired.
-export mutation invite(_: User, name: UserName, email: Text) -> After<Invitation, ()> {
+export mutation invite(user: User, name: UserName, email: Text) -> After<Invitation, ()> {
   account_mail.check_can_send()
+  if not rate.spend(daily_invitations, user.id, 1) {
+    fail calls.invalid("That's a lot of invitations for one day. Please try again tomorrow.")
+  }
+
   After(Invitation { name, email })
 }
 
