@@ -86,6 +86,29 @@ test "a buyer can't spoil a link that someone else had sent" {
   })
 }
 
+test "a buyer can't spoil a link that staff sent from their list of people" {
+  play(() => {
+    (sale, since) = (Sale("meg", []), checkpoint())
+    sale.staff.send(Server.people.invite("Ned", "ned@example.com", :member))
+    code = mailed_code("ned", since)
+    sale.buyer.send(Server.relatives.invite("Ned", "ned@example.com"))
+    anonymous().send(Server.reset.set_password(code, "a-password"))
+  })
+}
+
+test "a relative of two buyers gets a new link once theirs has expired" {
+  play(() => {
+    (meg, ned) = (Sale("meg", [classic]), Sale("ned", []))
+    inviting = Server.relatives.invite("Rae", "rae@example.com")
+    meg.buyer.send(inviting)
+    ned.buyer.send(inviting)
+    wait(8 * 24h)
+
+    (rae, _) = new_relative(each(copy meg.buyer, copy ned.buyer), "rae")
+    expect meg.folder(rae).open.size == 1
+  })
+}
+
 test "inviting a relative again replaces their link, until a second buyer has invited them" {
   play(() => {
     (meg, ned) = (Sale("meg", []).buyer, Sale("ned", []).buyer)
