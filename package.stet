@@ -9,6 +9,8 @@ limits src/main.stet
   may edit ($DATA or data) including $MORE_DATA
   // It would let a change go unproved against `State.rules`.
   nobody may use saved_state.Tx.skip_proof
+  // It records who sent each link, and when.
+  only src/links may use password_reset.invite
 
 // The sites that the page may load from or send to. It checks each address against this as it runs (stet doc NEEDS, Pages).
 limits site

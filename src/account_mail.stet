@@ -8,6 +8,7 @@ import server/jobs
 import server/mail
 import server/members
 import server/password_reset
+import ./links
 import ./mail_settings { Mailer }
 
 // Keeps someone from waiting for a mail that can't come.
@@ -48,6 +49,7 @@ pub fn send_links<D: members.Database>(database: D) {
       database,
       code => link_text(site_url, code, "an hour"),
       subject: "Reset your password",
+      invitation_lifetime: links.lifetime,
       invitation_text: code => link_text(site_url, code, "a week of being invited"),
       invitation_subject: "Choose your password for If I Leave in Year Six",
     )

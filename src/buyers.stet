@@ -3,12 +3,12 @@ import calls
 import fields
 import server/backend { After, Now, Staff, Tx }
 import server/members
-import server/password_reset
 import ./account
 import ./account { UserName }
 import ./account_mail
+import ./links
 import ./people
-import ./state { Buyer, database, State }
+import ./state { Buyer, State }
 
 pub type Progress = needs_offers | deciding | accepted
 
@@ -49,7 +49,7 @@ NewBuyer is backend.Change {
   fn save(self, staff: Staff, edit db: State, edit tx: Tx) -> Text {
     member = match people.find_customer(tx, @email) {
       some(known) if not known.invited => known
-      else => password_reset.invite(edit tx, @email, members.as_staff(staff), database)
+      else => links.send(edit db, edit tx, @email, members.as_staff(staff))
     }
 
     if not db.buyers.has(member.id) {

@@ -7,10 +7,10 @@
 import calls
 import server/backend { After, Staff, Tx }
 import server/members
-import server/password_reset
 import ./account
 import ./account { UserName }
 import ./account_mail
+import ./links
 import ./roles
 import ./roles { Role }
 import ./state { database, RelativeKey, State }
@@ -63,7 +63,7 @@ data Invitation { name: UserName, email: Text, role: Role }
 Invitation is backend.Change {
   fn save(self, staff: Staff, edit db: State, edit tx: Tx) {
     if @role is not :member { roles.check_at_least(staff.role, :admin) }
-    member = password_reset.invite(edit tx, @email, members.as_staff(staff), database)
+    member = links.send(edit db, edit tx, @email, members.as_staff(staff))
     members.set_role(edit tx, member.id, @role.rank(), members.as_staff(staff), database)
     db.names.put(member.id, @name)
   }
@@ -91,6 +91,7 @@ export mutation withdraw(staff: Staff, edit db: State, edit tx: Tx, id: Text) {
   if id == tx.user_id or db.contracts.has(id) { panic("an invitee has never signed in") }
 
   db.names.remove(id)
+  db.links.remove(id)
   db.buyers.remove(id)
   _ = db.offers.remove_range(:under(id))
   remove_as_relative(edit db.relatives, id)
@@ -118,13 +119,14 @@ export mutation set_role(staff: Staff, edit _db: State, edit tx: Tx, id: Text, r
 // For someone who has left. They're signed out and can't sign in, and their rows stay.
 export mutation set_disabled(
   staff: Staff,
-  edit _db: State,
+  edit db: State,
   edit tx: Tx,
   id: Text,
   is_disabled: Bool,
 ) {
   if is_disabled {
     members.disable(edit tx, id, members.as_staff(staff), database)
+    db.links.remove(id)  // Disabling them has ended it.
   } else {
     members.enable(edit tx, id, members.as_staff(staff), database)
   }

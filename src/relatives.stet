@@ -2,14 +2,14 @@
 import calls
 import server/backend { After, Tx, User }
 import server/members
-import server/password_reset
 import server/rate
 import ./access
 import ./account { UserName }
 import ./account_mail
+import ./links
 import ./notices
 import ./people
-import ./state { database, State }
+import ./state { State }
 
 const most_relatives = 8
 
@@ -27,7 +27,7 @@ export query list(user: User, db: State) -> List<Relative> {
   })
 }
 
-// If the relative has no password yet, inviting them again replaces a link that has expired.
+// A relative who has no password yet is sent a new link, unless that would end someone else's.
 export mutation invite(user: User, name: UserName, email: Text) -> After<Invitation, ()> {
   account_mail.check_can_send()
   if not rate.spend(daily_invitations, user.id, 1) {
@@ -43,8 +43,8 @@ Invitation is backend.Change {
   fn save(self, user: User, edit db: State, edit tx: Tx) {
     access.require_buyer(db, user)
     member = match people.find_customer(tx, @email) {
-      some(known) if not known.invited or is_expected_by_others(db, user, known.id) => known
-      else => password_reset.invite(edit tx, @email, members.allowed_by_app(), database)
+      some(known) if not known.invited or links.has_one_from_another(db, tx, known.id) => known
+      else => links.send(edit db, edit tx, @email, members.allowed_by_app())
     }
 
     if member.id == user.id {
@@ -61,12 +61,6 @@ Invitation is backend.Change {
     if not db.names.has(member.id) { db.names.insert(member.id, @name) }
     notices.relative_invited(edit tx, account.name_of(db, user.id), member.name)
   }
-}
-
-// A new link ends the old one, which a buyer mustn't do to an invitation that someone else sent.
-fn is_expected_by_others(db: State, user: User, invitee_id: Str) -> Bool {
-  db.buyers.has(invitee_id)
-    or db.relatives.all_with_key(it => it.relative, invitee_id).keys().any(key => key.0 != user.id)
 }
 
 export mutation stop_sharing(user: User, edit db: State, relative_id: Text) {

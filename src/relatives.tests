@@ -109,18 +109,18 @@ test "a relative of two buyers gets a new link once theirs has expired" {
   })
 }
 
-test "inviting a relative again replaces their link, until a second buyer has invited them" {
+test "inviting a relative again replaces the buyer's own link, but not another buyer's" {
   play(() => {
     (meg, ned) = (Sale("meg", []).buyer, Sale("ned", []).buyer)
     inviting = Server.relatives.invite("Rae", "rae@example.com")
     codes = List.filled_by(2, _ => {
       since = checkpoint()
       meg.send(inviting)
-      mailed_code("rae", since)
+      code = mailed_code("rae", since)
+      ned.send(inviting)
+      code
     })
 
-    ned.send(inviting)
-    meg.send(inviting)
     expect anonymous().send(Server.reset.set_password(codes[0], "a-password")) fails e
       and e.kind is :invalid
     anonymous().send(Server.reset.set_password(codes[1], "a-password"))

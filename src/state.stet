@@ -49,6 +49,9 @@ pub RelativeIndexes is store.Indexes<RelativeKey, Relative> {
 
 pub type Relatives = store.Table<RelativeKey, Relative, store.InMemory, RelativeIndexes>
 
+// The last link to choose a password that an invitee was sent.
+pub data Link { sender_id: Text, sent_at: Moment }
+
 pub type Note = Text where it.char_count() <= 200, "Keep the note to 200 characters."
 
 pub data Stay { year: Year, note: Note }
@@ -61,6 +64,7 @@ pub type State {
   // By the buyer's id, so nobody can have two.
   pub contracts: store.Table<Text, Contract> = store.Table(),
   pub relatives: Relatives = store.Table(),
+  pub links: store.Table<Text, Link> = store.Table(),  // by the invitee's id
   // By the buyer's id. Any code can read a key, so the years are only inside the private row.
   pub stays: store.Table<Text, Private<List<Stay>>> = store.Table(),
 }
@@ -89,7 +93,7 @@ pub State is saved_state.Stored {
   // nothing is saved.
   fn rules(before: State, after: State, edit tx: saved_state.Tx) {
     // A new table won't compile until it's listed here, as a reminder to give it a rule.
-    State { names: _, buyers: _, offers: _, contracts: _, relatives: _, stays: _ } = after
+    State { names: _, buyers: _, offers: _, contracts: _, relatives: _, links: _, stays: _ } = after
 
     kept_names = tx.keeps_rule(
       "only staff change someone else's name",
