@@ -1,4 +1,5 @@
 import server/scenarios { Checkpoint, checkpoint, wait }
+import ../share/terms { Terms }
 import ./accepting
 import ./main { play }
 import ./preparing
@@ -32,6 +33,16 @@ test "a buyer hears of an offer when it's sent, and is mailed the terms that the
       "Departure fee: 5% of the price a year",
       "Fee capped at: 30%, or $180,000",
     ]
+  })
+}
+
+test "the mailed terms name no cap if there's no fee" {
+  play(() => {
+    sale = Sale("meg", [Details { ..classic, terms: Terms { ..classic.terms, fee_per_year: 0 } }])
+    since = checkpoint()
+    sale.buyer.send(Server.accepting.accept(sale.offer(0)))
+    mail = mail_to("meg", since).join("")
+    expect mail.contains("Departure fee: None") and not mail.contains("$180,000")
   })
 }
 
