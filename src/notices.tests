@@ -1,3 +1,4 @@
+import test_tabs { css }
 import server/scenarios { Checkpoint, checkpoint, wait }
 import ../share/terms { Terms }
 import ./accepting
@@ -43,6 +44,27 @@ test "the mailed terms name no cap if there's no fee" {
     sale.buyer.send(Server.accepting.accept(sale.offer(0)))
     mail = mail_to("meg", since).join("")
     expect mail.contains("Departure fee: None") and not mail.contains("$180,000")
+  })
+}
+
+test "the terms that are mailed are just those that the buyer was shown" (terms: Terms)
+    with test_tabs {
+  set_time_limit(5m)
+  play(() => {
+    tab = Sale("meg", [Details { ..classic, terms }]).buyer.open_tab("/")
+    tab.click("Accept offer A…")
+    (names, values) = (tab.texts(css("dialog dt")), tab.texts(css("dialog dd")))
+    shown = List.filled_by(names.size, i => Text("{names[i]}: {values[i]}"))
+
+    since = checkpoint()
+    tab.click("I understand that this can't be undone")
+    tab.click("Accept this offer")
+    expect mail_to("meg", since)
+        .join("")
+        .lines()
+        .filter(line => line.contains(": "))
+        .map(line => Text(line))
+      == shown
   })
 }
 
