@@ -14,16 +14,24 @@ fn percent(share: Percent) -> Text {
   "{digits.strip_suffix(".00") else digits.strip_suffix("0") else digits}%"
 }
 
-pub fn fee_growth(terms: Terms) -> Text {
-  if terms.year_of_cap() is not none {
-    "{percent(terms.fee_per_year)} of the price a year"
-  } else {
-    "None"
-  }
-}
+pub data Clause { key name: Text, value: Text }
 
-pub fn fee_cap(terms: Terms) -> Text {
-  "{percent(terms.fee_cap)}, or {dollars(terms.highest_fee())}"
+// The terms as a buyer reads them, both on the page and in the copy that they're mailed.
+pub fn clauses(terms: Terms) -> List<Clause> {
+  prices: List<Clause> = [
+    Clause { name: "Entry price", value: dollars(terms.entry_price) },
+    Clause { name: "Monthly charge", value: dollars(terms.monthly_charge) },
+  ]
+
+  year = terms.year_of_cap() else return prices + [Clause { name: "Departure fee", value: "None" }]
+  prices + [
+    Clause { name: "Departure fee", value: "{percent(terms.fee_per_year)} of the price a year" },
+    Clause {
+      name: "Fee capped at",
+      value: "{percent(terms.fee_cap)}, or {dollars(terms.highest_fee())}",
+    },
+    Clause { name: "Cap reached in", value: "Year {year}" },
+  ]
 }
 
 expect dollars(1_234_567) == "$1,234,567" and dollars(612.05) == "$612.05" and dollars(0) == "$0"

@@ -8,7 +8,6 @@ import server/jobs
 import server/mail
 import ../share/offer_details { Details }
 import ../share/wording
-import ../share/wording { dollars }
 import ./mail_settings { Mailer }
 import ./state { database, State }
 
@@ -31,13 +30,11 @@ pub fn offer_sent(db: State, edit tx: Tx, buyer_id: Str, details: Details) {
 
 // This gives the buyer a copy of the terms that doesn't depend on the village's server.
 pub fn offer_accepted(db: State, edit tx: Tx, buyer_id: Str, details: Details) {
+  lines = wording.clauses(details.terms).map(clause => Text("{clause.name}: {clause.value}"))
   text: Text = """
     You've accepted {details.title}, for {details.home}. Please keep this copy of its terms.
 
-    Entry price: {dollars(details.terms.entry_price)}
-    Monthly charge: {dollars(details.terms.monthly_charge)}
-    Departure fee: {wording.fee_growth(details.terms)}
-    Fee capped at: {wording.fee_cap(details.terms)}
+    {lines.join("\n")}
 
     {details.inclusions}
     """

@@ -59,12 +59,8 @@ test "the terms that are mailed are just those that the buyer was shown" (terms:
     since = checkpoint()
     tab.click("I understand that this can't be undone")
     tab.click("Accept this offer")
-    expect mail_to("meg", since)
-        .join("")
-        .lines()
-        .filter(line => line.contains(": "))
-        .map(line => Text(line))
-      == shown
+    mail = mail_to("meg", since).join("")
+    expect mail.lines().filter(line => line.contains(": ")).map(line => Text(line)) == shown
   })
 }
 

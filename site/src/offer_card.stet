@@ -2,9 +2,7 @@
 import locale
 import ../../share/comparison { Letter }
 import ../../share/offer_details { Details }
-import ../../share/terms { Terms }
 import ../../share/wording
-import ../../share/wording { dollars }
 
 // An offer's letter, in the color that it has in the charts.
 pub view LetterBadge(letter: Letter) {
@@ -19,16 +17,8 @@ pub view OfferHeading(letter: Letter?, details: Details) {
 }
 
 pub view TermList(details: Details) {
-  live terms = details.terms
-
   <dl class="terms">
-    <Term name="Entry price">{dollars(@terms.entry_price)}</Term>
-    <Term name="Monthly charge">{dollars(@terms.monthly_charge)}</Term>
-    <Term name="Departure fee">{wording.fee_growth(@terms)}</Term>
-    if @terms.year_of_cap() is some(year) {
-      <Term name="Fee capped at">{wording.fee_cap(@terms)}</Term>
-      <Term name="Cap reached in">"Year {year}"</Term>
-    }
+    for clause in wording.clauses(details.terms) { <Term name={clause.name}>{clause.value}</Term> }
   </dl>
   if not details.inclusions.is_blank() { <p class="inclusions">{details.inclusions}</p> }
 }
