@@ -7,6 +7,7 @@ import ./accepting
 import ./account { signed_in }
 import ./main { play }
 import ./people { invited }
+import ./preparing
 import ./relatives { new_relative }
 import ./village { classic, gradual, low_entry, Sale }
 import ./buyers
@@ -61,6 +62,20 @@ test "a saved stay names every offer in a tie, and then describes the contract" 
       "It costs $279,000, with $455,000 back.",
       "It costs $306,900, with $435,500 back.",
     ]
+  })
+}
+
+test "a buyer can remove a stay after their only offer is withdrawn" with test_tabs {
+  play(() => {
+    sale = Sale("meg", [classic])
+    (rae, _) = new_relative(sale.buyer, "rae")
+    sale.buyer.send(Server.stays.save(4, "My hip"))
+    sale.staff.send(Server.preparing.withdraw(sale.offer(0)))
+
+    tab = sale.buyer.open_tab("/")
+    expect tab.is_visible("My hip")
+    tab.click("Remove year 4")
+    expect rae.send(Server.stays.list(sale.buyer_id)).is_empty()
   })
 }
 
