@@ -79,6 +79,50 @@ test "a buyer can remove a stay after their only offer is withdrawn" with test_t
   })
 }
 
+// What can become of a buyer's only offer.
+type Fate = left_open | revised | expired | withdrawn | deleted | accepted
+
+fn Fate.befall(self, sale: Sale) {
+  seen = sale.offer(0)
+  match self {
+    :left_open => {}
+    :revised => sale.revise(seen, gradual)
+    :expired => wait(10m)
+    :withdrawn => sale.staff.send(Server.preparing.withdraw(seen))
+    :deleted => {
+      sale.staff.send(Server.preparing.withdraw(seen))
+      sale.staff.send(Server.preparing.delete(calls.Seen.of(sale.folder(sale.staff).drafts[0])))
+    }
+    :accepted => sale.buyer.send(Server.accepting.accept(seen))
+  }
+
+  wait(15s)  // for open pages to catch up
+}
+
+test "whatever becomes of the offers, a buyer can see and remove all that a relative can read"
+    with test_tabs {
+  play(() => {
+    sale = Sale("meg", [Details { ..classic, closes_at: Clock.now() + 10m }])
+    (rae, _) = new_relative(sale.buyer, "rae")
+    sale.buyer.send(Server.stays.save(4, "My hip"))
+    sale.buyer.send(Server.stays.save(12, "When I'm 90"))
+    tab = sale.buyer.open_tab("/")
+    tab.type("Why this year? (optional)", "Half a thou")
+    each(Fate.all).befall(sale)
+
+    readable = rae.send(Server.stays.list(sale.buyer_id))
+    expect readable.size == 2
+      and tab.texts(css(".stays strong")) == readable.map(stay => Text(stay.note))
+    for stay in readable { tab.click("Remove year {stay.year}") }
+    expect rae.send(Server.stays.list(sale.buyer_id)).is_empty()
+
+    // Nor is the note that they were typing lost.
+    if sale.folder(sale.buyer).contract is none { sale.send(low_entry) }
+    wait(15s)
+    expect tab.value("Why this year? (optional)") == "Half a thou"
+  })
+}
+
 test "staff can't read a buyer's stays, even one who used to look as a relative" {
   play(() => {
     sale = Sale("meg", [classic])
