@@ -45,7 +45,7 @@ Staff add buyers, and can disable the account of a buyer or a relative. Admins a
 - A staff member's address can't be added as a buyer or invited as a relative.
 - One person can be a buyer, and the relative of several other buyers.
 - A stay is from 1 to 40 years.
-- Saved stays only show while the buyer has an open offer or a contract. They're kept meanwhile.
+- A buyer can save a stay while they have an open offer or a contract, and can see or remove one at any time.
 - The total cost is the departure fee plus the monthly charges. The money back is the entry price less the departure fee.
 - A fee is rounded down to the cent, in the resident's favor.
 - Offers that tie are all called the cheapest, and a tie's start and end are both marked as changes.

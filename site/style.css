@@ -141,6 +141,7 @@ fieldset[name=code] { display: contents }
 .list li > div, .list li > div > * { white-space: normal; overflow-wrap: anywhere }
 .stays li > button:first-child { min-width: 5.5rem }
 .save-stay { display: flex; flex-flow: row wrap; align-items: end; gap: 0.75rem; max-width: none }
+.save-stay[hidden] { display: none }
 .save-stay > button { align-self: end }
 .save-stay > div { flex: 1 1 16rem }
 @media print { .save-stay, .year-controls { display: none } }

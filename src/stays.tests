@@ -79,6 +79,18 @@ test "a buyer can remove a stay after their only offer is withdrawn" with test_t
   })
 }
 
+test "a buyer with no offers isn't asked to save a year" with test_tabs {
+  play(() => {
+    sale = Sale("meg", [])
+    tab = sale.buyer.open_tab("/")
+    expect not tab.is_visible("Saved stays") and not tab.is_visible("Save year 6")
+
+    sale.buyer.send(Server.stays.save(4, "My hip"))
+    expect becomes_true(15s, () => tab.is_visible("My hip"))
+    expect not tab.is_visible("Save year 6")
+  })
+}
+
 // What can become of a buyer's only offer.
 type Fate = left_open | revised | expired | withdrawn | deleted | accepted
 

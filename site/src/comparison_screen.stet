@@ -36,23 +36,23 @@ view ComparisonScreen(buyer_id: Text) at "/offers/{buyer_id}" in Shell {
   if @folder.contract is some(contract) {
     <ContractCard contract={contract} buyer_name={@folder.buyer_name}/>
   }
-  if @quotes.is_empty() {
-    <p class="empty">
-      "There are no open offers just now. They'll appear here when the sales team sends them."
-    </p>
-  } else {
-    <div class="explorer">
+  <div class="explorer">
+    if @quotes.is_empty() {
+      <p class="empty">
+        "There are no open offers just now. They'll appear here when the sales team sends them."
+      </p>
+    } else {
       <YearPicker year={edit @year} lead={if @is_buyer { "If I leave" } else { "If they leave" }}/>
       <Outcomes quotes={@quotes} year={@year}/>
       <small class="muted">
         "These figures are for leaving at the end of the year. They make no allowance for inflation, interest or a change in the home's value."
       </small>
       <OverTheYears quotes={@quotes} year={edit @year}/>
-      if @folder.standing is not :staff {
-        <SavedStays buyer_id={buyer_id} quotes={@quotes} is_buyer={@is_buyer} year={edit @year}/>
-      }
-    </div>
-  }
+    }
+    if @folder.standing is not :staff {
+      <SavedStays buyer_id={buyer_id} quotes={@quotes} is_buyer={@is_buyer} year={edit @year}/>
+    }
+  </div>
   if not (@folder.open.is_empty() and @folder.expired.is_empty()) { <OfferTerms folder={@folder}/> }
 }
 

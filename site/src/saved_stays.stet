@@ -8,15 +8,19 @@ import ../../share/wording { dollars }
 import ../../src/stays { Stay }
 import ./layout { Field }
 
+// With no quotes there's no year to save, but the list stays, since relatives can still read it.
+// The form is hidden and not removed, which keeps a note that's half typed.
 pub view SavedStays(buyer_id: Str, quotes: [Quote], is_buyer: Bool, edit year: Year) {
   live saved = Server.stays.list(buyer_id)
+  live can_save = is_buyer and not quotes.is_empty()
 
-  if @saved is some(all_stays) and (is_buyer or not all_stays.is_empty()) {
-    <hgroup>
+  if @saved is some(all_stays) {
+    is_unused = all_stays.is_empty() and not @can_save
+    <hgroup hidden={is_unused}>
       <h2>"Saved stays"</h2>
       <p>"Invited relatives can see these. Sales staff can't."</p>
     </hgroup>
-    <div class="card stack stays">
+    <div class="card stack stays" hidden={is_unused}>
       if not all_stays.is_empty() {
         <ul class="list">
           for stay in all_stays {
@@ -24,14 +28,14 @@ pub view SavedStays(buyer_id: Str, quotes: [Quote], is_buyer: Bool, edit year: Y
           }
         </ul>
       }
-      if is_buyer { <SaveForm year={@year}/> }
+      if is_buyer { <SaveForm year={@year} is_hidden={not @can_save}/> }
     </div>
   }
 }
 
 view StayRow(stay: Stay, quotes: [Quote], is_buyer: Bool, on.choose) {
   <li>
-    <button on.click={on.choose()}>"Year {stay.year}"</button>
+    <button disabled={quotes.is_empty()} on.click={on.choose()}>"Year {stay.year}"</button>
     <div>
       if not stay.note.is_blank() { <strong>{stay.note}</strong> }
       <small>{summary(quotes, stay.year)}</small>
@@ -60,9 +64,10 @@ fn summary(quotes: [Quote], year: Year) -> Text {
   "{locale.list(winners.map(winner => copy winner.title))} {verb} cheapest, at {cost}."
 }
 
-view SaveForm(year: Year) {
+view SaveForm(year: Year, is_hidden: Bool) {
   <form
     class="save-stay"
+    hidden={is_hidden}
     data-never-store=""
     on.submit={
       await Server.stays.save(year, form)
