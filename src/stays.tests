@@ -65,6 +65,15 @@ test "a saved stay names every offer in a tie, and then describes the contract" 
   })
 }
 
+test "a saved stay says which of two offers with one name is cheapest" with test_tabs {
+  play(() => {
+    sale = Sale("meg", [classic, Details { ..gradual, title: "Classic" }])
+    for year in [6, 20] { sale.buyer.send(Server.stays.save(year, "")) }
+    expect sale.buyer.open_tab("/").texts(css(".stays small"))
+      == ["Classic (B) is cheapest, at $167,400.", "Classic (A) is cheapest, at $324,000."]
+  })
+}
+
 test "a buyer can remove a stay after their only offer is withdrawn" with test_tabs {
   play(() => {
     sale = Sale("meg", [classic])
