@@ -74,6 +74,31 @@ test "a saved stay says which of two offers with one name is cheapest" with test
   })
 }
 
+test "each place that names a year's cheapest offers gives their letters" (
+  offered: [Terms; 3],
+  year: Year,
+) with test_tabs {
+  set_time_limit(5m)
+  play(() => {
+    sale = Sale("meg", offered.map(terms => Details { ..classic, terms }))
+    sale.buyer.send(Server.stays.save(year, ""))
+    tab = sale.buyer.open_tab("/")
+    tab.click("Year {year}")
+
+    lowest = offered.map(terms => terms.total_cost(year)).min()
+    var letters = List<Text>()
+    for i, letter in ["A", "B", "C"] {
+      if offered[i].total_cost(year) == lowest { letters.push(letter) }
+    }
+
+    expect tab.texts(css(".outcome.cheapest .letter")) == letters
+    expect tab.texts(css(".stretch[aria-pressed=true] .letter")) == letters
+    sentence = tab.texts(css(".stays small")).join("")
+    expect ["A", "B", "C"].filter(letter => sentence.contains("({letter})")).map(it => Text(it))
+      == letters
+  })
+}
+
 test "a buyer can remove a stay after their only offer is withdrawn" with test_tabs {
   play(() => {
     sale = Sale("meg", [classic])
