@@ -32,7 +32,7 @@ test "a buyer saves stays, which their relative can see but not change" with tes
     expect theirs.texts(css(".stays button")) == ["Year 3", "Year 12"]
     expect theirs.texts(css(".stays strong")) == ["When I'm 90"]
     expect theirs.texts(css(".stays small"))
-      == ["Gradual is cheapest, at $83,700.", "Low entry is cheapest, at $244,800."]
+      == ["Gradual (B) is cheapest, at $83,700.", "Low entry (C) is cheapest, at $244,800."]
     theirs.click("Year 12")
     expect theirs.is_visible("If they leave in year 12")
 
@@ -49,9 +49,9 @@ test "a saved stay names every offer in a tie, and then describes the contract" 
     for year in [9, 10, 11] { sale.buyer.send(Server.stays.save(year, "")) }
     tab = sale.buyer.open_tab("/")
     expect tab.texts(css(".stays small")) == [
-      "No fee is cheapest, at $226,800.",
-      "Classic and No fee are cheapest, at $252,000.",
-      "Classic is cheapest, at $259,200.",
+      "No fee (C) is cheapest, at $226,800.",
+      "Classic (A) and No fee (C) are cheapest, at $252,000.",
+      "Classic (A) is cheapest, at $259,200.",
     ]
 
     // Gradual is the cheapest in none of those years.

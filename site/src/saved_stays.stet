@@ -60,8 +60,10 @@ fn summary(quotes: [Quote], year: Year) -> Text {
     return "It costs {cost}, with {dollars(terms.money_back(year))} back."
   }
 
+  // Two offers may have the same title.
+  names = winners.map(winner => Text("{winner.title} ({winner.letter.capital()})"))
   verb = if winners.size == 1 { "is" } else { "are" }
-  "{locale.list(winners.map(winner => copy winner.title))} {verb} cheapest, at {cost}."
+  "{locale.list(names)} {verb} cheapest, at {cost}."
 }
 
 view SaveForm(year: Year, is_hidden: Bool) {
