@@ -1,5 +1,5 @@
 // The comparison, read back from the page. Every figure here was worked out by hand.
-import test_tabs { BrowserTab, css }
+import test_tabs { BrowserTab, css, open_blank_tab }
 import server/scenarios { becomes_true, wait }
 import ./main { play }
 import ./village { classic, gradual, low_entry, Sale }
@@ -96,6 +96,16 @@ test "the charts draw each offer, and mark the years in which the cheapest chang
     expect tab.is_visible("If I leave in year 7")
     tab.type("Year of leaving", "33")
     expect tab.texts(css(".chart-total_cost .year-tick")).last() == "35"
+  })
+}
+
+test "the charts are in plain dollars, like every other amount, wherever the buyer lives" {
+  play(() => {
+    Sale("meg", [classic]).buyer.open_tab("/", browser: "home").close()
+    tab = open_blank_tab(browser: "home")
+    tab.set_language(each("en-US", "en-AU", "en-NZ", "en-CA"))
+    tab.visit("/")
+    expect tab.texts(css(".chart-total_cost .dollar-tick")) == ["$0", "$100K", "$200K", "$300K"]
   })
 }
 
