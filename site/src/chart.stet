@@ -62,7 +62,7 @@ pub view Chart(measure: Measure, quotes: [Quote], stretches: [Stretch], edit yea
 view Axes(scale: Scale) {
   for dollars in scale.dollar_ticks() {
     <div class="dollar-tick" style.top="{scale.y(Money(dollars))}%">
-      <span>{locale.money(dollars, "USD", compact: true)}</span>
+      <span>"${locale.compact(dollars)}"</span>
     </div>
   }
   for year in scale.year_ticks() {
