@@ -75,6 +75,13 @@ pub fn Terms.year_of_cap(self) -> Int? {
     @fee_per_year.units * (year - 1) < @fee_cap.units <= @fee_per_year.units * year
   }
 
+  claim (result is none) == (@fee_per_year == 0 or @fee_cap == 0)
+
+  // Nobody is told that there's no fee, and then charged one.
+  claim every year: Year {
+    if result is none { @departure_fee(year) == 0 }
+  }
+
   if @fee_per_year == 0 or @fee_cap == 0 { return none }
   @fee_cap.units.ceil_div(@fee_per_year.units)
 }
