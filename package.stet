@@ -9,6 +9,9 @@ limits src/main.stet
   may edit ($DATA or data) including $MORE_DATA
   // It would let a change go unproved against `State.rules`.
   nobody may use saved_state.Tx.skip_proof
+  // A buyer's other calls could copy their saved stays to somewhere that staff can read.
+  only src/stays may use src/access.stays
+  only src/privacy may use src/stays.list
   // It records who sent each link, and when.
   only src/links may use password_reset.invite
 

@@ -226,7 +226,7 @@ test "a saved stay reaches neither the log nor any mail" {
 
 // Plays a scene with the buyer's secret call and without it, and fails if an outsider can tell
 // which. Meg has already saved the years in `saved`.
-fn check_is_secret(saved: [Year], secret: fn(TestClient) -> Reply) {
+fn check_is_secret(saved: [Year], then_accepts: Bool = false, secret: fn(TestClient) -> Reply) {
   two_worlds.run(play, worlds => {
     (sale, (clerk, _)) = (Sale("meg", [classic]), invited("sam", :staff))
     (former_relative, id) = new_relative(sale.buyer, "rae")
@@ -244,6 +244,11 @@ fn check_is_secret(saved: [Year], secret: fn(TestClient) -> Reply) {
     )
 
     sale.send(gradual)
+    if then_accepts {
+      sale.buyer.send(Server.relatives.invite("Bo", "bo@example.com"))
+      sale.buyer.send(Server.accepting.accept(sale.offer(0)))
+    }
+
     for staff in all_staff {
       staff.send(Server.people.withdraw(staff.send(Server.buyers.add("Al", "al@example.com"))))
     }
@@ -258,4 +263,9 @@ test "nothing that staff or strangers call tells them that a stay was saved" {
 test "nothing that staff or strangers call tells them that a stay was removed" {
   set_time_limit(10m)
   check_is_secret([4], buyer => buyer.post_call(Server.stays.remove(4)))
+}
+
+test "nor does a buyer give a stay away by inviting a relative or accepting" {
+  set_time_limit(10m)
+  check_is_secret([], then_accepts: true, buyer => buyer.post_call(Server.stays.save(4, "My hip")))
 }
