@@ -3,6 +3,10 @@
 ## Open questions
 The brief is silent on these. Each says what the app does today.
 
+- **Should a disabled buyer's relatives still be able to look?** They can, saved stays included. The buyer can't sign in to stop them, and staff aren't told whose relative anyone is, so staff have to enable the buyer again. The alternative is to pause the sharing, which would also shut out the family of a buyer who has died.
+- **Should joining the staff end a relative's permission?** It only suspends it. If an admin makes them a member again, even for a minute, they can read all the saved stays. And while they're on the staff they see the offers, whether or not the buyer has stopped them.
+- **Can a couple who share an address be two buyers?** No. Once the first has a password, the second is refused. Before that, adding the second counts as inviting the first again, so it renames them and keeps their offers, with no warning. The alternative is to refuse a different name, but then staff couldn't mend a misspelled one.
+- **May the server's log say that a buyer saved or removed a stay?** It says who and when, but not the year or the note.
 - **Is the departure fee a share of the entry price?** Yes. It grows by the same percentage of the entry price each year, and its cap is a percentage of that price too.
 - **What does "leaving in year six" mean?** Leaving at the end of that year, after six years of the fee and 72 monthly charges.
 - **Do charges rise, or homes gain value?** No. There's no inflation, interest or capital gain in any figure, and the page says so. Amounts are in dollars.
@@ -60,4 +64,3 @@ Staff add buyers, and can disable the account of a buyer or a relative. Admins a
 - A buyer is mailed when an offer is sent, and is mailed the terms that they accept. A revision or a withdrawal shows on their page, and sends no mail.
 - A withdrawn offer goes back to the staff's drafts.
 - All staff work with all buyers. Their list of people includes relatives, but doesn't say whose they are.
-- Disabling a buyer's account doesn't stop their relatives from looking.

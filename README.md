@@ -11,6 +11,7 @@ To check it, run `stet prove --thorough` and `stet test --thorough --scripts`. T
 ## What's proved
 **The sums**
 - The departure fee never exceeds its cap. The money back is the entry price less that fee, and is never below nothing. Every cent that's paid is either a cost or comes back.
+- An offer only has no year for reaching its cap if it never charges a fee. That the page then says "None", and only then, is only tested.
 - The offers that are picked as a year's cheapest are just those that no other beats.
 - The runs of years cover years 1 to 40, each once. Every year of a run has that run's cheapest offers, and a new run starts just where they change, including at a tie's start and end.
 
@@ -23,12 +24,13 @@ To check it, run `stet prove --thorough` and `stet test --thorough --scripts`. T
 
 **Who may look**
 - That query answers the buyer, the staff and the relatives who are allowed at that moment, and nobody else. That no other call gives the offers away is only tested.
-- Only the buyer can let a relative look, and they can always stop one. The list that's sent for a relative's menu has just the buyers who allow them at that moment.
-- Only the buyer changes their saved stays. Only one function can open those, and it refuses everyone but the buyer and their allowed relatives who aren't staff.
+- Only the buyer can let a relative look, and the server never refuses a signed-in buyer who stops one. A disabled buyer can't sign in to do so. The list that's sent for a relative's menu has just the buyers who allow them at that moment.
+- Only the buyer changes their saved stays. Only one function can open those, and it refuses everyone but the buyer and their allowed relatives who aren't staff. Only src/stays.stet may call it.
 - For everyone else, saving or removing a stay changes no answer or refusal from the queries in src/privacy.stet. Those are all that are handed the saved data today, and a new one has to be added there. The staff's list of people, and the mutations, are only tested.
 
 **Where the proofs stop**
 - They end at the values that the page is given, and say nothing of what it draws, of how long a reply takes, or of a call that panics.
+- They fix a contract's terms, but not the buyer's name that's shown with it. No call changes that name today.
 - They take Stet's store and sign-in on trust. Whoever can read the server's disk can read saved stays, and its log says who saved or removed one, though not for which year.
 - The rules about changes don't cover rows that another release has saved. They're also checked at run time on every change, and none may skip its proof.
 
@@ -36,8 +38,9 @@ To check it, run `stet prove --thorough` and `stet test --thorough --scripts`. T
 - Everything that the page draws. Its figures, tables and charts are compared with answers that were worked out by hand.
 - That the page sends and stores nothing that depends on the years that a buyer tries. src/tried_years.tests compares all that reaches the server from two visits, for each way of choosing a year, through to accepting. The compiler also checks that the files for the slider, the charts and the tables don't themselves call the server or change the address.
 - That no reply to any call tells staff that a stay was saved or removed, even if they're also a relative, or tells a buyer that there's a draft.
-- That a buyer and their relatives can read saved stays, and that staff's changes to an offer do what they asked.
-- Invitations, disabled accounts, the mail that's sent, and that no stay's year or note reaches the log.
+- That a buyer and their relatives can read saved stays, that the buyer can remove one whatever becomes of their offers, and that staff's changes to an offer do what they asked.
+- Invitations, their daily limit, and that a buyer's invitee is left with a link that works.
+- Disabled accounts, the mail that's sent, that the mailed terms are those that were shown, and that no stay's year or note reaches the log.
 - Stale screens, races, lost replies, crashes and restarts.
 
 ## Finding your way
