@@ -59,7 +59,7 @@ Staff add buyers, and can disable the account of a buyer or a relative. Admins a
 - A buyer can allow at most eight relatives at a time.
 - A buyer can try 30 invitations in any 24 hours, counting those that are refused. A restart of the server resets the count.
 - Deleting an invitation that was never taken up also deletes that person's offers, and their place as anyone's relative.
-- A link to choose a password lasts a week, and inviting that person again replaces it. A buyer can't replace someone else's link while it still works, but staff can.
+- A link to choose a password lasts a week, and inviting that person again replaces it. A buyer can't replace someone else's link while it still works, but staff can. Once it has expired, a buyer's invitation renews it, even for someone whom staff added as a buyer.
 - An entry price is from $1 to $100,000,000, and a monthly charge is at most $100,000.
 - A buyer is mailed when an offer is sent, and is mailed the terms that they accept. A revision or a withdrawal shows on their page, and sends no mail.
 - A withdrawn offer goes back to the staff's drafts.
