@@ -3,12 +3,14 @@ import server/scenarios { TestClient, anonymous, becomes_true, checkpoint, kill,
 import ./accepting
 import ./account { mailed_code, signed_in }
 import ./main { play }
-import ./people
+import ./people { invited }
 import ./places
 import ./preparing
 import ./reset
+import ./stays
 import ./village { classic, gradual, Sale }
 import ./buyers
+import ./offers
 
 with scenarios
 
@@ -127,7 +129,7 @@ test "inviting a relative again replaces the buyer's own link, but not another b
   })
 }
 
-test "a disabled relative can't look or be invited, but a disabled buyer's relative can look" {
+test "a disabled relative can't look or be invited" {
   play(() => {
     sale = Sale("meg", [classic])
     ((rae, _), (kit, kit_id)) = (new_relative(sale.buyer, "rae"), new_relative(sale.buyer, "kit"))
@@ -135,9 +137,45 @@ test "a disabled relative can't look or be invited, but a disabled buyer's relat
     expect sale.folder(kit) fails e and e.kind is :signed_out
     expect sale.buyer.send(Server.relatives.invite("Kit", "kit@example.com")) fails e
       and e.message == "That account has been disabled."
-
-    sale.staff.send(Server.people.set_disabled(sale.buyer_id, true))
     expect sale.folder(rae).open.size == 1
+  })
+}
+
+test "a disabled buyer's relative is a stranger to them, until they're enabled" with test_tabs {
+  play(() => {
+    (meg, ned, (stranger, _)) = (Sale("meg", [classic]), Sale("ned", []), invited("oz"))
+    meg.buyer.send(Server.stays.save(6, "If my hip gets worse"))
+    (rae, _) = new_relative(meg.buyer, "rae")
+    ned.buyer.send(Server.relatives.invite("Rae", "rae@example.com"))
+    tab = rae.open_tab("/offers/{meg.buyer_id}")
+    expect tab.is_visible("If my hip gets worse")
+
+    meg.staff.send(Server.people.set_disabled(meg.buyer_id, true))
+    expect becomes_true(15s, () => tab.is_visible("These offers aren't being shared with you."))
+    expect not tab.screen().contains("Classic") and not tab.screen().contains("hip")
+    expect tab.texts(css("nav a")) == ["ned"]
+
+    (looking, reading) = (Server.offers.folder(meg.buyer_id), Server.stays.list(meg.buyer_id))
+    expect rae.send(looking) fails e and e.kind is :not_found
+    expect rae.post_call(looking).body == stranger.post_call(looking).body
+    expect rae.post_call(reading).body == stranger.post_call(reading).body
+    expect meg.folder(meg.staff).open.map(offer => copy offer.details) == [classic]
+
+    meg.staff.send(Server.people.set_disabled(meg.buyer_id, false))
+    expect becomes_true(15s, () => tab.texts(css("nav a")).sorted() == ["meg", "ned"])
+    expect tab.texts(css(".outcome h3")) == ["Classic"]
+    expect tab.texts(css(".stays :is(button, strong)")) == ["Year 6", "If my hip gets worse"]
+  })
+}
+
+test "only staff can see a disabled buyer's contract" {
+  play(() => {
+    sale = Sale("meg", [classic])
+    (rae, _) = new_relative(sale.buyer, "rae")
+    sale.buyer.send(Server.accepting.accept(sale.offer(0)))
+    sale.staff.send(Server.people.set_disabled(sale.buyer_id, true))
+    expect sale.folder(rae) fails e and e.kind is :not_found
+    expect sale.folder(sale.staff).contract?.details == classic
   })
 }
 
