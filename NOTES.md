@@ -3,7 +3,6 @@
 ## Open questions
 The brief is silent on these. Each says what the app does today.
 
-- **Should a disabled buyer's relatives still be able to look?** They can, saved stays included. The buyer can't sign in to stop them, and staff aren't told whose relative anyone is, so staff have to enable the buyer again. The alternative is to pause the sharing, which would also shut out the family of a buyer who has died.
 - **Should joining the staff end a relative's permission?** It only suspends it. If an admin makes them a member again, even for a minute, they can read all the saved stays. And while they're on the staff they see the offers, whether or not the buyer has stopped them.
 - **Can a couple who share an address be two buyers?** No. Once the first has a password, the second is refused. Before that, adding the second counts as inviting the first again, so it renames them and keeps their offers, with no warning. The alternative is to refuse a different name, but then staff couldn't mend a misspelled one.
 - **May the server's log say that a buyer saved or removed a stay?** It says who and when, but not the year or the note.
@@ -41,12 +40,13 @@ Staff add buyers, and can disable the account of a buyer or a relative. Admins a
 - Only staff prepare offers, and never for themselves.
 
 ### Privacy
-- A relative can look only while the buyer allows it, and only the buyer can allow it.
+- A relative can look only while the buyer allows it and is able to stop it. Only the buyer can allow it.
 - Sales staff can't see the lengths of stay that a buyer tries or saves. That includes admins, and a relative who later joins the staff.
 
 ## Other rules that a user would notice
 - Nobody joins by themselves. Staff invite buyers, and buyers invite relatives.
 - A staff member's address can't be added as a buyer or invited as a relative.
+- While a buyer is disabled, their relatives are strangers to them, with no offers, contract, saved stays or place in the menu. That holds for a buyer who has died, whose family can ask staff for the terms. Enabling the buyer lets the same relatives look again.
 - One person can be a buyer, and the relative of several other buyers.
 - A stay is from 1 to 40 years.
 - A buyer can save a stay while they have an open offer or a contract, and can see or remove one at any time.

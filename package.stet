@@ -12,6 +12,8 @@ limits src/main.stet
   // A buyer's other calls could copy their saved stays to somewhere that staff can read.
   only src/stays may use src/access.stays
   only src/privacy may use src/stays.list
+  // It keeps the list of disabled accounts, which decides whether a buyer's relatives can look.
+  only src/people may use members.disable, members.enable
   // It records who sent each link, and when.
   only src/links may use password_reset.invite
 

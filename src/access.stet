@@ -19,6 +19,9 @@ fn standing_of(db: State, user: User, buyer_id: Str) -> Standing? {
   // A buyer who joins the staff is still just the buyer in their own affairs.
   if user.id == buyer_id { return :buyer }
   if roles.is_staff(user.role) { return :staff }
+
+  // A buyer who can't sign in couldn't stop them.
+  if db.disabled.has(buyer_id) { return none }
   if db.relatives.has((buyer_id, user.id)) { return :relative }
   none
 }
@@ -40,7 +43,7 @@ pub fn permit(db: State, user: User, buyer_id: Str, action: Action) -> Standing 
   // Nobody but the buyer and the staff can do anything without the buyer's permission, and even
   // then they can only look.
   claim if succeeds and user.id != buyer_id and user.role < Role.staff.rank() {
-    (action is :look | :read_stays) and db.relatives.has((buyer_id, user.id))
+    (action is :look | :read_stays) and is_allowed_relative(db, user, buyer_id)
   }
 
   claim if action is :accept {
@@ -48,7 +51,7 @@ pub fn permit(db: State, user: User, buyer_id: Str, action: Action) -> Standing 
   }
 
   claim if action is :look and db.buyers.has(buyer_id) and db.relatives.has((buyer_id, user.id)) {
-    succeeds
+    succeeds or db.disabled.has(buyer_id)
   }
 
   standing = standing_of(db, user, buyer_id)
@@ -62,10 +65,11 @@ pub fn require_buyer(db: State, user: User) {
   if not db.buyers.has(user.id) { fail calls.forbidden("Only a buyer can do that.") }
 }
 
-// The buyer allows this user right now, and they haven't joined the staff.
+// The buyer allows this user right now and is able to stop them, and they haven't joined the staff.
 pub spec fn is_allowed_relative(db: State, user: User, buyer_id: Str) -> Bool {
   db.buyers.has(buyer_id)
     and db.relatives.has((buyer_id, user.id))
+    and not db.disabled.has(buyer_id)
     and user.id != buyer_id
     and user.role < Role.staff.rank()
 }
@@ -132,7 +136,7 @@ pub fn offer_to_prepare(db: State, user: User, buyer_id: Str, id: Str) -> Offer 
 // The only way to look inside a buyer's saved stays, as a claim in main.stet says.
 pub fn stays(db: State, user: User, buyer_id: Str) -> List<Stay> {
   claim if succeeds {
-    user.id == buyer_id or (user.role < Role.staff.rank() and db.relatives.has((buyer_id, user.id)))
+    user.id == buyer_id or is_allowed_relative(db, user, buyer_id)
   }
 
   _ = permit(db, user, buyer_id, :read_stays)

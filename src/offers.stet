@@ -37,12 +37,12 @@ pub fn shown(buyer_id: Str, id: Str, saved: state.Offer) -> Offer {
 
 export query folder(user: User, db: State, now: Now, buyer_id: Text) -> Folder {
   // The buyer, the staff and the relatives who are allowed right now get an answer, and nobody
-  // else does.
+  // else does. No relative of a disabled buyer does.
   claim succeeds
     == (db.buyers.has(buyer_id)
       and (user.id == buyer_id
         or roles.is_staff(user.role)
-        or db.relatives.has((buyer_id, user.id))))
+        or (db.relatives.has((buyer_id, user.id)) and not db.disabled.has(buyer_id))))
 
   claim if succeeds { shows_the_saved_contract(result, db, buyer_id) }
 

@@ -7,6 +7,7 @@
 import calls
 import server/backend { After, Staff, Tx }
 import server/members
+import server/rules
 import ./account
 import ./account { UserName }
 import ./account_mail
@@ -25,6 +26,19 @@ pub fn add_first_admin() {
     Role.admin.rank(),
     (draft, admin) => { draft.state.names.insert(admin.id, "Admin") },
   )
+}
+
+// An earlier release may have changed accounts and left their rows as they were.
+pub fn catch_up_with_accounts() {
+  database.change(rules.no_caller(), (db, tx) => {
+    for member in tx.members.list().items { note_if_disabled(edit db, tx, member.id) }
+  })
+}
+
+fn note_if_disabled(edit db: State, tx: Tx, id: Str) {
+  is_disabled = tx.members.get(id)?.disabled == true
+  if is_disabled == db.disabled.has(id) { return }  // so that a start has nothing to write
+  if is_disabled { db.disabled.insert(id, ()) } else { db.disabled.remove(id) }
 }
 
 pub data Person {
@@ -91,6 +105,7 @@ export mutation withdraw(staff: Staff, edit db: State, edit tx: Tx, id: Text) {
   if id == tx.user_id or db.contracts.has(id) { panic("an invitee has never signed in") }
 
   db.names.remove(id)
+  note_if_disabled(edit db, tx, id)
   db.links.remove(id)
   db.buyers.remove(id)
   _ = db.offers.remove_range(:under(id))
@@ -116,7 +131,8 @@ export mutation set_role(staff: Staff, edit _db: State, edit tx: Tx, id: Text, r
   members.set_role(edit tx, id, role.rank(), members.as_staff(staff), database)
 }
 
-// For someone who has left. They're signed out and can't sign in, and their rows stay.
+// For someone who has left. They're signed out and can't sign in, and their rows stay. Their
+// relatives can't look until they're enabled again.
 export mutation set_disabled(
   staff: Staff,
   edit db: State,
@@ -130,4 +146,6 @@ export mutation set_disabled(
   } else {
     members.enable(edit tx, id, members.as_staff(staff), database)
   }
+
+  note_if_disabled(edit db, tx, id)
 }

@@ -47,7 +47,7 @@ fn outcome<T, E>(ask: fn() -> T fails E) -> Outcome<T, E> {
 }
 
 // Saving, changing or removing a buyer's stays changes no answer and no refusal, except for that
-// buyer and for the relatives whom they allow and who aren't staff.
+// buyer and, unless the buyer is disabled, for the relatives whom they allow and who aren't staff.
 pub fn stays_change_no_reply(
   edit db: State,
   user: User,
@@ -60,7 +60,9 @@ pub fn stays_change_no_reply(
 
   // This doesn't ask access.stet, or a mistake there would change the rule along with the code.
   is_relative = db.relatives.has((buyer_id, user.id)) and user.role <= Role.member.rank()
-  if user.id == buyer_id or is_relative { return proof_only(true) }
+  if user.id == buyer_id or (is_relative and not db.disabled.has(buyer_id)) {
+    return proof_only(true)
+  }
 
   before = outcome(() => reply_to(query, user, db, now))
   if other_stays is some(row) { db.stays.put(buyer_id, row) } else { db.stays.remove(buyer_id) }

@@ -13,6 +13,12 @@ pub fn names_are_respected(before: State, after: State, tx: Tx) -> Bool {
   })
 }
 
+pub fn disabled_follows_accounts(before: State, after: State, tx: Tx) -> Bool {
+  after.disabled.all_changes(before.disabled, (id, _, row) => {
+    (row is not none) == (tx.members.get(id)?.disabled == true)
+  })
+}
+
 pub fn only_staff_add_buyers(before: State, after: State, tx: Tx) -> Bool {
   after.buyers.all_changes(before.buyers, (_, _, _) => roles.is_staff(tx.role))
 }

@@ -59,6 +59,8 @@ pub data Stay { year: Year, note: Note }
 pub type State {
   // By user id. Show these to others, and not email addresses.
   pub names: store.Table<Text, UserName> = store.Table(),
+  // The ids of the accounts that are disabled, since a query can't read the accounts themselves.
+  pub disabled: store.Table<Text, ()> = store.Table(),
   pub buyers: store.Table<Text, Buyer> = store.Table(),  // by user id
   pub offers: store.Table<OfferKey, Offer, store.InMemory, OfferIndexes> = store.Table(),
   // By the buyer's id, so nobody can have two.
@@ -93,13 +95,28 @@ pub State is saved_state.Stored {
   // nothing is saved.
   fn rules(before: State, after: State, edit tx: saved_state.Tx) {
     // A new table won't compile until it's listed here, as a reminder to give it a rule.
-    State { names: _, buyers: _, offers: _, contracts: _, relatives: _, links: _, stays: _ } = after
+    State {
+      names: _,
+      disabled: _,
+      buyers: _,
+      offers: _,
+      contracts: _,
+      relatives: _,
+      links: _,
+      stays: _,
+    } = after
 
     kept_names = tx.keeps_rule(
       "only staff change someone else's name",
       rules.names_are_respected(before, after, tx),
     )
     proved require kept_names
+
+    kept_disabled = tx.keeps_rule(
+      "someone is only listed as disabled, or taken off that list, as their account says",
+      rules.disabled_follows_accounts(before, after, tx),
+    )
+    proved require kept_disabled
 
     kept_buyers = tx.keeps_rule(
       "only staff add or remove a buyer",

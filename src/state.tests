@@ -30,6 +30,10 @@ fn is_allowed(user_id: Str, before: State, make_edit: fn(edit State)) -> Bool {
   role = if user_id == "sam" { Role.staff } else { Role.member }
   var after = copy before, tx = saved_state.fake_tx(user_id, now, role.rank())
   make_edit(edit after)
+  passes(before, after, edit tx)
+}
+
+fn passes(before: State, after: State, edit tx: saved_state.Tx) -> Bool {
   saved_state.run_rules(before, after, edit tx)
   tx.broken_rule is none
 }
@@ -37,6 +41,18 @@ fn is_allowed(user_id: Str, before: State, make_edit: fn(edit State)) -> Bool {
 test "only staff change someone else's name" {
   expect is_allowed(each("meg", "sam"), village(), db => db.names.put("meg", "Peg"))
   expect not is_allowed("rae", village(), db => db.names.put("meg", "Peg"))
+}
+
+test "someone is only listed as disabled, or taken off that list, as their account says" {
+  expect not is_allowed("sam", village(), db => db.disabled.put("meg", ()))
+
+  var before = village(), tx = saved_state.fake_tx("sam", now, Role.staff.rank())
+  id = members.add_account(edit tx, "oz@example.com", members.no_password(), database).id
+  members.disable(edit tx, id, members.allowed_by_app(), database)
+  var after = copy before
+  after.disabled.put(id, ())
+  expect passes(before, after, edit tx)
+  expect not passes(after, before, edit tx)
 }
 
 test "only staff add or remove a buyer" {
