@@ -188,6 +188,49 @@ test "deleting a relative's unused invitation takes them off the buyer's list" {
   })
 }
 
+// ## Joining the staff
+
+fn family_of(sale: Sale) -> List<Text> {
+  sale.buyer.send(Server.relatives.list()).map(relative => copy relative.name)
+}
+
+fn is_stranger(sale: Sale, viewer: TestClient) -> Bool {
+  viewer.post_call(Server.offers.folder(sale.buyer_id)).status() == 404
+    and viewer.post_call(Server.stays.list(sale.buyer_id)).status() == 404
+}
+
+test "a relative who joins the staff has to be invited afresh once they've left it" {
+  play(() => {
+    (meg, ned) = (Sale("meg", [classic]), Sale("ned", [gradual]))
+    meg.buyer.send(Server.stays.save(6, "My hip"))
+    (_, (kit, kit_id)) = (new_relative(meg.buyer, "rae"), new_relative(meg.buyer, "kit"))
+    inviting = Server.relatives.invite("kit", "kit@example.com")
+    ned.buyer.send(inviting)
+
+    meg.staff.send(Server.people.set_role(kit_id, each(:staff, :admin)))
+    meg.staff.send(Server.people.set_role(kit_id, :member))
+    expect is_stranger(meg, kit) and is_stranger(ned, kit)
+    expect family_of(meg) == ["rae"] and family_of(ned).is_empty()
+
+    meg.buyer.send(inviting)
+    expect meg.folder(kit).open.size == 1 and kit.send(Server.stays.list(meg.buyer_id)).size == 1
+    expect is_stranger(ned, kit)
+  })
+}
+
+test "a relative who is invited onto the staff before they have a password can't look later" {
+  play(() => {
+    sale = Sale("meg", [classic])
+    sale.buyer.send(Server.relatives.invite("Lou", "lou@example.com"))
+    wait(1m)  // for that link to go
+    (lou, lou_id) = invited("lou", each(:staff, :admin))
+    expect family_of(sale).is_empty()
+
+    sale.staff.send(Server.people.set_role(lou_id, :member))
+    expect is_stranger(sale, lou)
+  })
+}
+
 // ## What one buyer can cost
 
 test "a buyer can send 30 invitations in a day, even if they stop each relative again" {
