@@ -31,6 +31,24 @@ pub fn only_the_buyer_shares(before: State, after: State, tx: Tx) -> Bool {
   })
 }
 
+// A permission that outlasted this would work again if they were made a member.
+pub fn joining_the_staff_ends_permissions(after: State, tx: Tx) -> Bool {
+  tx.members.new_roles().all(given => {
+    not is_on_the_staff(tx, given.id) or after.relatives.count_by(it => it.relative, given.id) == 0
+  })
+}
+
+pub fn staff_get_no_permissions(before: State, after: State, tx: Tx) -> Bool {
+  after.relatives.all_changes(before.relatives, (key, _, permission) => {
+    (_, relative_id) = key
+    permission is none or not is_on_the_staff(tx, relative_id)
+  })
+}
+
+fn is_on_the_staff(tx: Tx, id: Str) -> Bool {
+  tx.members.get(id) is some(member) and roles.is_staff(member.role)
+}
+
 pub fn only_the_buyer_saves_stays(before: State, after: State, tx: Tx) -> Bool {
   after.stays.all_changes(before.stays, (buyer_id, _, _) => buyer_id == tx.user_id)
 }

@@ -164,6 +164,17 @@ pub State is saved_state.Stored {
     )
     proved require kept_sharing
 
+    kept_ending = tx.keeps_rule(
+      "joining the staff ends all of a relative's permissions",
+      rules.joining_the_staff_ends_permissions(after, tx),
+    )
+    proved require kept_ending
+
+    tx.guard_rule(
+      "nobody on the staff is given a permission",
+      rules.staff_get_no_permissions(before, after, tx),
+    )
+
     kept_stays = tx.keeps_rule(
       "only the buyer changes their saved stays",
       rules.only_the_buyer_saves_stays(before, after, tx),
