@@ -3,7 +3,6 @@
 ## Open questions
 The brief is silent on these. Each says what the app does today.
 
-- **Should joining the staff end a relative's permission?** It only suspends it. If an admin makes them a member again, even for a minute, they can read all the saved stays. And while they're on the staff they see the offers, whether or not the buyer has stopped them.
 - **Can a couple who share an address be two buyers?** No. Once the first has a password, the second is refused. Before that, adding the second counts as inviting the first again, so it renames them and keeps their offers, with no warning. The alternative is to refuse a different name, but then staff couldn't mend a misspelled one.
 - **May the server's log say that a buyer saved or removed a stay?** It says who and when, but not the year or the note.
 - **Is the departure fee a share of the entry price?** Yes. It grows by the same percentage of the entry price each year, and its cap is a percentage of that price too.
@@ -41,12 +40,14 @@ Staff add buyers, and can disable the account of a buyer or a relative. Admins a
 
 ### Privacy
 - A relative can look only while the buyer allows it and is able to stop it. Only the buyer can allow it.
-- Sales staff can't see the lengths of stay that a buyer tries or saves. That includes admins, and a relative who later joins the staff.
+- Sales staff can't see the lengths of stay that a buyer tries or saves. That includes admins.
+- Nobody who has joined the staff reads a buyer's saved stays, unless they've left it and the buyer has invited them again.
 
 ## Other rules that a user would notice
 - Nobody joins by themselves. Staff invite buyers, and buyers invite relatives.
 - A staff member's address can't be added as a buyer or invited as a relative.
 - While a buyer is disabled, their relatives are strangers to them, with no offers, contract, saved stays or place in the menu. That holds for a buyer who has died, whose family can ask staff for the terms. Enabling the buyer lets the same relatives look again.
+- Joining the staff, as staff or admin and by any route, ends all of a relative's permissions for good, and takes them off each buyer's Family list.
 - One person can be a buyer, and the relative of several other buyers.
 - A stay is from 1 to 40 years.
 - A buyer can save a stay while they have an open offer or a contract, and can see or remove one at any time.
@@ -58,9 +59,9 @@ Staff add buyers, and can disable the account of a buyer or a relative. Admins a
 - An offer may have a closing time. After that it's left out of the comparison, unless staff extend it.
 - A buyer can allow at most eight relatives at a time.
 - A buyer can try 30 invitations in any 24 hours, counting those that are refused. A restart of the server resets the count.
-- Deleting an invitation that was never taken up also deletes that person's offers, and their place as anyone's relative.
+- Deleting an invitation that was never taken up also deletes that person's offers, and their place as anyone's relative. That and joining the staff are the only ways in which staff end a permission.
 - A link to choose a password lasts a week, and inviting that person again replaces it. A buyer can't replace someone else's link while it still works, but staff can. Once it has expired, a buyer's invitation renews it, even for someone whom staff added as a buyer.
 - An entry price is from $1 to $100,000,000, and a monthly charge is at most $100,000.
 - A buyer is mailed when an offer is sent, and is mailed the terms that they accept. A revision or a withdrawal shows on their page, and sends no mail.
 - A withdrawn offer goes back to the staff's drafts.
-- All staff work with all buyers. Their list of people includes relatives, but doesn't say whose they are.
+- All staff work with all buyers. Their list of people includes relatives, but doesn't say whose they are or were.

@@ -7,13 +7,14 @@
 import calls
 import server/backend { After, Staff, Tx }
 import server/members
-import server/rules
+import server/rules as authors
 import ./account
 import ./account { UserName }
 import ./account_mail
 import ./links
 import ./roles
 import ./roles { Role }
+import ./rules
 import ./state { database, RelativeKey, State }
 
 // If the role went to whoever joined first, a stranger could take over a new server. If no admin
@@ -30,9 +31,21 @@ pub fn add_first_admin() {
 
 // An earlier release may have changed accounts and left their rows as they were.
 pub fn catch_up_with_accounts() {
-  database.change(rules.no_caller(), (db, tx) => {
-    for member in tx.members.list().items { note_if_disabled(edit db, tx, member.id) }
-  })
+  database.change(authors.no_caller(), (db, tx) => follow_accounts(edit db, tx))
+}
+
+pub fn follow_accounts(edit db: State, tx: Tx) {
+  ids = tx.members.list().items.map(member => copy member.id)
+  for id in ids {
+    invariant every other: Text {
+      db.disabled.has(other) == (old db).disabled.has(other)
+        or db.disabled.has(other) == (tx.members.get(other)?.disabled == true)
+    }
+
+    note_if_disabled(edit db, tx, id)
+  }
+
+  end_staff_permissions(edit db.relatives, tx, ids)
 }
 
 fn note_if_disabled(edit db: State, tx: Tx, id: Str) {
@@ -112,8 +125,39 @@ export mutation withdraw(staff: Staff, edit db: State, edit tx: Tx, id: Text) {
   remove_as_relative(edit db.relatives, id)
 }
 
+// Takes whichever of these people are on the staff off every buyer's list.
+pub fn end_staff_permissions(edit relatives: state.Relatives, tx: Tx, ids: [Text]) {
+  claim every id in ids {
+    if rules.is_on_the_staff(tx, id) { relatives.count_by(it => it.relative, id) == 0 }
+  }
+
+  claim has_lost_only_staff(relatives, old relatives, tx)
+
+  for done, id in ids {
+    invariant every earlier in ids[..done] {
+      if rules.is_on_the_staff(tx, earlier) { is_nobodys(relatives, earlier) }
+    }
+
+    invariant has_lost_only_staff(relatives, old relatives, tx)
+
+    if rules.is_on_the_staff(tx, id) { remove_as_relative(edit relatives, id) }
+  }
+}
+
+spec fn is_nobodys(relatives: state.Relatives, id: Str) -> Bool {
+  every buyer_id: Text { not relatives.has((buyer_id, id)) }
+}
+
+spec fn has_lost_only_staff(after: state.Relatives, before: state.Relatives, tx: Tx) -> Bool {
+  every key: RelativeKey {
+    identical(after.row(key), before.row(key))
+      or (rules.is_on_the_staff(tx, key.1) and after.row(key) is none)
+  }
+}
+
 fn remove_as_relative(edit relatives: state.Relatives, id: Str) {
   claim has_lost_only(relatives, old relatives, id)
+  claim is_nobodys(relatives, id)
 
   for (buyer_id, _) in relatives.all_with_key(it => it.relative, id).keys() {
     relatives.remove((buyer_id, id))

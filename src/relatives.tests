@@ -1,5 +1,7 @@
+import tasks
 import test_tabs { css }
 import server/scenarios { TestClient, anonymous, becomes_true, checkpoint, kill, start, wait }
+import server/two_worlds
 import ./accepting
 import ./account { mailed_code, signed_in }
 import ./main { play }
@@ -228,6 +230,56 @@ test "a relative who is invited onto the staff before they have a password can't
 
     sale.staff.send(Server.people.set_role(lou_id, :member))
     expect is_stranger(sale, lou)
+  })
+}
+
+test "an invitation that races a promotion leaves no permission" {
+  play(() => {
+    simulate(only: [], () => {
+      (sale, (kit, kit_id)) = (Sale("meg", []), invited("kit"))
+      replies = tasks.map_index(2, i => {
+        if i == 0 {
+          sale.staff.post_call(Server.people.set_role(kit_id, :staff))
+        } else {
+          sale.buyer.post_call(Server.relatives.invite("Kit", "kit@example.com"))
+        }
+      })
+
+      expect replies[0].status() == 200
+      expect replies[1].status() == 200 or replies[1].contains("belongs to a member of staff")
+      sale.staff.send(Server.people.set_role(kit_id, :member))
+      expect is_stranger(sale, kit) and family_of(sale).is_empty()
+    })
+  })
+}
+
+test "a promotion that's refused ends no permission" {
+  play(() => {
+    (sale, (clerk, _)) = (Sale("meg", []), invited("sam", :staff))
+    sale.buyer.send(Server.relatives.invite("Lou", "lou@example.com"))
+    lou_id = copy sale.buyer.send(Server.relatives.list())[0].id
+    expect clerk.send(Server.people.set_role(lou_id, :staff)) fails e and e.kind is :forbidden
+    expect clerk.send(Server.people.invite("Lou", "lou@example.com", :staff)) fails e
+      and e.kind is :forbidden
+    expect family_of(sale) == ["Lou"]
+  })
+}
+
+test "nothing tells staff whose relative a new colleague was" {
+  set_time_limit(10m)
+  two_worlds.run(play, worlds => {
+    (sale, (_, kit_id)) = (Sale("meg", [classic]), invited("kit"))
+    _ = worlds.secretly(
+      owner: sale.buyer,
+      outsiders: [copy sale.staff],
+      () => sale.buyer.post_call(Server.relatives.invite("Kit", "kit@example.com")),
+    )
+
+    _ = family_of(sale)  // Only Meg can tell.
+    sale.staff.send(Server.people.set_role(kit_id, :staff))
+    sale.staff.send(Server.people.set_role(kit_id, :member))
+    expect sale.staff.send(Server.people.withdraw(kit_id)) fails _
+    expect sale.staff.send(Server.accepting.accept(sale.offer(0))) fails _
   })
 }
 

@@ -23,11 +23,12 @@ pub fn only_staff_add_buyers(before: State, after: State, tx: Tx) -> Bool {
   after.buyers.all_changes(before.buyers, (_, _, _) => roles.is_staff(tx.role))
 }
 
-// A permission also goes when its relative's account does.
+// A permission also goes when its relative's account does, or when they join the staff.
 pub fn only_the_buyer_shares(before: State, after: State, tx: Tx) -> Bool {
   after.relatives.all_changes(before.relatives, (key, _, permission) => {
     (buyer_id, relative_id) = key
-    buyer_id == tx.user_id or (permission is none and not after.names.has(relative_id))
+    has_left = not after.names.has(relative_id) or is_on_the_staff(tx, relative_id)
+    buyer_id == tx.user_id or (permission is none and has_left)
   })
 }
 
@@ -45,7 +46,7 @@ pub fn staff_get_no_permissions(before: State, after: State, tx: Tx) -> Bool {
   })
 }
 
-fn is_on_the_staff(tx: Tx, id: Str) -> Bool {
+pub fn is_on_the_staff(tx: Tx, id: Str) -> Bool {
   tx.members.get(id) is some(member) and roles.is_staff(member.role)
 }
 

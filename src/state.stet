@@ -7,6 +7,7 @@ import server/store
 import ../share/comparison { Letter }
 import ../share/offer_details { Details }
 import ../share/terms { Year }
+import ./people
 import ./roles { Role }
 import ./rules
 
@@ -90,6 +91,12 @@ pub State is saved_state.Stored {
   keeps_members = true
   keeps_jobs = true
   staff_role = Role.staff.rank()  // The lowest rank for an export that takes `Staff`.
+
+  // Joining the staff ends a relative's permissions, whichever route gave them the role.
+  fn add_to_change(_before: State, edit after: State, edit tx: saved_state.Tx) {
+    ids = tx.members.new_roles().map(given => copy given.id)
+    people.end_staff_permissions(edit after.relatives, tx, ids)
+  }
 
   // This runs after every change, whichever mutation, job or sign-up made it. If a rule is broken,
   // nothing is saved.

@@ -121,6 +121,39 @@ test "only the buyer decides who can look" {
   expect not is_allowed("sam", shared, db => db.relatives.remove(("meg", "rae")))
 }
 
+// Meg allows someone, who is given this role in the transaction that's returned.
+fn relative_made(role: Role, by_whom: Str) -> (State, saved_state.Tx, Text) {
+  var db = village(), tx = saved_state.fake_tx(by_whom, now)
+  id = members.add_account(edit tx, "kit@example.com", members.no_password(), database).id
+  members.set_role(edit tx, id, role.rank(), members.allowed_by_app(), database)
+  db.names.insert(id, "Kit")
+  db.relatives.insert(("meg", id), Relative { name: "Kit", email: "kit@example.com", since: now })
+  (db, tx, id)
+}
+
+test "a new role ends a relative's permissions just if it's on the staff" {
+  role = each(Role.all)
+  var (allowed, tx, id) = relative_made(role, "sam")
+  var ended = copy allowed
+  ended.relatives.remove(("meg", id))
+  expect rules.joining_the_staff_ends_permissions(allowed, tx) == (role is :member)
+  expect passes(allowed, ended, edit tx) == (role is not :member)
+}
+
+test "nobody on the staff is given a permission" {
+  role = each(Role.all)
+  (allowed, tx, _) = relative_made(role, "meg")
+  expect rules.staff_get_no_permissions(village(), allowed, tx) == (role is :member)
+}
+
+// The rules keep a scene from saving such rows, so src/upgrade.tests can't try this.
+test "a start ends the permissions of relatives who were already on the staff, and no others" {
+  role = each(Role.all)
+  var (db, tx, id) = relative_made(role, "")
+  people.follow_accounts(edit db, tx)
+  expect db.relatives.has(("meg", id)) == (role is :member)
+}
+
 test "only the buyer changes their saved stays" {
   stays: List<Stay> = [Stay { year: 6, note: "" }]
   expect is_allowed("meg", village(), db => db.stays.put("meg", Private("meg", stays)))

@@ -232,7 +232,7 @@ fn check_is_secret(saved: [Year], then_accepts: Bool = false, secret: fn(TestCli
     (former_relative, id) = new_relative(sale.buyer, "rae")
     sale.buyer.send(Server.relatives.stop_sharing(id))
 
-    // Meg still allows Kit, who is on the staff now.
+    // Meg allowed Kit until he joined the staff.
     sale.staff.send(Server.people.set_role(new_relative(sale.buyer, "kit").1, :staff))
     all_staff = [copy sale.staff, clerk, signed_in("kit")]
     for year in saved { sale.buyer.send(Server.stays.save(year, "My knee")) }
