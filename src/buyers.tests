@@ -1,9 +1,11 @@
 import test_tabs { css }
-import server/scenarios { TestClient, anonymous, checkpoint }
+import server/scenarios { TestClient, anonymous, checkpoint, wait }
 import ./account { mailed_code, signed_in }
 import ./main { play }
 import ./people { invited }
+import ./preparing
 import ./reset
+import ./village { classic }
 
 with scenarios
 
@@ -47,5 +49,59 @@ test "staff can't be buyers, and buyers can't list or add buyers" {
     (meg, _) = new_buyer(admin, "meg")
     expect meg.send(Server.buyers.list()) fails e and e.kind is :forbidden
     expect meg.send(Server.buyers.add("Al", "al@example.com")) fails e and e.kind is :forbidden
+  })
+}
+
+// ## Two people at one address
+
+const hales = "hales@example.com"
+
+// Staff add Ann Hale, and draft her an offer. Returns the staff, her id and her link's code.
+fn add_ann() -> (TestClient, Text, Text) {
+  (staff, since) = (signed_in("admin"), checkpoint())
+  id = staff.send(Server.buyers.add("Ann Hale", hales))
+  _ = staff.send(Server.preparing.draft(id, classic))
+  (staff, id, mailed_code("hales", since))
+}
+
+// Each buyer's name, and how many drafts they have.
+fn listed(staff: TestClient) -> List<Text> {
+  staff.send(Server.buyers.list()).map(buyer => {
+    Text("{buyer.name}: {staff.send(Server.preparing.folder(buyer.id)).drafts.size}")
+  })
+}
+
+test "a second buyer at one address is refused, and staff are told whose it is" with test_tabs {
+  play(() => {
+    (staff, _, code) = add_ann()
+    (tab, since) = (staff.open_tab("/"), checkpoint())
+    tab.click("Add a buyer")
+    tab.type("Their name", "Bob Hale")
+    tab.type("Their email", hales)
+    tab.click("Add buyer")
+    expect listed(staff) == ["Ann Hale: 1"]
+    expect tab.has_text(css("dialog"), "That address belongs to Ann Hale, who is already a buyer.")
+    expect tab.has_text(css("dialog"), "To mend a misspelled name, invite them again under People.")
+
+    wait(1m)
+    expect since.outgoing_calls("MAIL").is_empty()
+    anonymous().send(Server.reset.set_password(code, "a-password"))
+  })
+}
+
+test "adding a buyer again under the same name sends a new link, and keeps their draft" {
+  play(() => {
+    ((staff, id, _), since) = (add_ann(), checkpoint())
+    expect staff.send(Server.buyers.add("ann hale", hales)) == id
+    expect listed(staff) == ["ann hale: 1"]
+    anonymous().send(Server.reset.set_password(mailed_code("hales", since), "a-password"))
+  })
+}
+
+test "inviting a buyer again under People mends their name, and keeps their draft" {
+  play(() => {
+    (staff, _, _) = add_ann()
+    staff.send(Server.people.invite("Anne Hale", hales, :member))
+    expect listed(staff) == ["Anne Hale: 1"]
   })
 }
