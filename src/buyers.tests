@@ -105,3 +105,86 @@ test "inviting a buyer again under People mends their name, and keeps their draf
     expect listed(staff) == ["Anne Hale: 1"]
   })
 }
+
+table Spelling | text: UserName | person: Int {
+  plain        | "Zoë Hale"     | 1
+  capitals     | "ZOË HALE"     | 1
+  padded       | "  zoë hale "  | 1
+  misspelled   | "Zoe Hale"     | 2
+  husband      | "Bob Hale"     | 3
+}
+
+// What may be done with one address.
+type Event =
+  | add(Spelling)
+  | add_in_capitals(Spelling)
+  | invite(Spelling)
+  | sign_up
+  | toggle_disabled
+
+// A plain record of whose it is.
+data Holder {
+  name: Spelling? = none,
+  is_buyer: Bool = false,
+  has_password: Bool = false,
+  is_disabled: Bool = false,
+}
+
+fn Holder.add(edit self, staff: TestClient, name: Spelling, address: Str) {
+  since = checkpoint()
+  reply = staff.post_call(Server.buyers.add(name.text, address))
+  wait(1m)
+
+  var is_added = not @is_disabled and not (@is_buyer and @has_password)
+  if @is_buyer and @name is some(held) and held.person != name.person {
+    is_added = false
+    expect reply.contains(held.text.trim())
+    expect reply.contains("under People") == (not @has_password and not @is_disabled)
+  }
+
+  expect (reply.status() == 200) == is_added
+  expect since.outgoing_calls("MAIL").size == if is_added and not @has_password { 1 } else { 0 }
+  if is_added { self = Holder { ..self, name, is_buyer: true } }
+}
+
+test "whatever came before, adding a buyer never puts one person in another's place" (
+  history: [Event; 6],
+) {
+  set_time_limit(5m)
+  play(() => {
+    staff = signed_in("admin")
+    var holder = Holder {}
+    for event in history {
+      account = staff.send(Server.people.list()).first_where(it => it.role is :member)
+      match event {
+        :add(name) => holder.add(staff, name, hales)
+        :add_in_capitals(name) => holder.add(staff, name, hales.upper_ascii())
+        :invite(name) => {
+          _ = staff.post_call(Server.people.invite(name.text, hales, :member))
+          if not holder.has_password and not holder.is_disabled { holder.name = name }
+        }
+        :sign_up => if holder.name is some(name)
+            and not holder.has_password
+            and not holder.is_disabled {
+          newer = checkpoint()
+          staff.send(Server.people.invite(name.text, hales, :member))
+          anonymous().send(Server.reset.set_password(mailed_code("hales", newer), "a-password"))
+          holder.has_password = true
+        }
+        :toggle_disabled => if account is some(person) {
+          holder.is_disabled = not holder.is_disabled
+          staff.send(Server.people.set_disabled(person.id, holder.is_disabled))
+        }
+      }
+
+      wait(1m)  // for the mail to go
+      expected: List<Text> = if holder.is_buyer and holder.name is some(name) {
+        [name.text]
+      } else {
+        []
+      }
+
+      expect staff.send(Server.buyers.list()).map(buyer => copy buyer.name) == expected
+    }
+  })
+}
