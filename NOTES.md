@@ -3,7 +3,6 @@
 ## Open questions
 The brief is silent on these. Each says what the app does today.
 
-- **Can a couple who share an address be two buyers?** No. Once the first has a password, the second is refused. Before that, adding the second counts as inviting the first again, so it renames them and keeps their offers, with no warning. The alternative is to refuse a different name, but then staff couldn't mend a misspelled one.
 - **May the server's log say that a buyer saved or removed a stay?** It says who and when, but not the year or the note.
 - **Is the departure fee a share of the entry price?** Yes. It grows by the same percentage of the entry price each year, and its cap is a percentage of that price too.
 - **What does "leaving in year six" mean?** Leaving at the end of that year, after six years of the fee and 72 monthly charges.
@@ -46,6 +45,8 @@ Staff add buyers, and can disable the account of a buyer or a relative. Admins a
 ## Other rules that a user would notice
 - Nobody joins by themselves. Staff invite buyers, and buyers invite relatives.
 - A staff member's address can't be added as a buyer or invited as a relative.
+- Add a buyer refuses an address that's already a buyer's under another name, and says whose it is. Nothing changes, and no mail goes.
+- Until a buyer has a password, adding them under the same name, ignoring capitals and outer spaces, sends a new link and saves the name as it was typed. Inviting them again under People mends a misspelled name.
 - While a buyer is disabled, their relatives are strangers to them, with no offers, contract, saved stays or place in the menu. That holds for a buyer who has died, whose family can ask staff for the terms. Enabling the buyer lets the same relatives look again.
 - Joining the staff, as staff or admin and by any route, ends all of a relative's permissions for good, and takes them off each buyer's Family list.
 - One person can be a buyer, and the relative of several other buyers.

@@ -1,6 +1,7 @@
 // The staff's list of prospective residents.
 import calls
 import fields
+import unicode
 import server/backend { After, Now, Staff, Tx }
 import server/members
 import ./account
@@ -37,7 +38,7 @@ fn progress_of(db: State, buyer_id: Str, now: Moment) -> Progress {
 }
 
 // Makes someone a buyer, and returns their id. If they have no password yet, they're mailed a link
-// to choose one, so adding a buyer again replaces a link that has expired.
+// to choose one, so adding a buyer again, under the same name, replaces a link that has expired.
 export mutation add(_: Staff, name: UserName, email: Text) -> After<NewBuyer, Text> {
   account_mail.check_can_send()
   After(NewBuyer { name, email })
@@ -47,6 +48,7 @@ data NewBuyer { name: UserName, email: Text }
 
 NewBuyer is backend.Change {
   fn save(self, staff: Staff, edit db: State, edit tx: Tx) -> Text {
+    if tx.members.by_name(@email) is some(known) { check_is_same_buyer(db, known, @name) }
     member = match people.find_customer(tx, @email) {
       some(known) if not known.invited => known
       else => links.send(edit db, edit tx, @email, members.as_staff(staff))
@@ -61,4 +63,23 @@ NewBuyer is backend.Change {
     db.names.put(member.id, @name)
     member.id
   }
+}
+
+// A couple may share an address, and the second mustn't take over the first's account and offers.
+fn check_is_same_buyer(db: State, known: members.Member, name: Str) {
+  saved_name = account.name_of(db, known.id)
+  if not db.buyers.has(known.id) or unicode.name_key(saved_name) == unicode.name_key(name) {
+    return
+  }
+
+  advice = if known.invited and not known.disabled {
+    " To mend a misspelled name, invite them again under People."
+  } else {
+    ""
+  }
+
+  fail calls.invalid(
+    "That address belongs to {saved_name.trim()}, who is already a buyer.{advice}",
+    field: "email",
+  )
 }

@@ -36,8 +36,10 @@ test "someone who has an account becomes a buyer without a new password, but onl
     (admin, (_, id)) = (signed_in("admin"), invited("meg"))
     expect admin.send(Server.buyers.add("Meg Hale", "MEG@example.com")) == id
     expect signed_in("meg").send(Server.account.my_name()) == "Meg Hale"
-    expect admin.send(Server.buyers.add("Peg", "meg@example.com")) fails e
+    expect admin.send(Server.buyers.add("Meg Hale", "meg@example.com")) fails e
       and e.message == "There's already a buyer with that address."
+    expect admin.send(Server.buyers.add("Peg", "meg@example.com")) fails e
+      and e.message == "That address belongs to Meg Hale, who is already a buyer."
   })
 }
 
@@ -168,7 +170,11 @@ test "whatever came before, adding a buyer never puts one person in another's pl
             and not holder.is_disabled {
           newer = checkpoint()
           staff.send(Server.people.invite(name.text, hales, :member))
-          anonymous().send(Server.reset.set_password(mailed_code("hales", newer), "a-password"))
+          wait(1m)
+
+          // The mail goes to the address as it was first typed, which may be in capitals.
+          link = copy newer.outgoing_calls("MAIL")[0].body.lines()[0]
+          anonymous().send(Server.reset.set_password(link.cut('#').1 else "", "a-password"))
           holder.has_password = true
         }
         :toggle_disabled => if account is some(person) {
