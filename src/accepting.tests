@@ -3,11 +3,13 @@ import test_tabs { BrowserTab, css }
 import server/scenarios { becomes_true, kill, start, wait }
 import ../share/offer_details { Details }
 import ../share/terms { Terms }
+import ./account { signed_in }
 import ./main { play }
-import ./people
+import ./people { invited }
 import ./preparing
 import ./relatives { new_relative }
 import ./village { classic, gradual, low_entry, Sale }
+import ./buyers
 
 with scenarios
 
@@ -185,5 +187,29 @@ test "the dialog and everyone's contract show all of the offer that was accepted
     for viewer in [copy sale.buyer, rae, copy sale.staff] {
       expect viewer.open_tab("/offers/{sale.buyer_id}").texts(css(".contract {parts}")) == agreed
     }
+  })
+}
+
+test "a contract names who accepted it, whatever staff do to their account" with test_tabs {
+  play(() => {
+    staff = signed_in("admin")
+    (buyer, buyer_id) = invited("meg")
+    _ = staff.send(Server.buyers.add("Meg Hale", "meg@example.com"))
+    sale = Sale { staff, buyer, buyer_id }
+    sale.send(classic)
+    sale.buyer.send(Server.accepting.accept(sale.offer(0)))
+
+    expect sale.staff.send(Server.buyers.add(each("MEG HALE", "Peg"), "meg@example.com")) fails e
+      and e.kind is :invalid
+    expect sale.staff.post_call(Server.people.invite("Peg", "meg@example.com", :member)).status()
+      == 409
+    for is_disabled in [false, true, false] {
+      sale.staff.send(Server.people.set_disabled(sale.buyer_id, is_disabled))
+      for screen in ["buyers", "offers"] {
+        expect sale.staff.open_tab("/{screen}/{sale.buyer_id}").is_visible("Accepted by Meg Hale")
+      }
+    }
+
+    expect signed_in("meg").open_tab("/").is_visible("Accepted by Meg Hale")
   })
 }
