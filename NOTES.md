@@ -30,7 +30,7 @@ Staff add buyers, and can disable the account of a buyer or a relative. Admins a
 - An offer is only called the cheapest if no other costs less in that year.
 
 ### Accepting
-- An accepted offer keeps its terms forever. Those are the terms that everyone is shown, and its buyer is never removed.
+- An accepted offer keeps its terms, and the name of who accepted it, forever. Those are the terms that everyone is shown, and its buyer is never removed.
 - Only the buyer can accept. A relative never can, and nor can staff.
 - A buyer accepts at most one offer.
 - A buyer gets exactly the terms that they were shown.
@@ -63,6 +63,7 @@ Staff add buyers, and can disable the account of a buyer or a relative. Admins a
 - Deleting an invitation that was never taken up also deletes that person's offers, and their place as anyone's relative. That and joining the staff are the only ways in which staff end a permission.
 - A link to choose a password lasts a week, and inviting that person again replaces it. A buyer can't replace someone else's link while it still works, but staff can. Once it has expired, a buyer's invitation renews it, even for someone whom staff added as a buyer.
 - An entry price is from $1 to $100,000,000, and a monthly charge is at most $100,000.
+- Once a buyer has accepted an offer, their name can't change anywhere in the app.
 - A buyer is mailed when an offer is sent, and is mailed the terms that they accept. A revision or a withdrawal shows on their page, and sends no mail.
 - A withdrawn offer goes back to the staff's drafts.
 - All staff work with all buyers. Their list of people includes relatives, but doesn't say whose they are or were.

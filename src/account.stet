@@ -10,6 +10,12 @@ pub type UserName = state.UserName
 
 pub fn name_of(db: State, user_id: Str) -> Text { db.names.get(user_id) else "" }
 
+// Only someone new, an invitee or a new buyer is given a name, so they can't have a contract.
+pub fn set_name(edit db: State, user_id: Str, name: UserName) {
+  if db.contracts.has(user_id) { panic("a contract keeps its buyer's name") }
+  db.names.put(user_id, name)
+}
+
 export query my_name(user: User, db: State) -> Text { name_of(db, user.id) }
 
 export query is_admin(user: User) -> Bool { user.role >= Role.admin.rank() }
@@ -30,7 +36,7 @@ export mutation join(
   if not anyone_may_join { fail calls.forbidden("You need an invitation to join.") }
   account_mail.check_can_send()
   backend.sign_up_with_code(edit session, email, password, code, database, (draft, user) => {
-    draft.state.names.insert(user.id, name)
+    set_name(edit draft.state, user.id, name)
   })
 }
 

@@ -60,7 +60,7 @@ NewBuyer is backend.Change {
       fail calls.invalid("There's already a buyer with that address.", field: "email")
     }
 
-    db.names.put(member.id, @name)
+    account.set_name(edit db, member.id, @name)
     member.id
   }
 }

@@ -104,10 +104,12 @@ export query folder(user: User, db: State, now: Now, buyer_id: Text) -> Folder {
   found
 }
 
-// The contract that's shown is the saved one, whoever looks and whatever has become of the offers.
+// The contract that's shown is the saved one, under its buyer's saved name, whoever looks and
+// whatever has become of the offers.
 pub spec fn shows_the_saved_contract(found: Folder, db: State, buyer_id: Str) -> Bool {
   saved = db.contracts.row(buyer_id) else return found.contract is none
   found.contract is some(contract)
+    and found.buyer_name == (db.names.row(buyer_id) else "")
     and contract.details == saved.details
     and contract.letter == saved.letter
     and contract.accepted_at == saved.accepted_at

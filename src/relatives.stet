@@ -58,7 +58,7 @@ Invitation is backend.Change {
 
     since = db.relatives.get(key)?.since else tx.now
     db.relatives.put(key, state.Relative { name: @name, email: member.name, since })
-    if not db.names.has(member.id) { db.names.insert(member.id, @name) }
+    if not db.names.has(member.id) { account.set_name(edit db, member.id, @name) }
     notices.relative_invited(edit tx, account.name_of(db, user.id), member.name)
   }
 }

@@ -83,6 +83,11 @@ pub fn contracts_keep_their_buyers(before: State, after: State) -> Bool {
   })
 }
 
+// A contract is shown with its buyer's name, so changing that would change who had accepted it.
+pub fn contracts_keep_their_names(before: State, after: State) -> Bool {
+  after.names.all_changes(before.names, (id, _, _) => not after.contracts.has(id))
+}
+
 pub fn only_the_buyer_accepts(before: State, after: State, tx: Tx) -> Bool {
   after.contracts.all_changes(before.contracts, (buyer_id, _, _) => buyer_id == tx.user_id)
 }

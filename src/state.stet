@@ -33,7 +33,7 @@ pub OfferIndexes is store.Indexes<OfferKey, Offer> {
   }
 }
 
-// An accepted offer. It has its own copy of the details, so it depends on no other row.
+// An accepted offer. It has its own copy of the details, and its buyer's name can no longer change.
 pub data Contract { offer_id: Text, letter: Letter, details: Details, accepted_at: Moment }
 
 // A buyer's permission for someone to look. The name is the one that the buyer calls them by.
@@ -154,6 +154,12 @@ pub State is saved_state.Stored {
       rules.contracts_keep_their_buyers(before, after),
     )
     proved require kept_resident
+
+    kept_signature = tx.keeps_rule(
+      "a contract keeps the name of who accepted it",
+      rules.contracts_keep_their_names(before, after),
+    )
+    proved require kept_signature
 
     kept_consent =
       tx.keeps_rule("only the buyer can accept", rules.only_the_buyer_accepts(before, after, tx))

@@ -88,6 +88,16 @@ test "a buyer who has a contract is never removed" {
   expect not is_allowed("sam", after_accepting(), db => db.buyers.remove("meg"))
 }
 
+test "a contract keeps the name of who accepted it" {
+  user_id = each("meg", "sam")
+  expect not is_allowed(user_id, after_accepting(), db => db.names.put("meg", "Former resident"))
+  expect not is_allowed(user_id, after_accepting(), db => db.names.remove("meg"))
+  expect not is_allowed("meg", village(), db => {
+    db.contracts.put("meg", contract)
+    db.names.put("meg", "Peg")
+  })
+}
+
 test "only the buyer can accept" {
   expect is_allowed("meg", village(), db => db.contracts.put("meg", contract))
   expect not is_allowed(each("rae", "sam", ""), village(), db => db.contracts.put("meg", contract))
