@@ -1,7 +1,7 @@
 .chart { margin: 0; break-inside: avoid; print-color-adjust: exact }
 .chart figcaption { color: inherit }
 
-.plot { position: relative; height: 18rem; margin: 1.5rem 1.75rem 2rem 3.25rem; cursor: pointer; font-size: 0.875rem }
+.plot { position: relative; container-type: inline-size; height: 18rem; margin: 1.5rem 1.75rem 2rem 3.25rem; cursor: pointer; font-size: 0.875rem }
 .plot > * { position: absolute; pointer-events: none }
 .plot > svg { inset: 0; width: 100%; height: 100%; overflow: visible }
 polyline { fill: none; stroke: var(--offer); stroke-width: 3; stroke-linejoin: round; stroke-linecap: round; vector-effect: non-scaling-stroke }
@@ -24,7 +24,9 @@ line { stroke: var(--muted-foreground); stroke-width: 1.5; stroke-dasharray: 5 4
   align-items: center;
   gap: 0.3em;
   padding: 0.1em 0.15em 0.1em 0.6em;
-  translate: -50%;
+  /* It's centered on its year, unless that would take it past the plot and over the lines' letters. */
+  left: calc(var(--across) * 1cqw);
+  translate: min(-50%, (100 - var(--across)) * 1cqw - 100%);
   border: 1px solid var(--input);
   border-radius: 1em;
   background: var(--card);

@@ -122,7 +122,7 @@ view Changes(stretches: [Stretch], scale: Scale) {
     }
   </svg>
   for i, stretch in stretches if stretch.first > 1 {
-    <p class="change tier-{(i - 1) % 3}" style.left="{scale.x(stretch.first)}%">
+    <p class="change tier-{(i - 1) % 3}" style.--across={scale.x(stretch.first)}>
       <span class="change-year">"Year {stretch.first}"</span>
       for winner in stretch.cheapest { <LetterBadge letter={winner.letter}/> }
     </p>
