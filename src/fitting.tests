@@ -4,7 +4,7 @@ import server/scenarios
 import ../share/offer_details { Details }
 import ../share/terms { Percent, Terms }
 import ./main { play }
-import ./village { classic, Sale }
+import ./village { classic, gradual, Sale }
 
 with scenarios, test_tabs
 
@@ -70,5 +70,20 @@ test "whenever the cheapest changes, its label is at that year and clear of the 
         expect is_within(label, width) and label.x <= mark <= label.x + label.width + 1.0
       }
     }
+  })
+}
+
+// ## Long names
+
+test "a long offer name wraps on a phone" {
+  play(() => {
+    long = Details { ..classic, title: "Supercalifragilisticexpialidociousvillas" }
+    tab = Sale("meg", [long, gradual]).buyer.open_tab("/")
+    tab.resize(phone, 800)
+    expect tab.texts(css(".stretch:last-child :is(small, strong)"))
+      == ["Cheapest in years 9 to 40", "Supercalifragilisticexpialidociousvillas"]
+    expect not tab.overflows_horizontally(css("html"))
+    expect not tab.overflows_horizontally(css(".stretch, .stretch strong"))
+    expect is_within(tab.bounding_box(css(".stretch:last-child strong")), phone)
   })
 }
