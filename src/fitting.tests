@@ -1,10 +1,16 @@
 // What fits on a desk screen and on a phone, measured in Chromium.
 import test_tabs { BoundingBox, BrowserTab, css }
-import server/scenarios
-import ../share/offer_details { Details }
+import server/scenarios { TestClient }
+import ../share/offer_details { Details, Home, Inclusions, Title }
 import ../share/terms { Percent, Terms }
+import ./account { signed_in, UserName }
 import ./main { play }
+import ./people { invited }
+import ./relatives { new_relative }
+import ./stays { Note }
 import ./village { classic, gradual, Sale }
+import ./buyers
+import ./accepting
 
 with scenarios, test_tabs
 
@@ -85,5 +91,71 @@ test "a long offer name wraps on a phone" {
     expect not tab.overflows_horizontally(css("html"))
     expect not tab.overflows_horizontally(css(".stretch, .stretch strong"))
     expect is_within(tab.bounding_box(css(".stretch:last-child strong")), phone)
+  })
+}
+
+// As long as each may be, in the widest letter, and with nowhere to break.
+const longest = Details {
+  ..classic,
+  title: Title.of("W".repeat(40)) else panic("too long"),
+  home: Home.of("W".repeat(80)) else panic("too long"),
+  inclusions: Inclusions.of("W".repeat(1_000)) else panic("too long"),
+}
+
+const longest_name = UserName.of("W".repeat(100)) else panic("too long")
+const longest_note = Note.of("W".repeat(200)) else panic("too long")
+
+// Lists the screens and dialogs that are too wide for a phone.
+data Tour { too_wide: List<Text> = [] }
+
+fn Tour.measure(edit self, name: Str, tab: BrowserTab) {
+  if tab.overflows_horizontally(css("html, dialog[open]")) { @too_wide.push(name) }
+}
+
+fn Tour.visit(edit self, name: Str, viewer: TestClient, address: Str) -> BrowserTab {
+  tab = viewer.open_tab(address)
+  tab.resize(phone, 800)
+  @measure(name, tab)
+  tab
+}
+
+test "no screen scrolls sideways on a phone, whatever has been typed" {
+  set_time_limit(5m)
+  play(() => {
+    (staff, (buyer, _)) = (signed_in("admin"), invited("meg"))
+    buyer_id = staff.send(Server.buyers.add(longest_name, "meg@example.com"))
+    sale = Sale { staff, buyer, buyer_id }
+    (rae, _) = new_relative(sale.buyer, "rae")
+    sale.buyer.send(Server.relatives.invite(longest_name, "{"w".repeat(60)}@example.com"))
+    sale.buyer.send(Server.stays.save(20, longest_note))
+    (offers, office) = (Text("/offers/{sale.buyer_id}"), Text("/buyers/{sale.buyer_id}"))
+
+    var tour = Tour {}
+    _ = tour.visit("no offers", sale.staff, office)
+    for details in [longest, Details { ..longest, terms: gradual.terms }] { sale.send(details) }
+    tab = tour.visit("own offers", sale.buyer, offers)
+    tab.click("Cost table")
+    tour.measure("table", tab)
+    tab.click("Accept offer A…")
+    tour.measure("accepting", tab)
+    _ = tour.visit("family", sale.buyer, "/family")
+    _ = tour.visit("account", sale.buyer, "/account")
+    _ = tour.visit("shared offers", rae, offers)
+    _ = tour.visit("people", sale.staff, "/people")
+    _ = tour.visit("one buyer", sale.staff, office)
+    _ = tour.visit("new offer", sale.staff, "{office}/new")
+    _ = tour.visit("revising", sale.staff, "{office}/offers/{sale.offer(0).value.id}")
+
+    buyers_tab = tour.visit("buyers", sale.staff, "/")
+    buyers_tab.click("Add a buyer")
+    buyers_tab.type("Their name", "Bob Hale")
+    buyers_tab.type("Their email", "meg@example.com")
+    buyers_tab.click("Add buyer")
+    tour.measure("a second buyer's refusal", buyers_tab)
+
+    sale.buyer.send(Server.accepting.accept(sale.offer(0)))
+    _ = tour.visit("contract", sale.buyer, offers)
+    _ = tour.visit("contract for staff", sale.staff, office)
+    expect tour.too_wide == []
   })
 }
