@@ -56,6 +56,7 @@ Staff add buyers, and can disable the account of a buyer or a relative. Admins a
 - A fee is rounded down to the cent, in the resident's favor.
 - Offers that tie are all called the cheapest, and a tie's start and end are both marked as changes.
 - No label on a chart covers a line's letter, on a desk screen or a phone.
+- A long name wraps, even with no spaces, so that a phone doesn't scroll sideways.
 - A buyer has at most six offers at a time, lettered A to F. An offer keeps its letter until it's withdrawn.
 - Staff can revise an offer that has been sent, until the buyer accepts one. Accepting closes all the others.
 - An offer may have a closing time. After that it's left out of the comparison, unless staff extend it.

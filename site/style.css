@@ -17,6 +17,9 @@ h1 { font-size: clamp(1.75rem, 4vw, 2.25rem) }
 h2 { font-family: var(--font-heading); font-size: 1.55rem }
 h3 { font-size: 1.25rem }
 
+/* A name may have no spaces, and still has to fit on a phone. */
+h1, h2, p, .stretch, .field-error, .toast { overflow-wrap: anywhere }
+
 .brand { font-family: var(--font-heading) }
 .me { display: flex; align-items: center; gap: 0.5rem; color: inherit; text-decoration: none }
 

@@ -105,11 +105,11 @@ const longest = Details {
 const longest_name = UserName.of("W".repeat(100)) else panic("too long")
 const longest_note = Note.of("W".repeat(200)) else panic("too long")
 
-// Lists the screens and dialogs that are too wide for a phone.
+// Lists the screens, dialogs and toasts that are too wide for a phone.
 data Tour { too_wide: List<Text> = [] }
 
 fn Tour.measure(edit self, name: Str, tab: BrowserTab) {
-  if tab.overflows_horizontally(css("html, dialog[open]")) { @too_wide.push(name) }
+  if tab.overflows_horizontally(css("html, dialog[open], .toast")) { @too_wide.push(name) }
 }
 
 fn Tour.visit(edit self, name: Str, viewer: TestClient, address: Str) -> BrowserTab {
@@ -138,7 +138,9 @@ test "no screen scrolls sideways on a phone, whatever has been typed" {
     tour.measure("table", tab)
     tab.click("Accept offer A…")
     tour.measure("accepting", tab)
-    _ = tour.visit("family", sale.buyer, "/family")
+    family = tour.visit("family", sale.buyer, "/family")
+    family.click("Stop sharing with {longest_name}")
+    tour.measure("stopping a relative", family)
     _ = tour.visit("account", sale.buyer, "/account")
     _ = tour.visit("shared offers", rae, offers)
     _ = tour.visit("people", sale.staff, "/people")
