@@ -16,30 +16,34 @@ To check it, run `stet prove --thorough` and `stet test --thorough --scripts`. T
 - The runs of years cover years 1 to 40, each once. Every year of a run has that run's cheapest offers, and a new run starts just where they change, including at a tie's start and end.
 
 **Offers and contracts**
-- No call to the server changes or removes a contract, removes its buyer, or changes their offers.
+- No call to the server changes or removes a contract, renames or removes its buyer, or changes their offers. For the name, the function that sets one checks on every call, and no other code can get past that.
 - Only the buyer can accept, and only an offer that has been sent and hasn't expired. If they have no contract, and the offer is still as they saw it, they aren't refused. The contract has the terms that their page sent back. That the page sends what it showed is only tested.
 - Only staff change offers, and never their own.
-- The query for a buyer's offers gives the saved contract if there is one, and then no offers. Otherwise each offer in it is that buyer's, as it was saved, and only staff get drafts.
+- The query for a buyer's offers gives the saved contract if there is one, with its buyer's saved name, and then no offers. Otherwise each offer in it is that buyer's, as it was saved, and only staff get drafts.
 - The offers that are compared are just those that had been sent and hadn't expired when the server answered, or else the contract. Their order, and that none comes twice, are only tested.
 
 **Who may look**
-- That query answers the buyer, the staff and the relatives who are allowed at that moment, and nobody else. That no other call gives the offers away is only tested.
-- Only the buyer can let a relative look, and the server never refuses a signed-in buyer who stops one. A disabled buyer can't sign in to do so. The list that's sent for a relative's menu has just the buyers who allow them at that moment.
+- That query answers the buyer, the staff and the relatives who are allowed at that moment, and nobody else. No relative counts as allowed while the buyer is listed as disabled. That no other call gives the offers away is only tested.
+- Only the buyer can let a relative look, and the server never refuses a signed-in buyer who stops one. The list that's sent for a relative's menu has just the buyers who allow them at that moment.
+- Someone is only put on the list of disabled accounts, or taken off it, as their account says. That disabling and enabling always update the list is only tested.
+- A change that puts someone on the staff, by any route, leaves them nobody's relative. That nobody on the staff is then given a permission is checked on every change.
+- Nobody but the buyer ends a permission, unless its relative is on the staff or their name is deleted. That a name only goes with an unused invitation is only tested.
 - Only the buyer changes their saved stays. Only one function can open those, and it refuses everyone but the buyer and their allowed relatives who aren't staff. Only src/stays.stet may call it.
 - For everyone else, saving or removing a stay changes no answer or refusal from the queries in src/privacy.stet. Those are all that are handed the saved data today, and a new one has to be added there. The staff's list of people, and the mutations, are only tested.
 
 **Where the proofs stop**
 - They end at the values that the page is given, and say nothing of what it draws, of how long a reply takes, or of a call that panics.
-- They fix a contract's terms, but not the buyer's name that's shown with it. No call changes that name today.
 - They take Stet's store and sign-in on trust. Whoever can read the server's disk can read saved stays, and its log says who saved or removed one, though not for which year.
 - The rules about changes don't cover rows that another release has saved. They're also checked at run time on every change, and none may skip its proof.
 
 ## What's only tested
-- Everything that the page draws. Its figures, tables and charts are compared with answers that were worked out by hand.
+- Everything that the page draws. Its figures, tables and charts are compared with answers that were worked out by hand. Chromium measures that no label covers a line's letter, and that the longest names fit on a phone.
 - That the page sends and stores nothing that depends on the years that a buyer tries. src/tried_years.tests compares all that reaches the server from two visits, for each way of choosing a year, through to accepting. The compiler also checks that the files for the slider, the charts and the tables don't themselves call the server or change the address.
-- That no reply to any call tells staff that a stay was saved or removed, even if they're also a relative, or tells a buyer that there's a draft.
+- That no reply to any call tells staff that a stay was saved or removed, even if they used to be a relative, or whose relative a new colleague was, or tells a buyer that there's a draft.
 - That a buyer and their relatives can read saved stays, that the buyer can remove one whatever becomes of their offers, and that staff's changes to an offer do what they asked.
 - Invitations, their daily limit, and that a buyer's invitee is left with a link that works.
+- That adding a buyer never replaces another at the same address.
+- That each start lists the accounts that an earlier release disabled, and ends the permissions of relatives whom it put on the staff.
 - Disabled accounts, the mail that's sent, that the mailed terms are those that were shown, and that no stay's year or note reaches the log.
 - Stale screens, races, lost replies, crashes and restarts.
 
