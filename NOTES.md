@@ -1,7 +1,7 @@
 # Notes
 
 ## Open questions
-- **Has any relative already joined the staff and left it again?** Earlier releases saved no history of roles, so such a person looks like any other relative, and keeps their permissions. If there is one, an admin can end them by making that person staff and then a member again.
+- **Which is "the staff's preview"?** The figures beside the offer form always use guesses of 0, and say so. The Preview button opens the comparison, where whoever looks can set their own guesses. So staff can too, starting from 0, and that page says so.
 
 ## Rules that always hold
 
@@ -19,8 +19,10 @@ Staff add buyers, and can disable the account of a buyer or a relative. Admins a
 
 ### Money
 - The departure fee never exceeds its cap.
-- Nobody gets back less than nothing, or more than they paid to enter.
-- An offer is only called the cheapest if no other costs less in that year.
+- Nobody gets back less than nothing. They only get back more than they paid to enter through a gain in the home's value.
+- An offer is only called the cheapest if no other costs less in that year, under the same guesses.
+- A guess never changes an offer, a contract, the departure fee or the charges.
+- With no rise, no share and both guesses at 0, the total cost is the departure fee plus the charges as quoted, and the money back is the entry price less the fee.
 
 ### Accepting
 - An accepted offer keeps its terms, and the name of who accepted it, forever. Those are the terms that everyone is shown, and its buyer is never removed.
@@ -32,8 +34,8 @@ Staff add buyers, and can disable the account of a buyer or a relative. Admins a
 
 ### Privacy
 - A relative can look only while the buyer allows it and is able to stop it. Only the buyer can allow it.
-- Sales staff can't see the lengths of stay that a buyer tries or saves. That includes admins.
-- Nobody who has joined the staff reads a buyer's saved stays, unless they've left it and the buyer has invited them again.
+- Sales staff can't see the lengths of stay or the guesses that a buyer tries or saves. That includes admins.
+- Nobody who has joined the staff reads a buyer's saved stays, unless they've left it and the buyer has invited them again. README.md gives the one limit to this.
 
 ## Other rules that a user would notice
 - Nobody joins by themselves. Staff invite buyers, and buyers invite relatives.
@@ -42,14 +44,23 @@ Staff add buyers, and can disable the account of a buyer or a relative. Admins a
 - Until a buyer has a password, adding them under the same name, ignoring capitals and outer spaces, sends a new link and saves the name as it was typed. Inviting them again under People mends a misspelled name.
 - While a buyer is disabled, their relatives are strangers to them, with no offers, contract, saved stays or place in the menu. That holds for a buyer who has died, whose family can ask staff for the terms. Enabling the buyer lets the same relatives look again.
 - Joining the staff, as staff or admin and by any route, ends all of a relative's permissions for good, and takes them off each buyer's Family list.
-- A relative sees the stays that the buyer saves, with their notes. The buyer is told so before inviting anyone.
-- The server's log may say who saved or removed a stay, and when. It doesn't give the year or the note.
+- A relative sees the stays that the buyer saves, with their notes and guesses. The buyer is told so before inviting anyone.
+- The server's log may say who saved or removed a stay, and when. It doesn't give the year, the guesses or the note.
 - One person can be a buyer, and the relative of several other buyers.
 - A stay is from 1 to 40 years, and leaving is at the year's end. So leaving in year six is after six years of the fee and 72 monthly charges.
 - A buyer can save a stay while they have an open offer or a contract, and can see or remove one at any time.
+- A stay is saved with both guesses. A year can be saved again with other guesses, up to 40 stays in all, and each is removed separately. They're listed by year, then change in value, then interest, lowest first.
+- A saved stay shows its guesses that aren't 0, and its summary uses its own guesses. Choosing it sets the year and both guesses, on the chooser's page alone.
 - The departure fee and its cap are shares of the entry price. The fee grows by the same share each year.
-- The figures have no inflation, interest or capital gain, and the page says so. Amounts are in dollars.
-- The total cost is the departure fee plus the monthly charges. The money back is the entry price less the departure fee.
+- An offer may have a yearly rise in the monthly charge, from 0 to 10%, and a share for the resident of any gain or loss in the home's value, from 0 to 100%. Both allow two decimals and start at 0, and are listed with the other terms unless they're 0.
+- Year 1 is charged as quoted. Each later year's monthly charge is the previous year's, plus the rise on it.
+- Whoever looks at a comparison, or a contract's, can guess the yearly change in the home's value, from -10% to 10%, and the yearly interest that the money could have earned, from 0 to 10%. Both go in steps of 0.5, start at 0 on each visit and apply to every offer. One press puts both back to 0.
+- The page says that the guesses aren't promises, that staff can't see them, and that the figures make no allowance for inflation. Amounts are in dollars.
+- The home's value starts at the entry price, and changes each year by the guessed percentage of the previous year's value. The resident's gain or loss is their share of the difference from the entry price. A loss takes no more than the departure fee leaves.
+- Each year's lost interest is the guessed percentage of the entry price, all earlier years' charges and all earlier lost interest, together.
+- The money back is the entry price less the departure fee, plus the gain or less the loss. The total cost is the fee, the charges and the lost interest, less the gain or plus the loss.
+- A card lists its gain or loss and its lost interest, unless they're 0. A total cost below zero reads "Ahead by" and the amount, and its chart goes below a marked zero line.
+- A fraction of a cent is dropped from each year's rise, change in value and interest, and from the gain or loss. So a fall or a loss is rounded toward zero.
 - A fee is rounded down to the cent, in the resident's favor.
 - Offers that tie are all called the cheapest, and a tie's start and end are both marked as changes.
 - No label on a chart covers a line's letter, on a desk screen or a phone.

@@ -8,6 +8,9 @@ Open http://127.0.0.1:8081, sign in, and add a buyer. `stet run` prints the mail
 
 To check it, run `stet prove --thorough` and `stet test --thorough --scripts`. That needs Node 22.15 or later, and Chromium.
 
+## A limit on ending permissions
+Joining the staff ends a relative's permissions. But anyone who joined the staff and left it again before the release that brought in that rule keeps theirs, since no history of roles was saved. An admin can end them by making that person staff and then a member again.
+
 ## What's proved
 **The sums**
 - The departure fee never exceeds its cap. The money back is the entry price less that fee, and is never below nothing. Every cent that's paid is either a cost or comes back.
