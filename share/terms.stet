@@ -9,6 +9,7 @@ pub type MonthlyCharge = Money where 0 <= it <= 100_000, "Enter a charge from $0
 
 pub type Hundredths = Decimal(2)
 pub type Percent = Hundredths where 0 <= it <= 100, "Enter a percentage from 0 to 100."
+pub type Rise = Hundredths where 0 <= it <= 10, "Enter a percentage from 0 to 10."
 
 pub const last_year = 40
 
@@ -22,6 +23,12 @@ pub data Terms {
   monthly_charge: MonthlyCharge,
   fee_per_year: Percent,
   fee_cap: Percent,
+  charge_rise: Rise = 0,  // each year, as a percentage of the year before's monthly charge
+}
+
+// Drops any fraction of a cent.
+fn percent_of(amount: Money, percent: Hundredths) -> Money {
+  Money.units(amount.units * percent.units / 10_000)
 }
 
 // Rounds down, in the resident's favor. `basis_points` are hundredths of a percent.
@@ -59,12 +66,19 @@ pub fn Terms.money_back(self, year: Year) -> Money {
   @entry_price - @departure_fee(year)
 }
 
-pub fn Terms.charges_paid(self, year: Year) -> Money { @monthly_charge * (12 * year) }
+pub fn Terms.charges_paid(self, year: Year) -> Money {
+  var monthly: Money = @monthly_charge, paid: Money = 0
+  for _ in 0..year {
+    paid += monthly * 12
+    monthly += percent_of(monthly, @charge_rise)
+  }
+
+  paid
+}
 
 pub fn Terms.total_cost(self, year: Year) -> Money {
   // Every cent that's paid is either a cost or comes back.
-  claim result.units + @money_back(year).units
-    == @entry_price.units + @monthly_charge.units * 12 * year
+  claim result.units + @money_back(year).units == @entry_price.units + @charges_paid(year).units
 
   @departure_fee(year) + @charges_paid(year)
 }

@@ -38,6 +38,17 @@ test "a stay costs its fee and its charges, and the rest of the price comes back
   expect gradual.money_back(6) == 533_000
 }
 
+test "each year's charge rises on the year before's, less any fraction of a cent" {
+  rising = Terms { ..classic, charge_rise: 3 }
+  expect rising.charges_paid(1) == 7_200
+  for (year, monthly) in [(2, Money(618)), (3, 636.54), (4, 655.63), (5, 675.29)] {
+    expect rising.charges_paid(year) - rising.charges_paid(year - 1) == monthly * 12
+  }
+
+  expect rising.charges_paid(3) == 22_254.48 and rising.total_cost(3) == 112_254.48
+  expect rising.money_back(3) == classic.money_back(3)
+}
+
 test "a fraction of a cent goes to the resident" {
   terms = Terms { ..classic, entry_price: 999.99, fee_per_year: 3.25 }
   expect terms.departure_fee(1) == 32.49  // It's 32.499675 exactly.

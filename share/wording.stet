@@ -1,5 +1,5 @@
 // How amounts and terms are put into words.
-import ./terms { Money, Percent, Terms }
+import ./terms { Hundredths, Money, Terms }
 
 // Cents are only shown if there are some.
 pub fn dollars(amount: Money) -> Text {
@@ -9,7 +9,7 @@ pub fn dollars(amount: Money) -> Text {
   if cents == 0 { "${whole}" } else { "${whole}.{cents.zero_pad(2)}" }
 }
 
-fn percent(share: Percent) -> Text {
+fn percent(share: Hundredths) -> Text {
   digits: Text = "{share}"
   "{digits.strip_suffix(".00") else digits.strip_suffix("0") else digits}%"
 }
@@ -18,13 +18,21 @@ pub data Clause { key name: Text, value: Text }
 
 // The terms as a buyer reads them, both on the page and in the copy that they're mailed.
 pub fn clauses(terms: Terms) -> List<Clause> {
-  prices: List<Clause> = [
+  var listed: List<Clause> = [
     Clause { name: "Entry price", value: dollars(terms.entry_price) },
     Clause { name: "Monthly charge", value: dollars(terms.monthly_charge) },
   ]
 
-  year = terms.year_of_cap() else return prices + [Clause { name: "Departure fee", value: "None" }]
-  prices + [
+  if terms.charge_rise != 0 {
+    listed.push(Clause { name: "Charge rises by", value: "{percent(terms.charge_rise)} a year" })
+  }
+
+  listed + fee_clauses(terms)
+}
+
+fn fee_clauses(terms: Terms) -> List<Clause> {
+  year = terms.year_of_cap() else return [Clause { name: "Departure fee", value: "None" }]
+  [
     Clause { name: "Departure fee", value: "{percent(terms.fee_per_year)} of the price a year" },
     Clause {
       name: "Fee capped at",

@@ -170,3 +170,29 @@ test "staff copy, revise, withdraw and delete offers" with test_tabs {
     expect tab.count(css("[aria-label=Sent] h3")) == 0
   })
 }
+
+test "staff give an offer a yearly rise, which is listed unless it's 0" with test_tabs {
+  play(() => {
+    sale = Sale("meg", [classic])
+    tab = sale.staff.open_tab("/buyers/{sale.buyer_id}/new")
+    rise: Text = "Yearly rise in the charge (%)"
+    expect tab.value(rise) == "0.00"
+
+    tab.visit("/buyers/{sale.buyer_id}")
+    expect not tab.is_visible("Charge rises by")
+    tab.click("Revise Classic")
+    for refused in ["10.01", "-1"] {
+      tab.type(rise, refused)
+      tab.click("Save changes")
+      expect tab.texts(css(".field-pairs > div:has(.field-error) > *"))
+        == [copy rise, "Enter a percentage from 0 to 10."]
+    }
+
+    tab.type(rise, "3")
+    expect tab.is_visible("Total cost $112,254.48")
+    tab.type(rise, "2.75")
+    tab.click("Save changes")
+    expect tab.texts(css(".terms > :nth-child(3) > *")) == ["Charge rises by", "2.75% a year"]
+    expect sale.offer(0).value.details.terms.charge_rise == 2.75
+  })
+}

@@ -112,6 +112,11 @@ view OfferFields(edit details: Draft<Details>) {
         value={edit @details.terms.fee_cap}
         required
       />
+      <Field
+        label="Yearly rise in the charge (%)"
+        inputmode="decimal"
+        value={edit @details.terms.charge_rise}
+      />
       <div class="whole-row">
         <label>
           "What's included (optional)" <textarea value={edit @details.inclusions}></textarea>
@@ -138,7 +143,7 @@ view Preview(terms: Terms?) {
         }
       </ul>
     } else {
-      <p class="muted">"Fill in the four figures to see how they work out."</p>
+      <p class="muted">"Fill in the figures to see how they work out."</p>
     }
   </aside>
 }
