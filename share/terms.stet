@@ -24,6 +24,7 @@ pub data Terms {
   fee_per_year: Percent,
   fee_cap: Percent,
   charge_rise: Rise = 0,  // each year, as a percentage of the year before's monthly charge
+  value_share: Percent = 0,  // the resident's, of any gain or loss in the home's value
 }
 
 // Drops any fraction of a cent.

@@ -1,4 +1,4 @@
-// Three kinds of contract that a village might offer for one home. Other tests use them too.
+// Four kinds of contract that a village might offer for one home. Other tests use them too.
 pub const classic = Terms {
   entry_price: 600_000,
   monthly_charge: 600,
@@ -18,6 +18,15 @@ pub const low_entry = Terms {
   monthly_charge: 950,
   fee_per_year: 8,
   fee_cap: 24,
+}
+
+pub const shared = Terms {
+  entry_price: 600_000,
+  monthly_charge: 600,
+  fee_per_year: 6,
+  fee_cap: 36,
+  charge_rise: 3,
+  value_share: 50,
 }
 
 test "the fee grows each year, and stops at its cap" {

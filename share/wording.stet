@@ -27,7 +27,13 @@ pub fn clauses(terms: Terms) -> List<Clause> {
     listed.push(Clause { name: "Charge rises by", value: "{percent(terms.charge_rise)} a year" })
   }
 
-  listed + fee_clauses(terms)
+  listed.append(fee_clauses(terms))
+  if terms.value_share != 0 {
+    value: Text = "{percent(terms.value_share)} of the change in the home's value"
+    listed.push(Clause { name: "Share of gain or loss", value })
+  }
+
+  listed
 }
 
 fn fee_clauses(terms: Terms) -> List<Clause> {

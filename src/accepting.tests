@@ -8,7 +8,7 @@ import ./main { play }
 import ./people { invited }
 import ./preparing
 import ./relatives { new_relative }
-import ./village { classic, gradual, low_entry, Sale }
+import ./village { classic, gradual, low_entry, Sale, shared }
 import ./buyers
 
 with scenarios
@@ -156,6 +156,26 @@ test "a revision that arrives while the buyer is confirming stops them" with tes
     begin_accepting(tab, "A")
     sale.revise(sale.offer(0), dearer)
     expect becomes_true(15s, () => tab.has_text(css("dialog"), "60%, or $360,000"))
+    tab.click("Accept this offer")
+    expect tab.has_text(css("dialog"), "has changed since")
+    expect sale.folder(sale.buyer).contract is none
+  })
+}
+
+test "a buyer isn't bound to a rise or a share that changed while they were confirming"
+    with test_tabs {
+  play(() => {
+    sale = Sale("meg", [shared])
+    (tab, seen) = (sale.buyer.open_tab("/"), sale.offer(0))
+    begin_accepting(tab, "A")
+    (terms, wording) = each(
+      (Terms { ..shared.terms, value_share: 40 }, "40% of the change in the home's value"),
+      (Terms { ..shared.terms, charge_rise: 4 }, "4% a year"),
+    )
+    sale.revise(seen, Details { ..shared, terms })
+    expect sale.buyer.send(Server.accepting.accept(seen)) fails e and e.message == revised
+
+    expect becomes_true(15s, () => tab.has_text(css("dialog"), wording))
     tab.click("Accept this offer")
     expect tab.has_text(css("dialog"), "has changed since")
     expect sale.folder(sale.buyer).contract is none

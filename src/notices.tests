@@ -5,7 +5,7 @@ import ./accepting
 import ./main { play }
 import ./preparing
 import ./relatives
-import ./village { classic, gradual, Sale }
+import ./village { classic, gradual, Sale, shared }
 
 with scenarios
 
@@ -44,6 +44,21 @@ test "the mailed terms name no cap if there's no fee" {
     sale.buyer.send(Server.accepting.accept(sale.offer(0)))
     mail = mail_to("meg", since).join("")
     expect mail.contains("Departure fee: None") and not mail.contains("$180,000")
+  })
+}
+
+test "the mailed terms give a rise and a share, even if there's no fee" {
+  play(() => {
+    sale = Sale("meg", [Details { ..shared, terms: Terms { ..shared.terms, fee_per_year: 0 } }])
+    since = checkpoint()
+    sale.buyer.send(Server.accepting.accept(sale.offer(0)))
+    expect mail_to("meg", since).join("").lines().filter(line => line.contains(": ")) == [
+      "Entry price: $600,000",
+      "Monthly charge: $600",
+      "Charge rises by: 3% a year",
+      "Departure fee: None",
+      "Share of gain or loss: 50% of the change in the home's value",
+    ]
   })
 }
 

@@ -5,7 +5,7 @@ import ./account { signed_in }
 import ./buyers
 import ./main { play }
 import ./people
-import ./village { classic, gradual, low_entry, Sale }
+import ./village { classic, gradual, low_entry, Sale, shared }
 
 with scenarios
 
@@ -194,5 +194,29 @@ test "staff give an offer a yearly rise, which is listed unless it's 0" with tes
     tab.click("Save changes")
     expect tab.texts(css(".terms > :nth-child(3) > *")) == ["Charge rises by", "2.75% a year"]
     expect sale.offer(0).value.details.terms.charge_rise == 2.75
+  })
+}
+
+test "staff give a share of the home's gain or loss, and a copy keeps both new terms"
+    with test_tabs {
+  play(() => {
+    sale = Sale("meg", [shared])
+    tab = sale.staff.open_tab("/buyers/{sale.buyer_id}/new")
+    share: Text = "Resident's share of gain or loss (%)"
+    expect tab.value(share) == "0.00"
+
+    tab.visit("/buyers/{sale.buyer_id}/new?like={sale.offer(0).value.id}")
+    expect tab.value(share) == "50.00"
+    tab.type(share, each("100.01", "-0.01"))
+    tab.click("Save draft")
+    expect tab.texts(css(".field-pairs > div:has(.field-error) > *"))
+      == [copy share, "Enter a percentage from 0 to 100."]
+
+    tab.type(share, "33.33")
+    tab.click("Save draft")
+    expect tab.texts(css("[aria-label=Drafts] .terms > :last-child > *"))
+      == ["Share of gain or loss", "33.33% of the change in the home's value"]
+    terms = sale.folder(sale.staff).drafts[0].details.terms
+    expect terms.value_share == 33.33 and terms.charge_rise == 3
   })
 }

@@ -11,6 +11,7 @@ import ./preparing
 pub const classic = Details { title: "Classic", home: "Villa 12", terms: terms.classic }
 pub const gradual = Details { title: "Gradual", home: "Villa 12", terms: terms.gradual }
 pub const low_entry = Details { title: "Low entry", home: "Flat 3", terms: terms.low_entry }
+pub const shared = Details { title: "Shared", home: "Villa 12", terms: terms.shared }
 
 // One buyer, and the member of staff who looks after them.
 pub data Sale { staff: TestClient, buyer: TestClient, buyer_id: Text }

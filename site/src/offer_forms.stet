@@ -117,6 +117,11 @@ view OfferFields(edit details: Draft<Details>) {
         inputmode="decimal"
         value={edit @details.terms.charge_rise}
       />
+      <Field
+        label="Resident's share of gain or loss (%)"
+        inputmode="decimal"
+        value={edit @details.terms.value_share}
+      />
       <div class="whole-row">
         <label>
           "What's included (optional)" <textarea value={edit @details.inclusions}></textarea>
