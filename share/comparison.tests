@@ -1,4 +1,7 @@
-import ./terms { classic, EntryPrice, gradual, low_entry, MonthlyCharge, Percent }
+import ./terms {
+  classic, dearest, EntryPrice, gradual, Hundredths, low_entry, MonthlyCharge, no_guesses, Percent,
+  shared,
+}
 
 fn quotes_of(all_terms: [Terms]) -> List<Quote> {
   List.filled_by(min(all_terms.size, Letter.all.size), i => {
@@ -6,8 +9,8 @@ fn quotes_of(all_terms: [Terms]) -> List<Quote> {
   })
 }
 
-fn summary(all_terms: [Terms]) -> List<Text> {
-  stretches(quotes_of(all_terms)).map(stretch => {
+fn summary(all_terms: [Terms], guesses: Guesses = no_guesses) -> List<Text> {
+  stretches(quotes_of(all_terms), guesses).map(stretch => {
     "{stretch.first}-{stretch.last} {stretch.cheapest.map(quote => quote.letter.capital()).join("")}"
   })
 }
@@ -16,6 +19,13 @@ fn summary(all_terms: [Terms]) -> List<Text> {
 // Year 17 costs 302,400, 376,800 and 301,800. Year 18 costs 309,600, 385,200 and 313,200.
 test "the cheapest changes as fees reach their caps and charges add up" {
   expect summary([classic, gradual, low_entry]) == ["1-6 B", "7-17 C", "18-40 A"]
+}
+
+test "a guess can change which is cheapest" {
+  expect summary([classic, shared]) == ["1-40 A"]
+  expect summary([classic, shared], guesses: Guesses { value_change: 4 }) == ["1-40 B"]
+  expect summary([classic, gradual, low_entry], guesses: Guesses { interest: 4 })
+    == ["1-4 B", "5-40 C"]
 }
 
 test "a tie is a stretch of its own" {
@@ -30,12 +40,15 @@ test "nothing changes with one offer, or none" {
   expect summary([]) == ["1-40 "]
 }
 
-test "each year is in one stretch, and each new stretch is a change" (all_terms: List<Terms>) {
+test "each year is in one stretch, and each new stretch is a change" (
+  all_terms: List<Terms>,
+  guesses: Guesses,
+) {
   quotes = quotes_of(all_terms)
-  found = stretches(quotes)
+  found = stretches(quotes, guesses)
   for year in 1..=last_year {
     around = found.filter(stretch => stretch.first <= year <= stretch.last)
-    expect around.size == 1 and around[0].cheapest == cheapest(quotes, year)
+    expect around.size == 1 and around[0].cheapest == cheapest(quotes, year, guesses)
   }
 
   for i in 1..found.size { expect found[i - 1].cheapest != found[i].cheapest }
@@ -60,24 +73,77 @@ fn round_terms() -> List<Terms> {
 
 const round_fees: List<(Percent, Percent)> = [(0, 0), (1, 30), (2, 15), (10, 10), (5, 40)]
 
-// What a stay has cost by the end of each year, in cents. It adds up one year at a time, and uses
-// none of the app's sums.
-fn ledger(terms: Terms) -> List<Int> {
-  one_percent = terms.entry_price.units / 100
-  var costs = List<Int>(), fee = 0, charges = 0
-  for _ in 0..40 {
-    fee += one_percent * terms.fee_per_year.units / 100
-    fee = min(fee, one_percent * terms.fee_cap.units / 100)
-    for _ in 0..12 { charges += terms.monthly_charge.units }
-    costs.push(fee + charges)
+// How a stay stands at the end of a year, in cents.
+data Entry { charges: Int, gain: Int, lost_interest: Int, back: Int, cost: Int }
+
+// A percentage of an amount. It takes the sign off before it drops the fraction of a cent.
+fn part_of(cents: Int, hundredths: Int) -> Int {
+  size = (cents.abs() * hundredths.abs()).floor_div(10_000)
+  if (cents < 0) == (hundredths < 0) { size } else { -size }
+}
+
+// An entry for each year. It adds up one year at a time, and uses none of the app's sums.
+fn ledger(terms: Terms, guesses: Guesses) -> List<Entry> {
+  price = terms.entry_price.units
+  var entries = List<Entry>(), monthly = terms.monthly_charge.units, value = price
+  var fee_share = 0, charges = 0, lost_interest = 0
+  for year in 1..=40 {
+    lost_interest += part_of(price + charges + lost_interest, guesses.interest.units)
+    if year > 1 { monthly += part_of(monthly, terms.charge_rise.units) }
+    for _ in 0..12 { charges += monthly }
+    fee_share = min(fee_share + terms.fee_per_year.units, terms.fee_cap.units)
+    fee = part_of(price, fee_share)
+
+    value += part_of(value, guesses.value_change.units)
+    share = part_of((value - price).abs(), terms.value_share.units)
+    (gain, loss) = if value >= price { (share, 0) } else { (0, min(share, price - fee)) }
+    entries.push(Entry {
+      charges,
+      gain: gain - loss,
+      lost_interest,
+      back: price - fee + gain - loss,
+      cost: fee + charges + lost_interest - gain + loss,
+    })
   }
 
-  costs
+  entries
+}
+
+// Reaches every guess that can be made.
+fn guesses_from(pick: u16) -> Guesses {
+  Guesses {
+    value_change: Hundredths.units(50 * (Int(pick) % 41 - 20)),
+    interest: Hundredths.units(50 * (Int(pick) / 41 % 21)),
+  }
+}
+
+fn check_against_ledger(terms: Terms, guesses: Guesses) {
+  for at, entry in ledger(terms, guesses) {
+    year = at + 1
+    expect entry == Entry {
+      charges: terms.charges_paid(year).units,
+      gain: terms.gain(year, guesses.value_change).units,
+      lost_interest: terms.lost_interest(year, guesses.interest).units,
+      back: terms.money_back(year, guesses).units,
+      cost: terms.total_cost(year, guesses).units,
+    }
+  }
+}
+
+test "every figure of any offer agrees with its ledger" (terms: Terms, pick: u16) {
+  check_against_ledger(terms, guesses_from(pick))
+}
+
+test "so do those of the dearest offer and an odd one, under every pair of guesses" {
+  odd = Terms { ..shared, entry_price: 999.99, charge_rise: 3.33, value_share: 87.65 }
+  for pick in 0..41 * 21 {
+    for terms in [dearest, odd] { check_against_ledger(terms, guesses_from(u16(pick))) }
+  }
 }
 
 // What `summary` should give, by the ledgers.
-fn summary_by_ledger(all_terms: [Terms]) -> List<Text> {
-  ledgers = all_terms.map(ledger)
+fn summary_by_ledger(all_terms: [Terms], guesses: Guesses = no_guesses) -> List<Text> {
+  ledgers = all_terms.map(terms => ledger(terms, guesses).map(entry => entry.cost))
   winners = List.filled_by(40, at => {
     var letters = ""
     for i, costs in ledgers {
@@ -123,4 +189,9 @@ test "up to six round offers agree with their ledgers too" (picks: List<u8>) {
   choices = round_terms()
   all_terms = picks[..min(picks.size, 6)].map(pick => choices[Int(pick) % choices.size])
   expect summary(all_terms) == summary_by_ledger(all_terms)
+}
+
+test "so do the cheapest of any offers, under any guesses" (all_terms: [Terms; 4], pick: u16) {
+  guesses = guesses_from(pick)
+  expect summary(all_terms, guesses: guesses) == summary_by_ledger(all_terms, guesses: guesses)
 }

@@ -1,5 +1,5 @@
-// What a contract costs and returns. The page does these sums itself, so the lengths of stay that a
-// buyer tries never have to reach the server.
+// What a contract costs and returns. The page does these sums itself, so the lengths of stay and
+// the guesses that a buyer tries never have to reach the server.
 
 pub type Money = Decimal(2)
 
@@ -23,11 +23,24 @@ pub data Terms {
   monthly_charge: MonthlyCharge,
   fee_per_year: Percent,
   fee_cap: Percent,
-  charge_rise: Rise = 0,  // each year, as a percentage of the year before's monthly charge
+  charge_rise: Rise = 0,     // each year, as a percentage of the year before's monthly charge
   value_share: Percent = 0,  // the resident's, of any gain or loss in the home's value
 }
 
-// Drops any fraction of a cent.
+pub type ValueChange = Hundredths
+  where -10 <= it <= 10 and it.units % 50 == 0, "Guess a change from -10% to 10%, in steps of 0.5."
+
+pub type Interest = Hundredths
+  where 0 <= it <= 10 and it.units % 50 == 0, "Guess interest from 0 to 10%, in steps of 0.5."
+
+// What someone expects of each year to come, in percent: the change in the home's value, and the
+// interest that the money could have earned. They belong to whoever is looking, and not to an
+// offer.
+pub data Guesses { value_change: ValueChange = 0, interest: Interest = 0 }
+
+pub const no_guesses = Guesses {}
+
+// Drops any fraction of a cent, so a negative result is rounded toward zero too.
 fn percent_of(amount: Money, percent: Hundredths) -> Money {
   Money.units(amount.units * percent.units / 10_000)
 }
@@ -58,15 +71,6 @@ pub fn Terms.departure_fee(self, year: Year) -> Money {
   @share_of_price(min(@fee_per_year.units * year, @fee_cap.units))
 }
 
-pub fn Terms.money_back(self, year: Year) -> Money {
-  claim result.units == @entry_price.units - @departure_fee(year).units
-
-  // Leaving never puts anyone in debt, and never returns more than they paid.
-  claim 0 <= result <= @entry_price
-
-  @entry_price - @departure_fee(year)
-}
-
 pub fn Terms.charges_paid(self, year: Year) -> Money {
   var monthly: Money = @monthly_charge, paid: Money = 0
   for _ in 0..year {
@@ -77,11 +81,52 @@ pub fn Terms.charges_paid(self, year: Year) -> Money {
   paid
 }
 
-pub fn Terms.total_cost(self, year: Year) -> Money {
-  // Every cent that's paid is either a cost or comes back.
-  claim result.units + @money_back(year).units == @entry_price.units + @charges_paid(year).units
+fn Terms.home_value(self, year: Year, change: ValueChange) -> Money {
+  var value: Money = @entry_price
+  for _ in 0..year { value += percent_of(value, change) }
+  value
+}
 
-  @departure_fee(year) + @charges_paid(year)
+// The resident's share of the change in the home's value. A loss is negative, and takes no more
+// than the departure fee leaves.
+pub fn Terms.gain(self, year: Year, change: ValueChange) -> Money {
+  share = percent_of(@home_value(year, change) - @entry_price, @value_share)
+  max(share, @departure_fee(year) - @entry_price)
+}
+
+// A year's own charges only start to lose interest in the next year.
+pub fn Terms.lost_interest(self, year: Year, rate: Interest) -> Money {
+  var monthly: Money = @monthly_charge, paid: Money = @entry_price, lost: Money = 0
+  for _ in 0..year {
+    lost += percent_of(paid + lost, rate)
+    paid += monthly * 12
+    monthly += percent_of(monthly, @charge_rise)
+  }
+
+  lost
+}
+
+pub fn Terms.money_back(self, year: Year, guesses: Guesses) -> Money {
+  spec gain = @gain(year, guesses.value_change)
+  claim result.units == @entry_price.units - @departure_fee(year).units + gain.units
+
+  // Leaving never puts anyone in debt, and only a gain returns more than they paid.
+  claim result >= 0
+  claim if result > @entry_price { gain > 0 }
+
+  @entry_price - @departure_fee(year) + @gain(year, guesses.value_change)
+}
+
+// This is negative if the resident comes out ahead.
+pub fn Terms.total_cost(self, year: Year, guesses: Guesses) -> Money {
+  // Every cent that's paid, or that's lost in interest, is either a cost or comes back.
+  claim result.units + @money_back(year, guesses).units
+    == @entry_price.units + @charges_paid(year).units + @lost_interest(year, guesses.interest).units
+
+  @departure_fee(year)
+    + @charges_paid(year)
+    + @lost_interest(year, guesses.interest)
+    - @gain(year, guesses.value_change)
 }
 
 // The year in which the fee reaches its cap, or none if there's no fee.
@@ -101,6 +146,14 @@ pub fn Terms.year_of_cap(self) -> Int? {
   @fee_cap.units.ceil_div(@fee_per_year.units)
 }
 
-pub proof fn staying_longer_never_returns_more(terms: Terms, earlier: Year, later: Year) {
-  claim if earlier <= later { terms.money_back(later) <= terms.money_back(earlier) }
+// Unless the resident shares in a rise in the home's value.
+pub proof fn staying_longer_never_returns_more(
+  terms: Terms,
+  guesses: Guesses,
+  earlier: Year,
+  later: Year,
+) {
+  claim if earlier <= later and (terms.value_share == 0 or guesses.value_change <= 0) {
+    terms.money_back(later, guesses) <= terms.money_back(earlier, guesses)
+  }
 }

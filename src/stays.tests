@@ -2,7 +2,7 @@ import test_tabs { css }
 import server/scenarios { Reply, TestClient, anonymous, becomes_true, checkpoint, wait }
 import server/two_worlds
 import ../share/offer_details { Details }
-import ../share/terms { Terms }
+import ../share/terms { no_guesses, Terms }
 import ./accepting
 import ./account { signed_in }
 import ./main { play }
@@ -85,10 +85,10 @@ test "each place that names a year's cheapest offers gives their letters" (
     tab = sale.buyer.open_tab("/")
     tab.click("Year {year}")
 
-    lowest = offered.map(terms => terms.total_cost(year)).min()
+    lowest = offered.map(terms => terms.total_cost(year, no_guesses)).min()
     var letters = List<Text>()
     for i, letter in ["A", "B", "C"] {
-      if offered[i].total_cost(year) == lowest { letters.push(letter) }
+      if offered[i].total_cost(year, no_guesses) == lowest { letters.push(letter) }
     }
 
     expect tab.texts(css(".outcome.cheapest .letter")) == letters

@@ -1,7 +1,7 @@
 // A line for each offer across the years, with a mark wherever the cheapest changes.
 import locale
 import ../../share/comparison { Quote, Stretch }
-import ../../share/terms { Money, Terms, Year }
+import ../../share/terms { Guesses, Money, Terms, Year }
 import ./chart_scale
 import ./chart_scale { Scale }
 import ./offer_card { LetterBadge }
@@ -11,24 +11,30 @@ pub table Measure | title: Str   | hint: Str {
   money_back      | "Money back" | "The entry price, less the departure fee"
 }
 
-pub fn Measure.amount(self, terms: Terms, year: Year) -> Money {
+pub fn Measure.amount(self, terms: Terms, year: Year, guesses: Guesses) -> Money {
   match self {
-    :total_cost => terms.total_cost(year)
-    :money_back => terms.money_back(year)
+    :total_cost => terms.total_cost(year, guesses)
+    :money_back => terms.money_back(year, guesses)
   }
 }
 
 // Costs only rise and money back only falls, so each line is highest at one of its ends.
-fn scale_for(measure: Measure, quotes: [Quote], last: Year) -> Scale {
-  peaks =
-    quotes.map(quote => max(measure.amount(quote.terms, 1), measure.amount(quote.terms, last)))
+fn scale_for(measure: Measure, quotes: [Quote], guesses: Guesses, last: Year) -> Scale {
+  peaks = quotes.map(
+    quote => max(
+      measure.amount(quote.terms, 1, guesses),
+      measure.amount(quote.terms, last, guesses),
+    )
+  )
   Scale(last, peaks.max() else 0)
 }
 
-fn points_of(measure: Measure, terms: Terms, scale: Scale) -> Text {
+fn points_of(measure: Measure, terms: Terms, guesses: Guesses, scale: Scale) -> Text {
   var points = List<Text>()
   for year in 1..=scale.last {
-    points.push("{scale.x(year).to_fixed(2)},{scale.y(measure.amount(terms, year)).to_fixed(2)}")
+    points.push(
+      "{scale.x(year).to_fixed(2)},{scale.y(measure.amount(terms, year, guesses)).to_fixed(2)}"
+    )
   }
 
   points.join(" ")
@@ -36,9 +42,15 @@ fn points_of(measure: Measure, terms: Terms, scale: Scale) -> Text {
 
 // It's wide enough for the chosen year and for every change. A click chooses another year, as
 // the slider does for a keyboard.
-pub view Chart(measure: Measure, quotes: [Quote], stretches: [Stretch], edit year: Year) {
+pub view Chart(
+  measure: Measure,
+  quotes: [Quote],
+  guesses: Guesses,
+  stretches: [Stretch],
+  edit year: Year,
+) {
   live last_change = stretches.last()?.first else 1
-  live scale = scale_for(measure, quotes, chart_scale.span_for(max(@year, @last_change)))
+  live scale = scale_for(measure, quotes, guesses, chart_scale.span_for(max(@year, @last_change)))
 
   <figure class="card chart chart-{measure.name}">
     <figcaption><h3>{measure.title}</h3><p class="muted">{measure.hint}</p></figcaption>
@@ -51,7 +63,7 @@ pub view Chart(measure: Measure, quotes: [Quote], stretches: [Stretch], edit yea
         if quotes.size > 1 { <Bands stretches={stretches} scale={@scale}/> }
         <Axes scale={@scale}/>
         <div class="cursor" style.left="{@scale.x(@year)}%"></div>
-        <Lines measure={measure} quotes={quotes} scale={@scale} year={@year}/>
+        <Lines measure={measure} quotes={quotes} guesses={guesses} scale={@scale} year={@year}/>
         <Changes stretches={stretches} scale={@scale}/>
       </div>
     </div>
@@ -72,13 +84,16 @@ view Axes(scale: Scale) {
 
 const letter_height = 8.5
 
-view Lines(measure: Measure, quotes: [Quote], scale: Scale, year: Year) {
-  live ends = quotes.map(quote => scale.y(measure.amount(quote.terms, scale.last)))
+view Lines(measure: Measure, quotes: [Quote], guesses: Guesses, scale: Scale, year: Year) {
+  live ends = quotes.map(quote => scale.y(measure.amount(quote.terms, scale.last, guesses)))
   live letter_tops = chart_scale.spread(@ends, letter_height)
 
   <svg viewBox="0 0 100 100" preserveAspectRatio="none">
     for quote in quotes {
-      <polyline class="offer-{quote.letter.name}" points={points_of(measure, quote.terms, scale)}/>
+      <polyline
+        class="offer-{quote.letter.name}"
+        points={points_of(measure, quote.terms, guesses, scale)}
+      />
     }
   </svg>
 
@@ -88,7 +103,7 @@ view Lines(measure: Measure, quotes: [Quote], scale: Scale, year: Year) {
       <circle
         class="offer-{quote.letter.name}"
         cx="{scale.x(year).to_fixed(2)}%"
-        cy="{scale.y(measure.amount(quote.terms, year)).to_fixed(2)}%"
+        cy="{scale.y(measure.amount(quote.terms, year, guesses)).to_fixed(2)}%"
         r="6"
       />
     }

@@ -4,7 +4,7 @@ import icons { Icon }
 import locale
 import ../../share/comparison { Letter, Quote }
 import ../../share/offer_details { Details }
-import ../../share/terms { Year }
+import ../../share/terms { no_guesses, Year }
 import ../../src/offers { Folder }
 import ./acceptance { AcceptButton, ContractCard }
 import ./layout { Shell }
@@ -43,11 +43,11 @@ view ComparisonScreen(buyer_id: Text) at "/offers/{buyer_id}" in Shell {
       </p>
     } else {
       <YearPicker year={edit @year} lead={if @is_buyer { "If I leave" } else { "If they leave" }}/>
-      <Outcomes quotes={@quotes} year={@year}/>
+      <Outcomes quotes={@quotes} guesses={no_guesses} year={@year}/>
       <small class="muted">
         "These figures are for leaving at the end of the year. They make no allowance for inflation, interest or a change in the home's value."
       </small>
-      <OverTheYears quotes={@quotes} year={edit @year}/>
+      <OverTheYears quotes={@quotes} guesses={no_guesses} year={edit @year}/>
     }
     if @folder.standing is not :staff {
       <SavedStays buyer_id={buyer_id} quotes={@quotes} is_buyer={@is_buyer} year={edit @year}/>

@@ -2,7 +2,7 @@
 import editing { Draft }
 import router
 import ../../share/offer_details { Details }
-import ../../share/terms { Terms, Year }
+import ../../share/terms { no_guesses, Terms, Year }
 import ../../share/wording { dollars }
 import ../../src/offers { Folder, Offer }
 import ../../src/preparing
@@ -142,8 +142,11 @@ view Preview(terms: Terms?) {
       <ul class="list">
         for year in previewed_years {
           <li>
-            <div>"Year {year}" <small>"Total cost {dollars(typed.total_cost(year))}"</small></div>
-            <strong class="number">{dollars(typed.money_back(year))}</strong>
+            <div>
+              "Year {year}"
+              <small>"Total cost {dollars(typed.total_cost(year, no_guesses))}"</small>
+            </div>
+            <strong class="number">{dollars(typed.money_back(year, no_guesses))}</strong>
           </li>
         }
       </ul>

@@ -2,12 +2,12 @@
 import icons { Icon }
 import ../../share/comparison
 import ../../share/comparison { Quote }
-import ../../share/terms { Year }
+import ../../share/terms { Guesses, Year }
 import ../../share/wording { dollars }
 import ./offer_card { LetterBadge, Term }
 
-pub view Outcomes(quotes: [Quote], year: Year) {
-  live winners = comparison.cheapest(quotes, year)
+pub view Outcomes(quotes: [Quote], year: Year, guesses: Guesses) {
+  live winners = comparison.cheapest(quotes, year, guesses)
 
   <div class="outcomes">
     for quote in quotes {
@@ -15,7 +15,9 @@ pub view Outcomes(quotes: [Quote], year: Year) {
       is_capped = terms.year_of_cap() is some(capped) and capped <= year
       <article class="card outcome offer-{quote.letter.name}" class.cheapest={@winners.has(quote)}>
         <div class="offer-heading"><LetterBadge letter={quote.letter}/><h3>{quote.title}</h3></div>
-        <p class="money-back"><strong>{dollars(terms.money_back(year))}</strong> " back"</p>
+        <p class="money-back">
+          <strong>{dollars(terms.money_back(year, guesses))}</strong> " back"
+        </p>
         <dl class="terms">
           <Term name="Entry price">{dollars(terms.entry_price)}</Term>
           <Term name={if is_capped { "Departure fee (capped)" } else { "Departure fee" }}>
@@ -23,24 +25,24 @@ pub view Outcomes(quotes: [Quote], year: Year) {
           </Term>
           <Term name="{12 * year} monthly charges">{dollars(terms.charges_paid(year))}</Term>
           <Term name="Total cost (fee + charges)">
-            <strong>{dollars(terms.total_cost(year))}</strong>
+            <strong>{dollars(terms.total_cost(year, guesses))}</strong>
           </Term>
         </dl>
         if quotes.size > 1 {
-          <Verdict quote={quote} winners={@winners} year={year}/>
+          <Verdict quote={quote} winners={@winners} year={year} guesses={guesses}/>
         }
       </article>
     }
   </div>
 }
 
-view Verdict(quote: Quote, winners: [Quote], year: Year) {
+view Verdict(quote: Quote, winners: [Quote], year: Year, guesses: Guesses) {
   <p class="verdict">
     if winners.has(quote) {
       <Icon name={icons.badge_check}/>
       if winners.size == 1 { "Cheapest" } else { "Equal cheapest" }
     } else if winners.first() is some(winner) {
-      "Costs {dollars(quote.terms.total_cost(year) - winner.terms.total_cost(year))} more"
+      "Costs {dollars(quote.terms.total_cost(year, guesses) - winner.terms.total_cost(year, guesses))} more"
     }
   </p>
 }

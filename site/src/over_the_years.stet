@@ -2,7 +2,7 @@
 import widgets/tabs
 import ../../share/comparison
 import ../../share/comparison { Quote, Stretch }
-import ../../share/terms { Year }
+import ../../share/terms { Guesses, Year }
 import ./chart { Chart, Measure }
 import ./offer_card { LetterBadge }
 import ./year_table { YearTable }
@@ -13,8 +13,8 @@ table Display | label: Str {
   returns     | "Money back table"
 }
 
-pub view OverTheYears(quotes: [Quote], edit year: Year) {
-  live stretches = comparison.stretches(quotes)
+pub view OverTheYears(quotes: [Quote], guesses: Guesses, edit year: Year) {
+  live stretches = comparison.stretches(quotes, guesses)
   var display = Display.charts
 
   <hgroup>
@@ -39,11 +39,17 @@ pub view OverTheYears(quotes: [Quote], edit year: Year) {
     match @display {
       :charts => <div class="charts">
         for measure in Measure.all {
-          <Chart measure={measure} quotes={quotes} stretches={@stretches} year={edit @year}/>
+          <Chart
+            measure={measure}
+            quotes={quotes}
+            guesses={guesses}
+            stretches={@stretches}
+            year={edit @year}
+          />
         }
       </div>
-      :costs => <YearTable measure={:total_cost} quotes={quotes} year={@year}/>
-      :returns => <YearTable measure={:money_back} quotes={quotes} year={@year}/>
+      :costs => <YearTable measure={:total_cost} quotes={quotes} guesses={guesses} year={@year}/>
+      :returns => <YearTable measure={:money_back} quotes={quotes} guesses={guesses} year={@year}/>
     }
   </tabs.Panel>
 }

@@ -3,7 +3,7 @@ import icons { Icon }
 import locale
 import ../../share/comparison
 import ../../share/comparison { Quote }
-import ../../share/terms { Year }
+import ../../share/terms { no_guesses, Year }
 import ../../share/wording { dollars }
 import ../../src/stays { Stay }
 import ./layout { Field }
@@ -53,11 +53,11 @@ view StayRow(stay: Stay, quotes: [Quote], is_buyer: Bool, on.choose) {
 }
 
 fn summary(quotes: [Quote], year: Year) -> Text {
-  winners = comparison.cheapest(quotes, year)
+  winners = comparison.cheapest(quotes, year, no_guesses)
   terms = winners.first()?.terms else return ""
-  cost = dollars(terms.total_cost(year))
+  cost = dollars(terms.total_cost(year, no_guesses))
   if quotes.size == 1 {
-    return "It costs {cost}, with {dollars(terms.money_back(year))} back."
+    return "It costs {cost}, with {dollars(terms.money_back(year, no_guesses))} back."
   }
 
   // Two offers may have the same title.

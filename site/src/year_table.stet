@@ -3,7 +3,7 @@ import fields
 import extra/data_table
 import ../../share/comparison
 import ../../share/comparison { Quote }
-import ../../share/terms { last_year, Year }
+import ../../share/terms { Guesses, last_year, Year }
 import ../../share/wording { dollars }
 import ./chart { Measure }
 
@@ -13,7 +13,7 @@ Row is fields.Fields
 
 const rows = List.filled_by(last_year, i => Row { year: i + 1 })
 
-pub view YearTable(measure: Measure, quotes: [Quote], year: Year) {
+pub view YearTable(measure: Measure, quotes: [Quote], year: Year, guesses: Guesses) {
   live columns = [data_table.column("year", "Year", sortable: false, width: 72)]
     + quotes.map(quote => {
       label: Text = "{quote.letter.capital()}: {quote.title}"
@@ -25,11 +25,11 @@ pub view YearTable(measure: Measure, quotes: [Quote], year: Year) {
   <data_table.Table table={@table} label={measure.title} cards={false} class="year-table pin-first">
     view cell(row, field) {
       if quotes.first_where(it => it.letter.name == field) is some(quote) {
-        if quotes.size > 1 and comparison.cheapest(quotes, row.year).has(quote) {
+        if quotes.size > 1 and comparison.cheapest(quotes, row.year, guesses).has(quote) {
           <span class="badge success">"Cheapest"</span>
           " "
         }
-        {dollars(measure.amount(quote.terms, row.year))}
+        {dollars(measure.amount(quote.terms, row.year, guesses))}
       } else {
         <span class.chosen-year={row.year == year}>"{row.year}"</span>
       }
