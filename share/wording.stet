@@ -9,7 +9,11 @@ pub fn dollars(amount: Money) -> Text {
   if cents == 0 { "${whole}" } else { "${whole}.{cents.zero_pad(2)}" }
 }
 
-fn percent(share: Hundredths) -> Text {
+pub fn total_cost(cost: Money) -> Text {
+  if cost < 0 { "Ahead by {dollars(-cost)}" } else { dollars(cost) }
+}
+
+pub fn percent(share: Hundredths) -> Text {
   digits: Text = "{share}"
   "{digits.strip_suffix(".00") else digits.strip_suffix("0") else digits}%"
 }
@@ -50,3 +54,5 @@ fn fee_clauses(terms: Terms) -> List<Clause> {
 
 expect dollars(1_234_567) == "$1,234,567" and dollars(612.05) == "$612.05" and dollars(0) == "$0"
 expect percent(30) == "30%" and percent(2.5) == "2.5%" and percent(3.25) == "3.25%"
+expect percent(-10) == "-10%" and percent(-0.5) == "-0.5%" and percent(0) == "0%"
+expect total_cost(0) == "$0" and total_cost(-0.01) == "Ahead by $0.01"

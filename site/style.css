@@ -106,9 +106,33 @@ fieldset[name=code] { display: contents }
 }
 .year-picker h2 { min-width: 11em; font-size: clamp(1.35rem, 3vw, 1.75rem); font-weight: 400 }
 .year-picker strong { color: var(--primary-text) }
-.year-controls { display: flex; flex: 1 1 16rem; align-items: center; gap: 1rem }
-.year-controls input { flex: 1; min-width: 0 }
-.year-controls button { width: 2.75rem; height: 2.75rem; border-radius: 50% }
+.slider-controls { display: flex; flex: 1 1 16rem; align-items: center; gap: 1rem }
+.slider-controls input { flex: 1; min-width: 0 }
+.slider-controls button { width: 2.75rem; height: 2.75rem; border-radius: 50% }
+
+.guess-picker {
+  display: grid;
+  grid-template-columns: repeat(auto-fit, minmax(min(19rem, 100%), 1fr));
+  align-items: end;
+  gap: 0.75rem 2rem;
+  padding: 0.75rem 1.25rem;
+  border: 1px solid var(--border);
+  border-radius: var(--radius);
+  background: var(--card);
+}
+.guess { display: grid; gap: 0.25rem }
+.guess p { display: flex; justify-content: space-between; align-items: end; gap: 0.5rem; font-size: 0.95rem }
+/* Its width is fixed, so that the label doesn't wrap anew and move the buttons as they're pressed. */
+.guess strong { flex: none; width: 3.25em; color: var(--primary-text); text-align: end }
+.guess-note { display: flex; align-items: center; justify-content: space-between; gap: 1rem; color: var(--muted-foreground) }
+.guess-note button { flex: none; min-height: 2.75rem }
+
+/* The guesses stay in view with the year, where there's room for both above a chart. */
+.pickers { display: contents }
+@media screen and (min-width: 72rem) and (min-height: 44rem) {
+  .pickers { display: grid; gap: 0.5rem; position: sticky; top: 3.75rem; z-index: 3; background: var(--background) }
+  :root:has(.year-picker) { scroll-padding-top: 18rem }
+}
 
 .outcomes { display: grid; grid-template-columns: repeat(auto-fit, minmax(min(19rem, 100%), 1fr)); gap: 1.25rem }
 .outcome { display: grid; gap: 0.5rem; align-content: start; break-inside: avoid }
@@ -147,4 +171,4 @@ fieldset[name=code] { display: contents }
 .save-stay[hidden] { display: none }
 .save-stay > button { align-self: end }
 .save-stay > div { flex: 1 1 16rem }
-@media print { .save-stay, .year-controls { display: none } }
+@media print { .save-stay, .slider-controls, .guess-note button { display: none } }

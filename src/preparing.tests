@@ -190,6 +190,7 @@ test "staff give an offer a yearly rise, which is listed unless it's 0" with tes
 
     tab.type(rise, "3")
     expect tab.is_visible("Total cost $112,254.48")
+    expect tab.has_text(css(".preview"), "These use guesses of 0")
     tab.type(rise, "2.75")
     tab.click("Save changes")
     expect tab.texts(css(".terms > :nth-child(3) > *")) == ["Charge rises by", "2.75% a year"]

@@ -7,7 +7,9 @@
 polyline { fill: none; stroke: var(--offer); stroke-width: 3; stroke-linejoin: round; stroke-linecap: round; vector-effect: non-scaling-stroke }
 
 .dollar-tick { inset-inline: 0; border-top: 1px solid var(--border) }
-.dollar-tick span { position: absolute; right: calc(100% + 0.5rem); translate: 0 -50%; color: var(--muted-foreground) }
+.dollar-tick span { position: absolute; right: calc(100% + 0.5rem); translate: 0 -50%; white-space: nowrap; color: var(--muted-foreground) }
+.zero-line { border-top: 2px solid var(--foreground); translate: 0 -1px }
+.zero-line span { color: var(--foreground); font-weight: 700 }
 .year-tick { top: calc(100% + 0.4rem); translate: -50%; color: var(--muted-foreground) }
 .axis-name { text-align: center; font-size: 0.875rem }
 

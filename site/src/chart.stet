@@ -2,13 +2,14 @@
 import locale
 import ../../share/comparison { Quote, Stretch }
 import ../../share/terms { Guesses, Money, Terms, Year }
+import ../../share/wording
 import ./chart_scale
 import ./chart_scale { Scale }
 import ./offer_card { LetterBadge }
 
 pub table Measure | title: Str   | hint: Str {
-  total_cost      | "Total cost" | "The departure fee and all monthly charges"
-  money_back      | "Money back" | "The entry price, less the departure fee"
+  total_cost      | "Total cost" | "The departure fee, all monthly charges and any lost interest, less any gain or plus any loss"
+  money_back      | "Money back" | "The entry price less the departure fee, plus any share of a gain or less any share of a loss"
 }
 
 pub fn Measure.amount(self, terms: Terms, year: Year, guesses: Guesses) -> Money {
@@ -18,15 +19,18 @@ pub fn Measure.amount(self, terms: Terms, year: Year, guesses: Guesses) -> Money
   }
 }
 
-// Costs only rise and money back only falls, so each line is highest at one of its ends.
+pub fn Measure.in_words(self, terms: Terms, year: Year, guesses: Guesses) -> Text {
+  match self {
+    :total_cost => wording.total_cost(terms.total_cost(year, guesses))
+    :money_back => wording.dollars(terms.money_back(year, guesses))
+  }
+}
+
+// A gain can turn a line around, so it may be highest or lowest in any year.
 fn scale_for(measure: Measure, quotes: [Quote], guesses: Guesses, last: Year) -> Scale {
-  peaks = quotes.map(
-    quote => max(
-      measure.amount(quote.terms, 1, guesses),
-      measure.amount(quote.terms, last, guesses),
-    )
-  )
-  Scale(last, peaks.max() else 0)
+  amounts =
+    quotes.flat_map(quote => List.filled_by(last, i => measure.amount(quote.terms, i + 1, guesses)))
+  Scale(last, amounts.min() else 0, amounts.max() else 0)
 }
 
 fn points_of(measure: Measure, terms: Terms, guesses: Guesses, scale: Scale) -> Text {
@@ -68,13 +72,20 @@ pub view Chart(
       </div>
     </div>
     <p class="axis-name muted">"Year of leaving"</p>
+    if @scale.goes_below_zero() {
+      <p class="axis-name muted">"Below the $0 line, the resident comes out ahead."</p>
+    }
   </figure>
 }
 
 view Axes(scale: Scale) {
   for dollars in scale.dollar_ticks() {
-    <div class="dollar-tick" style.top="{scale.y(Money(dollars))}%">
-      <span>"${locale.compact(dollars)}"</span>
+    <div
+      class="dollar-tick"
+      class.zero-line={dollars == 0 and scale.goes_below_zero()}
+      style.top="{scale.y(Money(dollars))}%"
+    >
+      <span>"{if dollars < 0 { "-" } else { "" }}${locale.compact(dollars.abs())}"</span>
     </div>
   }
   for year in scale.year_ticks() {

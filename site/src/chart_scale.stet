@@ -2,22 +2,24 @@
 // chart can take any size without scaling its text.
 import ../../share/terms { last_year, Money, Year }
 
-// The chart runs from year 1 to `last`, and from nothing up to `steps` times `step` dollars.
-pub type Scale { pub readonly last: Year, step: Int, steps: Int }
+// The chart runs from year 1 to `last`, and from `bottom` up to `top` dollars. That includes zero.
+pub type Scale { pub readonly last: Year, step: Int, bottom: Int, top: Int }
 
 const fewest_years = 15
-const most_steps = 5
+const most_steps = 5  // There may be one more if the chart goes below zero.
 
 // How many years a chart needs in order to show `year`.
 pub fn span_for(year: Year) -> Year { max(fewest_years, min(last_year, year.ceil_div(5) * 5)) }
 
-pub fn Scale.new(last: Year, highest: Money) -> Scale {
+pub fn Scale.new(last: Year, lowest: Money, highest: Money) -> Scale {
   require last > 1
 
-  dollars = max(1, highest.to_int(:ceiling))
-  step = round_number_from(dollars.ceil_div(most_steps))
-  Scale { last, step, steps: dollars.ceil_div(step) }
+  (low, high) = (min(0, lowest.to_int(:floor)), max(1, highest.to_int(:ceiling)))
+  step = round_number_from((high - low).ceil_div(most_steps))
+  Scale { last, step, bottom: low.floor_div(step) * step, top: high.ceil_div(step) * step }
 }
+
+pub fn Scale.goes_below_zero(self) -> Bool { @bottom < 0 }
 
 // The first of 1, 2, 5, 10, 20, 50 and so on that's at least `least`.
 fn round_number_from(least: Int) -> Int {
@@ -28,14 +30,18 @@ fn round_number_from(least: Int) -> Int {
 
 pub fn Scale.x(self, year: Int) -> F64 { F64(year - 1) * 100.0 / F64(@last - 1) }
 
-pub fn Scale.y(self, amount: Money) -> F64 { 100.0 - F64(amount) * 100.0 / F64(@step * @steps) }
+pub fn Scale.y(self, amount: Money) -> F64 {
+  100.0 - (F64(amount) - F64(@bottom)) * 100.0 / F64(@top - @bottom)
+}
 
 // The year that's nearest to a point, which is `fraction` of the way across.
 pub fn Scale.year_at(self, fraction: F64) -> Year {
   (1.0 + fraction * F64(@last - 1)).round().to_int_clamped(1, @last)
 }
 
-pub fn Scale.dollar_ticks(self) -> List<Int> { List.filled_by(@steps + 1, i => i * @step) }
+pub fn Scale.dollar_ticks(self) -> List<Int> {
+  List.filled_by((@top - @bottom) / @step + 1, i => @bottom + i * @step)
+}
 
 pub fn Scale.year_ticks(self) -> List<Int> { List.filled_by(@last / 5 + 1, i => max(1, 5 * i)) }
 
@@ -58,8 +64,12 @@ pub fn spread(tops: [F64], gap: F64) -> List<F64> {
 }
 
 expect span_for(1) == 15 and span_for(16) == 20 and span_for(40) == 40
-expect Scale(15, 402_000).dollar_ticks() == [0, 100_000, 200_000, 300_000, 400_000, 500_000]
-expect Scale(15, 0).dollar_ticks() == [0, 1]
-expect Scale(15, 0).year_at(0.5) == 8 and Scale(15, 0).year_at(1.2) == 15
+expect Scale(15, 0, 402_000).dollar_ticks() == [0, 100_000, 200_000, 300_000, 400_000, 500_000]
+expect Scale(15, 0, 0).dollar_ticks() == [0, 1]
+expect Scale(15, 0, 0).year_at(0.5) == 8 and Scale(15, 0, 0).year_at(1.2) == 15
+expect Scale(15, -250_000, 90_000).dollar_ticks() == [-300_000, -200_000, -100_000, 0, 100_000]
+expect Scale(15, -250_000, 90_000).y(0) == 25.0 and Scale(15, -250_000, 90_000).y(-300_000) == 100.0
+expect Scale(15, -0.01, 300).goes_below_zero() and not Scale(15, 0, 300).goes_below_zero()
+expect Scale(15, -900, -800).dollar_ticks() == [-1_000, -800, -600, -400, -200, 0, 200]
 expect spread([50.0, 20.0, 48.0], 8.0) == [53.0, 20.0, 45.0]
 expect spread([50.0, 50.0, 50.0], 8.0) == [42.0, 50.0, 58.0]

@@ -1,5 +1,6 @@
-// Where a buyer compares their offers. The year that they try stays in this view: it isn't put in
-// the address or stored on the device, and only reaches the server if they save it.
+// Where a buyer compares their offers. The year and the guesses that they try stay in this view:
+// they aren't put in the address or stored on the device, and only reach the server if they save
+// them.
 import icons { Icon }
 import locale
 import ../../share/comparison { Letter, Quote }
@@ -7,6 +8,7 @@ import ../../share/offer_details { Details }
 import ../../share/terms { no_guesses, Year }
 import ../../src/offers { Folder }
 import ./acceptance { AcceptButton, ContractCard }
+import ./guess_picker { GuessPicker }
 import ./layout { Shell }
 import ./offer_card { ClosingTime, OfferHeading, TermList }
 import ./outcomes { Outcomes }
@@ -20,6 +22,7 @@ view ComparisonScreen(buyer_id: Text) at "/offers/{buyer_id}" in Shell {
   live is_buyer = @folder.standing is :buyer
   live heading = heading_of(@folder)
   var year: Year = 6
+  var guesses = no_guesses
 
   <title>{@heading}</title>
   <hgroup>
@@ -29,7 +32,7 @@ view ComparisonScreen(buyer_id: Text) at "/offers/{buyer_id}" in Shell {
       match @folder.standing {
         :buyer => "Try any length of stay. Sales staff can't see the years that you try."
         :relative => "You can look for as long as {@folder.buyer_name} allows. Only they can accept an offer."
-        :staff => "This is how the offers look to the buyer. You can't see the years that they try."
+        :staff => "This is how the offers look to the buyer, starting with guesses of 0. You can't see the years or the guesses that they try."
       }
     </p>
   </hgroup>
@@ -42,12 +45,18 @@ view ComparisonScreen(buyer_id: Text) at "/offers/{buyer_id}" in Shell {
         "There are no open offers just now. They'll appear here when the sales team sends them."
       </p>
     } else {
-      <YearPicker year={edit @year} lead={if @is_buyer { "If I leave" } else { "If they leave" }}/>
-      <Outcomes quotes={@quotes} guesses={no_guesses} year={@year}/>
+      <div class="pickers">
+        <YearPicker
+          year={edit @year}
+          lead={if @is_buyer { "If I leave" } else { "If they leave" }}
+        />
+        <GuessPicker guesses={edit @guesses}/>
+      </div>
+      <Outcomes quotes={@quotes} guesses={@guesses} year={@year}/>
       <small class="muted">
-        "These figures are for leaving at the end of the year. They make no allowance for inflation, interest or a change in the home's value."
+        "These figures are for leaving at the end of the year. They use the guesses above, and make no allowance for inflation."
       </small>
-      <OverTheYears quotes={@quotes} guesses={no_guesses} year={edit @year}/>
+      <OverTheYears quotes={@quotes} guesses={@guesses} year={edit @year}/>
     }
     if @folder.standing is not :staff {
       <SavedStays buyer_id={buyer_id} quotes={@quotes} is_buyer={@is_buyer} year={edit @year}/>

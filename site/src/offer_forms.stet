@@ -150,6 +150,9 @@ view Preview(terms: Terms?) {
           </li>
         }
       </ul>
+      <small class="muted">
+        "These use guesses of 0 for the change in the home's value and for interest."
+      </small>
     } else {
       <p class="muted">"Fill in the figures to see how they work out."</p>
     }

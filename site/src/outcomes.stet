@@ -3,6 +3,7 @@ import icons { Icon }
 import ../../share/comparison
 import ../../share/comparison { Quote }
 import ../../share/terms { Guesses, Year }
+import ../../share/wording
 import ../../share/wording { dollars }
 import ./offer_card { LetterBadge, Term }
 
@@ -12,6 +13,8 @@ pub view Outcomes(quotes: [Quote], year: Year, guesses: Guesses) {
   <div class="outcomes">
     for quote in quotes {
       terms = quote.terms
+      gain = terms.gain(year, guesses.value_change)
+      lost_interest = terms.lost_interest(year, guesses.interest)
       is_capped = terms.year_of_cap() is some(capped) and capped <= year
       <article class="card outcome offer-{quote.letter.name}" class.cheapest={@winners.has(quote)}>
         <div class="offer-heading"><LetterBadge letter={quote.letter}/><h3>{quote.title}</h3></div>
@@ -24,8 +27,22 @@ pub view Outcomes(quotes: [Quote], year: Year, guesses: Guesses) {
             {dollars(terms.departure_fee(year))}
           </Term>
           <Term name="{12 * year} monthly charges">{dollars(terms.charges_paid(year))}</Term>
-          <Term name="Total cost (fee + charges)">
-            <strong>{dollars(terms.total_cost(year, guesses))}</strong>
+          if lost_interest != 0 { <Term name="Lost interest">{dollars(lost_interest)}</Term> }
+          if gain != 0 {
+            <Term name={if gain > 0 { "Share of gain" } else { "Share of loss" }}>
+              {dollars(gain.abs())}
+            </Term>
+          }
+          <Term
+            name={
+              if gain == 0 and lost_interest == 0 {
+                "Total cost (fee + charges)"
+              } else {
+                "Total cost"
+              }
+            }
+          >
+            <strong>{wording.total_cost(terms.total_cost(year, guesses))}</strong>
           </Term>
         </dl>
         if quotes.size > 1 {

@@ -7,7 +7,7 @@ pub view YearPicker(edit year: Year, lead: Str) {
 
   <div class="year-picker">
     <h2 aria-live="polite">"{lead} in year " <strong>"{@year}"</strong></h2>
-    <div class="year-controls">
+    <div class="slider-controls">
       <button class="icon" aria-label="A year sooner" disabled={@year == 1} on.click={step(-1)}>
         <Icon name={icons.minus}/>
       </button>

@@ -4,7 +4,6 @@ import extra/data_table
 import ../../share/comparison
 import ../../share/comparison { Quote }
 import ../../share/terms { Guesses, last_year, Year }
-import ../../share/wording { dollars }
 import ./chart { Measure }
 
 data Row { year: Year }
@@ -29,7 +28,7 @@ pub view YearTable(measure: Measure, quotes: [Quote], year: Year, guesses: Guess
           <span class="badge success">"Cheapest"</span>
           " "
         }
-        {dollars(measure.amount(quote.terms, row.year, guesses))}
+        {measure.in_words(quote.terms, row.year, guesses)}
       } else {
         <span class.chosen-year={row.year == year}>"{row.year}"</span>
       }
