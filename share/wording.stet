@@ -33,8 +33,8 @@ pub fn clauses(terms: Terms) -> List<Clause> {
 
   listed.append(fee_clauses(terms))
   if terms.value_share != 0 {
-    value: Text = "{percent(terms.value_share)} of the change in the home's value"
-    listed.push(Clause { name: "Share of gain or loss", value })
+    value: Text = "{percent(terms.value_share)} of the home's gain or loss"
+    listed.push(Clause { name: "Resident's share", value })
   }
 
   listed

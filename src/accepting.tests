@@ -169,7 +169,7 @@ test "a buyer isn't bound to a rise or a share that changed while they were conf
     (tab, seen) = (sale.buyer.open_tab("/"), sale.offer(0))
     begin_accepting(tab, "A")
     (terms, wording) = each(
-      (Terms { ..shared.terms, value_share: 40 }, "40% of the change in the home's value"),
+      (Terms { ..shared.terms, value_share: 40 }, "40% of the home's gain or loss"),
       (Terms { ..shared.terms, charge_rise: 4 }, "4% a year"),
     )
     sale.revise(seen, Details { ..shared, terms })

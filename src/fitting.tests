@@ -2,13 +2,14 @@
 import test_tabs { BoundingBox, BrowserTab, css }
 import server/scenarios { TestClient }
 import ../share/offer_details { Details, Home, Inclusions, Title }
-import ../share/terms { Percent, Terms }
+import ../share/terms { dearest, Percent, Terms }
 import ./account { signed_in, UserName }
+import ./guesses { change_slider, interest_slider }
 import ./main { play }
 import ./people { invited }
 import ./relatives { new_relative }
 import ./stays { Note }
-import ./village { classic, gradual, Sale }
+import ./village { classic, gradual, Sale, shared }
 import ./buyers
 import ./accepting
 
@@ -76,6 +77,68 @@ test "whenever the cheapest changes, its label is at that year and clear of the 
         expect is_within(label, width) and label.x <= mark <= label.x + label.width + 1.0
       }
     }
+  })
+}
+
+test "a line that goes below zero stays inside its chart, and no label covers a letter" {
+  set_time_limit(5m)
+  play(() => {
+    // At 8%, Shared is always the cheapest. At 4%, Gradual is until year 7, which gets a label.
+    (offers, change, year, labels) = each((2, "8", "12", 0), (3, "4", "40", 1))
+    tab = Sale("meg", [classic, shared, gradual][..offers]).buyer.open_tab("/")
+    tab.type(change_slider, change)
+    tab.type("Year of leaving", year)
+    expect tab.count(css(".chart-total_cost .change")) == labels
+    for width in [desk, phone] {
+      tab.resize(width, 800)
+      plot = tab.bounding_box(css(".chart-total_cost .plot"))
+      line = tab.bounding_box(css(".chart-total_cost polyline.offer-b"))
+      zero = tab.bounding_box(css(".zero-line"))
+      expect plot.y < line.y < zero.y < line.y + line.height < plot.y + plot.height
+
+      letters = tab.bounding_boxes(css(".line-end .letter"))
+      for label in tab.bounding_boxes(css(".change, .dollar-tick span, .year-tick, .axis-name")) {
+        expect is_within(label, width) and not letters.any(letter => letter.overlaps(label))
+      }
+    }
+  })
+}
+
+// ## The guesses
+
+test "each guess has a slider and buttons as large as the year's on a phone" {
+  set_time_limit(5m)
+  play(() => {
+    tab = Sale("meg", [shared]).buyer.open_tab("/")
+    tab.resize(phone, 800)
+    years = tab.bounding_boxes(css(".year-picker :is(button, input)"))
+    guesses = tab.bounding_boxes(css(".guess :is(button, input)"))
+    expect guesses.size == 6
+    for i, box in guesses {
+      expect is_within(box, phone)
+      expect box.width >= years[i % 3].width and box.height >= years[i % 3].height
+    }
+  })
+}
+
+test "the largest figures fit on a phone" {
+  set_time_limit(5m)
+  play(() => {
+    tab = Sale("meg", [Details { ..classic, terms: dearest }, classic]).buyer.open_tab("/")
+    tab.resize(phone, 800)
+    tab.type("Year of leaving", "40")
+    tab.type(change_slider, "10")
+    for (interest, cost) in [("10", "$2,074,949,061.04"), ("0", "Ahead by $3,794,814,598.15")] {
+      tab.type(interest_slider, interest)
+      expect tab.texts(css(".outcome.offer-a strong")) == ["$4,425,925,556.15", cost]
+      for display in ["Cost table", "Money back table", "Charts"] {
+        tab.click(display)
+        expect not tab.overflows_horizontally(css("html, .outcome, .guess-picker"))
+      }
+    }
+
+    tab.click("Accept offer A…")
+    expect not tab.overflows_horizontally(css("dialog[open], dialog .terms"))
   })
 }
 

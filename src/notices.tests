@@ -57,7 +57,7 @@ test "the mailed terms give a rise and a share, even if there's no fee" {
       "Monthly charge: $600",
       "Charge rises by: 3% a year",
       "Departure fee: None",
-      "Share of gain or loss: 50% of the change in the home's value",
+      "Resident's share: 50% of the home's gain or loss",
     ]
   })
 }

@@ -216,7 +216,7 @@ test "staff give a share of the home's gain or loss, and a copy keeps both new t
     tab.type(share, "33.33")
     tab.click("Save draft")
     expect tab.texts(css("[aria-label=Drafts] .terms > :last-child > *"))
-      == ["Share of gain or loss", "33.33% of the change in the home's value"]
+      == ["Resident's share", "33.33% of the home's gain or loss"]
     terms = sale.folder(sale.staff).drafts[0].details.terms
     expect terms.value_share == 33.33 and terms.charge_rise == 3
   })

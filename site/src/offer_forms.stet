@@ -116,11 +116,13 @@ view OfferFields(edit details: Draft<Details>) {
         label="Yearly rise in the charge (%)"
         inputmode="decimal"
         value={edit @details.terms.charge_rise}
+        required
       />
       <Field
         label="Resident's share of gain or loss (%)"
         inputmode="decimal"
         value={edit @details.terms.value_share}
+        required
       />
       <div class="whole-row">
         <label>
