@@ -167,6 +167,7 @@ fieldset[name=code] { display: contents }
 
 .list li > div, .list li > div > * { white-space: normal; overflow-wrap: anywhere }
 .stays li > button:first-child { min-width: 5.5rem }
+.guessed { font-size: 0.95rem }
 .save-stay { display: flex; flex-flow: row wrap; align-items: end; gap: 0.75rem; max-width: none }
 .save-stay[hidden] { display: none }
 .save-stay > button { align-self: end }

@@ -3,6 +3,7 @@ import server/access_test { Customer }
 import server/scenarios { anonymous }
 import server/two_worlds
 import ../share/offer_details { Details, Inclusions }
+import ../share/terms { no_guesses }
 import ./accepting
 import ./account { joined, signed_in }
 import ./main { play }
@@ -11,6 +12,7 @@ import ./people { invited }
 import ./relatives { new_relative }
 import ./village { classic, gradual, low_entry, Sale }
 import ./preparing
+import ./stays
 
 // This fails if a user can see or change what's another's, or use what's only for staff. It finds
 // each export by itself, so keep it when you replace the example. If the app is meant to share
@@ -39,10 +41,13 @@ test "only staff can tell what a member's email address is" with scenarios {
       () => admin.post_call(Server.people.invite("Ann", "amy@example.com", :member)),
     )
 
-    // two_worlds can't make up a revision by itself.
+    // two_worlds can't make up a revision or a pair of guesses by itself.
     revising = Server.preparing.revise(bo_id, "an-offer", Edit.of(classic, gradual))
     expect bo.send(revising) fails e and e.kind is :not_found
     expect anonymous().send(revising) fails e and e.kind is :signed_out
+    removing = Server.stays.remove(6, no_guesses)
+    expect bo.send(removing) fails e and e.kind is :forbidden
+    expect anonymous().send(removing) fails e and e.kind is :signed_out
   })
 }
 

@@ -6,7 +6,7 @@ import server/saved_state
 import server/store
 import ../share/comparison { Letter }
 import ../share/offer_details { Details }
-import ../share/terms { Year }
+import ../share/terms { Guesses, no_guesses, Year }
 import ./people
 import ./roles { Role }
 import ./rules
@@ -55,7 +55,7 @@ pub data Link { sender_id: Text, sent_at: Moment }
 
 pub type Note = Text where it.char_count() <= 200, "Keep the note to 200 characters."
 
-pub data Stay { year: Year, note: Note }
+pub data Stay { year: Year, note: Note, guesses: Guesses = no_guesses }
 
 pub type State {
   // By user id. Show these to others, and not email addresses.
@@ -68,7 +68,8 @@ pub type State {
   pub contracts: store.Table<Text, Contract> = store.Table(),
   pub relatives: Relatives = store.Table(),
   pub links: store.Table<Text, Link> = store.Table(),  // by the invitee's id
-  // By the buyer's id. Any code can read a key, so the years are only inside the private row.
+  // By the buyer's id. Any code can read a key, so the years and guesses are only inside the
+  // private row.
   pub stays: store.Table<Text, Private<List<Stay>>> = store.Table(),
 }
 

@@ -2,30 +2,48 @@
 import calls
 import server/backend { User }
 import server/private_rows { Private }
-import ../share/terms { Year }
+import ../share/terms { Guesses, no_guesses, Year }
 import ./access
 import ./state { State }
 
 pub type Note = state.Note
 
-pub data Stay { key year: Year, note: Note }
+const most_stays = 40
+
+pub data Stay { key year: Year, key guesses: Guesses, note: Note }
 
 export query list(user: User, db: State, buyer_id: Text) -> List<Stay> {
-  access.stays(db, user, buyer_id).map(saved => Stay { year: saved.year, note: saved.note })
+  access.stays(db, user, buyer_id)
+    .map(saved => Stay { year: saved.year, guesses: saved.guesses, note: saved.note })
 }
 
-export mutation save(user: User, edit db: State, year: Year, note: Note) {
+export mutation save(
+  user: User,
+  edit db: State,
+  year: Year,
+  note: Note,
+  guesses: Guesses = no_guesses,
+) {
   access.require_buyer(db, user)
   var saved = access.stays(db, user, user.id)
-  if saved.any(stay => stay.year == year) { fail calls.invalid("You've already saved that year.") }
+  if saved.any(stay => stay.year == year and stay.guesses == guesses) {
+    if guesses == no_guesses { fail calls.invalid("You've already saved that year.") }
+    fail calls.invalid("You've already saved that year with those guesses.")
+  }
 
-  saved.push(state.Stay { year, note })
-  saved.sort_by(stay => stay.year)
+  if saved.size >= most_stays {
+    fail calls.invalid("You can save up to {most_stays} stays. Remove one first.")
+  }
+
+  saved.push(state.Stay { year, note, guesses })
+  saved.sort_by(stay => (stay.year, stay.guesses.value_change, stay.guesses.interest))
   db.stays.put(user.id, Private(user.id, saved))
 }
 
-export mutation remove(user: User, edit db: State, year: Year) {
+// `guesses` has no default, so a page from before there were any can't remove the wrong stay.
+export mutation remove(user: User, edit db: State, year: Year, guesses: Guesses) {
   access.require_buyer(db, user)
-  others = access.stays(db, user, user.id).filter(stay => stay.year != year)
+  others =
+    access.stays(db, user, user.id).filter(stay => stay.year != year or stay.guesses != guesses)
   db.stays.put(user.id, Private(user.id, others))
 }

@@ -1,15 +1,17 @@
+import tasks
 import test_tabs { css }
 import server/scenarios { Reply, TestClient, anonymous, becomes_true, checkpoint, wait }
 import server/two_worlds
 import ../share/offer_details { Details }
-import ../share/terms { no_guesses, Terms }
+import ../share/terms { Guesses, Hundredths, no_guesses, Terms }
 import ./accepting
 import ./account { signed_in }
+import ./guesses { change_slider, interest_slider, settings_of }
 import ./main { play }
 import ./people { invited }
 import ./preparing
 import ./relatives { new_relative }
-import ./village { classic, gradual, low_entry, Sale }
+import ./village { classic, gradual, low_entry, Sale, shared }
 import ./buyers
 
 with scenarios
@@ -175,8 +177,8 @@ test "staff can't read a buyer's stays, even one who used to look as a relative"
     (rae, rae_id) = new_relative(sale.buyer, "rae")
     sale.buyer.send(Server.stays.save(4, "My hip"))
     reading = Server.stays.list(sale.buyer_id)
-    expect rae.send(reading) == [Stay { year: 4, note: "My hip" }]
-    expect rae.send(Server.stays.remove(4)) fails e and e.kind is :forbidden
+    expect rae.send(reading) == [Stay { year: 4, guesses: no_guesses, note: "My hip" }]
+    expect rae.send(Server.stays.remove(4, no_guesses)) fails e and e.kind is :forbidden
 
     sale.staff.send(Server.people.set_role(rae_id, :staff))
     expect signed_in(each("admin", "rae")).send(reading) fails e
@@ -208,7 +210,7 @@ test "a saved stay reaches neither the log nor any mail" {
     expect sale.buyer.send(Server.stays.save(37, "My hip")) fails e and e.kind is :invalid
     _ = new_relative(sale.buyer, "rae")
     sale.buyer.send(Server.accepting.accept(sale.offer(0)))
-    sale.buyer.send(Server.stays.remove(37))
+    sale.buyer.send(Server.stays.remove(37, no_guesses))
     wait(1m)
 
     expect since.places_reached("My hip").is_empty()
@@ -219,6 +221,130 @@ test "a saved stay reaches neither the log nor any mail" {
     words = (since.log_lines() + mail).join(" ").words().list()
     expect words.has("/_calls/stays/remove")
     expect not words.any(word => word.replace(`"`, "").cut_last('=').1 == "37" or word == "37")
+  })
+}
+
+// ## With guesses
+
+test "a year is saved once for each pair of guesses, and choosing it restores them" with test_tabs {
+  play(() => {
+    sale = Sale("meg", [classic, shared])
+    tab = sale.buyer.open_tab("/")
+    tab.type(change_slider, "4")
+    tab.type(interest_slider, "3")
+    for _ in 0..2 { tab.click("Save year 6") }
+    expect tab.is_visible("You've already saved that year with those guesses.")
+    tab.click("Set both to 0")
+    for _ in 0..2 { tab.click("Save year 6") }
+    expect tab.is_visible("You've already saved that year.")
+
+    // The summaries don't follow what the page is set to.
+    tab.type(change_slider, "-7")
+    tab.type("Year of leaving", "20")
+    theirs = new_relative(sale.buyer, "rae").0.open_tab("/")
+    listed: List<Text> = [
+      "Classic (A) is cheapest, at $223,200.",
+      "With a change in value of 4% and interest of 3%",
+      "Shared (B) is cheapest, at $302,915.75.",
+    ]
+    lines = css(".stays li :is(.guessed, small)")
+    expect tab.texts(lines) == listed and theirs.texts(lines) == listed
+
+    theirs.click("A year later")
+    theirs.click("Year 6, with a change in value of 4% and interest of 3%")
+    wait(15s)
+    expect settings_of(theirs) == ["6", "4%", "3%"] and settings_of(tab) == ["20", "-7%", "0%"]
+    theirs.click(css(".stays li:first-child button"))
+    expect settings_of(theirs) == ["6", "0%", "0%"]
+
+    tab.click("Remove year 6, with a change in value of 4% and interest of 3%")
+    expect tab.texts(lines) == listed[..1]
+  })
+}
+
+test "a saved stay shows only the guesses that aren't 0, and says when it's ahead" with test_tabs {
+  play(() => {
+    sale = Sale("meg", [classic, shared])
+    sale.buyer.send(Server.stays.save(12, "", guesses: Guesses { value_change: 8 }))
+    sale.buyer.send(Server.stays.save(1, "", guesses: Guesses { interest: 0.5 }))
+    tab = sale.buyer.open_tab("/")
+    expect tab.texts(css(".guessed")) == ["With interest of 0.5%", "With a change in value of 8%"]
+    expect tab.texts(css(".stays small"))
+      == ["Classic (A) is cheapest, at $40,200.", "Shared (B) is cheapest. Ahead by $137,272.07."]
+
+    sale.buyer.send(Server.accepting.accept(sale.offer(1)))
+    expect becomes_true(15s, () => tab.is_visible("Your contract"))
+    expect tab.texts(css(".stays small"))
+      == ["It costs $46,200, with $564,000 back.", "Ahead by $137,272.07, with $839,450.99 back."]
+  })
+}
+
+fn stay_of(year: Year, value_change: Hundredths, interest: Hundredths) -> Stay {
+  Stay { year, guesses: Guesses { value_change, interest }, note: "" }
+}
+
+test "stays are ordered by year, change in value and interest, and are removed one by one" {
+  play(() => {
+    sale = Sale("meg", [shared])
+    var ordered: List<Stay> = [
+      stay_of(3, 10, 10),
+      stay_of(6, -10, 5),
+      stay_of(6, -0.5, 9),
+      stay_of(6, 0, 0),
+      stay_of(6, 2, 2),
+      stay_of(6, 2, 10),
+      stay_of(12, -10, 0),
+    ]
+    for i in [5, 3, 6, 0, 2, 4, 1] {
+      sale.buyer.send(Server.stays.save(ordered[i].year, "", guesses: ordered[i].guesses))
+    }
+
+    for i in [4, 1, 2] {
+      expect sale.buyer.send(Server.stays.list(sale.buyer_id)) == ordered
+      removed = ordered.remove(i)
+      sale.buyer.send(Server.stays.remove(removed.year, removed.guesses))
+    }
+
+    expect sale.buyer.send(Server.stays.list(sale.buyer_id)) == ordered
+  })
+}
+
+test "of 41 stays that are saved at once, one is refused until another is removed" {
+  play(() => {
+    sale = Sale("meg", [shared])
+    stays = List.filled_by(41, i => stay_of(6, Hundredths.units(50 * (i - 20)), 0))
+    saves = stays.map(stay => Server.stays.save(6, "", guesses: stay.guesses))
+    replies = tasks.map_index(41, i => sale.buyer.post_call(saves[i]))
+    refused = replies.find_where(reply => reply.status() != 200) else panic("all were saved")
+    expect replies[refused].contains("You can save up to 40 stays. Remove one first.")
+    saved = sale.buyer.send(Server.stays.list(sale.buyer_id))
+    expect saved == stays.filter(stay => stay != stays[refused])
+
+    sale.buyer.send(Server.stays.remove(6, saved[0].guesses))
+    sale.buyer.send(saves[refused])
+    expect sale.buyer.send(Server.stays.list(sale.buyer_id)).size == 40
+  })
+}
+
+// Saves year 6 as a page can't, with any figures at all.
+fn post_stay(buyer: TestClient, change: Str, interest: Str) -> Reply {
+  guesses =
+    `{"value_change":CHANGE,"interest":RATE}`.replace("CHANGE", change).replace("RATE", interest)
+  buyer.post("/_calls/stays/save", `{"year":6,"note":"","guesses":` + guesses + "}")
+}
+
+test "a call that saves a guess that's out of range, or between steps, is refused" {
+  play(() => {
+    sale = Sale("meg", [shared])
+    for (change, interest) in [
+      ("10.5", "0"), ("-10.5", "0"), ("0.25", "0"), ("0", "-0.5"), ("0", "10.5"), ("0", "0.25"),
+    ] {
+      reply = post_stay(sale.buyer, change, interest)
+      expect reply.status() == 400 and reply.contains("in steps of 0.5")
+    }
+
+    expect post_stay(sale.buyer, "-9.5", "10").status() == 200
+    expect sale.buyer.send(Server.stays.list(sale.buyer_id)) == [stay_of(6, -9.5, 10)]
   })
 }
 
@@ -262,7 +388,7 @@ test "nothing that staff or strangers call tells them that a stay was saved" {
 
 test "nothing that staff or strangers call tells them that a stay was removed" {
   set_time_limit(10m)
-  check_is_secret([4], buyer => buyer.post_call(Server.stays.remove(4)))
+  check_is_secret([4], buyer => buyer.post_call(Server.stays.remove(4, no_guesses)))
 }
 
 test "nor does a buyer give a stay away by inviting a relative or accepting" {

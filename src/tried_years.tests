@@ -107,7 +107,9 @@ fn save_year_nine(tab: BrowserTab) {
 test "saving a year sends that year, and none that were tried before it" {
   play_tapped(() => {
     untried = traces_of_visit("meg", save_year_nine)
-    expect untried.count(it => it.ends_with(`{"year":9,"note":""}`)) == 1
+    expect untried.count(
+      it => it.ends_with(`{"year":9,"note":"","guesses":{"value_change":0.00,"interest":0.00}}`)
+    ) == 1
 
     tried = traces_of_visit("ned", tab => {
       Way.slider.choose(tab)

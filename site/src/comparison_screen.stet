@@ -59,7 +59,13 @@ view ComparisonScreen(buyer_id: Text) at "/offers/{buyer_id}" in Shell {
       <OverTheYears quotes={@quotes} guesses={@guesses} year={edit @year}/>
     }
     if @folder.standing is not :staff {
-      <SavedStays buyer_id={buyer_id} quotes={@quotes} is_buyer={@is_buyer} year={edit @year}/>
+      <SavedStays
+        buyer_id={buyer_id}
+        quotes={@quotes}
+        is_buyer={@is_buyer}
+        year={edit @year}
+        guesses={edit @guesses}
+      />
     }
   </div>
   if not (@folder.open.is_empty() and @folder.expired.is_empty()) { <OfferTerms folder={@folder}/> }

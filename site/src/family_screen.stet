@@ -58,7 +58,10 @@ view InvitationForm() {
   >
     <h2>"Invite a relative"</h2>
     <ul class="assurances">
-      <li><Icon name={icons.eye}/>"They can see your offers, saved stays and contract."</li>
+      <li>
+        <Icon name={icons.eye}/>
+        "They can see your offers, contract and saved stays, with their guesses."
+      </li>
       <li><Icon name={icons.ban}/>"They can never accept an offer, or change anything."</li>
       <li><Icon name={icons.lock}/>"You can stop sharing at any time."</li>
     </ul>
