@@ -2,6 +2,7 @@ import test_tabs { css }
 import server/scenarios { Checkpoint, checkpoint, wait }
 import ../share/terms { Terms }
 import ./accepting
+import ./guesses { change_slider, interest_slider }
 import ./main { play }
 import ./preparing
 import ./relatives
@@ -76,6 +77,47 @@ test "the terms that are mailed are just those that the buyer was shown" (terms:
     tab.click("Accept this offer")
     mail = mail_to("meg", since).join("")
     expect mail.lines().filter(line => line.contains(": ")).map(line => Text(line)) == shown
+  })
+}
+
+test "the dialog, the contract and the mail give the rise and the share, and neither guess"
+    with test_tabs {
+  play(() => {
+    (sale, unguessed) = (Sale("meg", [classic, shared]), Sale("ned", [classic, shared]))
+    tab = sale.buyer.open_tab("/")
+    tab.type(change_slider, "8")
+    tab.type(interest_slider, "5")
+    tab.click("Accept offer B…")
+    agreed: List<Text> = [
+      "$600,000",
+      "$600",
+      "3% a year",
+      "6% of the price a year",
+      "36%, or $216,000",
+      "Year 6",
+      "50% of the home's gain or loss",
+    ]
+    expect tab.texts(css("dialog dd")) == agreed
+
+    since = checkpoint()
+    tab.click("I understand that this can't be undone")
+    tab.click("Accept this offer")
+    unguessed.buyer.send(Server.accepting.accept(unguessed.offer(1)))
+    expect tab.texts(css(".contract dd")) == agreed
+    expect sale.folder(sale.staff).contract?.details == shared
+
+    // Ned guessed nothing.
+    mail = mail_to("meg", since).join("")
+    expect agreed.all(value => mail.contains(": {value}\n"))
+    expect mail.replace(sale.buyer_id, unguessed.buyer_id) == mail_to("ned", since).join("")
+    for screen in ["buyers", "offers"] {
+      (hers, his) = (
+        sale.staff.open_tab("/{screen}/{sale.buyer_id}"),
+        sale.staff.open_tab("/{screen}/{unguessed.buyer_id}"),
+      )
+      expect hers.screen().replace("meg", "ned").replace(sale.buyer_id, unguessed.buyer_id)
+        == his.screen()
+    }
   })
 }
 

@@ -348,6 +348,26 @@ test "a call that saves a guess that's out of range, or between steps, is refuse
   })
 }
 
+test "no guess reaches the log, whether it's saved, removed or refused" {
+  play(() => {
+    (sale, since) = (Sale("meg", [shared]), checkpoint())
+    expect post_stay(sale.buyer, "-7.5", "9.5").status() == 200
+    for (change, interest) in [("-7.5", "9.5"), ("-7.5", "10.5"), ("-7.25", "9.5")] {
+      expect post_stay(sale.buyer, change, interest).status() == 400
+    }
+
+    sale.buyer.send(Server.stays.remove(6, Guesses { value_change: -7.5, interest: 9.5 }))
+    wait(1m)
+
+    // An id or a time may have those digits too, so this looks for them at the start of a word.
+    log = since.log_lines().join(" ").replace(`"`, " ").replace("=", " ").replace(":", " ")
+    expect log.contains("/_calls/stays/remove")
+    for secret in [" -7.5", " -7.25", " 9.5", " 10.5", "value_change", "interest"] {
+      expect not log.contains(secret)
+    }
+  })
+}
+
 // ## In two worlds
 
 // Plays a scene with the buyer's secret call and without it, and fails if an outsider can tell
@@ -389,6 +409,12 @@ test "nothing that staff or strangers call tells them that a stay was saved" {
 test "nothing that staff or strangers call tells them that a stay was removed" {
   set_time_limit(10m)
   check_is_secret([4], buyer => buyer.post_call(Server.stays.remove(4, no_guesses)))
+}
+
+test "nothing that staff or strangers call tells them that a year was saved again with guesses" {
+  set_time_limit(10m)
+  guesses = Guesses { value_change: 8, interest: 5 }
+  check_is_secret([4], buyer => buyer.post_call(Server.stays.save(4, "", guesses: guesses)))
 }
 
 test "nor does a buyer give a stay away by inviting a relative or accepting" {

@@ -1,7 +1,9 @@
-// Sales staff can't see the years that a buyer tries, because nothing that the page sends depends
-// on them. Each test has two buyers with the same offers, of whom only one tries some years.
+// Sales staff can't see the years or the guesses that a buyer tries, because nothing that the page
+// sends depends on them. Each test has two buyers with the same offers, of whom only one tries any.
 import test_tabs { BrowserTab, TabStorageArea, css }
 import server/scenarios { wait }
+import ../share/terms { Guesses }
+import ./guesses { change_slider, interest_slider, settings_of }
 import ./offers { click_chart }
 import ./stays
 import ./village { classic, gradual, low_entry, Sale }
@@ -9,14 +11,20 @@ import ./wiretap { play_tapped, requests_during }
 
 with scenarios, test_tabs
 
-// Every way of choosing a year, and the year that it ends on.
-table Way    | year: Int {
-  slider     | 33
-  buttons    | 7
-  chart      | 15
-  stretch    | 18
-  saved_stay | 12
+// Every way of choosing a year or a guess, and what it ends on.
+table Way       | year: Int | change: Str | interest: Str {
+  slider        | 33        | "0%"        | "0%"
+  buttons       | 7         | "0%"        | "0%"
+  chart         | 15        | "0%"        | "0%"
+  stretch       | 18        | "0%"        | "0%"
+  saved_stay    | 12        | "0%"        | "0%"
+  guess_sliders | 6         | "8%"        | "5%"
+  guess_buttons | 6         | "-0.5%"     | "0.5%"
+  guesses_reset | 6         | "0%"        | "0%"
+  saved_guesses | 20        | "4%"        | "3%"
 }
+
+fn Way.settings(self) -> List<Text> { ["{@year}", @change, @interest] }
 
 fn Way.choose(self, tab: BrowserTab) {
   match self {
@@ -25,15 +33,28 @@ fn Way.choose(self, tab: BrowserTab) {
     :chart => click_chart(tab, "total_cost", 0.74)
     :stretch => tab.click(css(".stretch:last-child"))
     :saved_stay => tab.click("Year 12")
+    :guess_sliders => {
+      tab.type(change_slider, "8")
+      tab.type(interest_slider, "5")
+    }
+    :guess_buttons => for label in ["A lower change in value", "A higher rate of interest"] {
+      tab.click(label)
+    }
+    :guesses_reset => {
+      tab.type(change_slider, "-10")
+      tab.click("Set both to 0")
+    }
+    :saved_guesses => tab.click("Year 20, with a change in value of 4% and interest of 3%")
   }
 
-  expect tab.is_visible("If I leave in year {@year}")
+  expect tab.is_visible("If I leave in year {@year}") and settings_of(tab) == @settings()
 }
 
 // Returns all that a new buyer's visit leaves behind: its requests, its address and its storage.
 fn traces_of_visit(name: Str, steps: fn(BrowserTab)) -> List<Text> {
   sale = Sale(name, [classic, gradual, low_entry])
   sale.buyer.send(Server.stays.save(12, ""))
+  sale.buyer.send(Server.stays.save(20, "", guesses: Guesses { value_change: 4, interest: 3 }))
   sent_at: Text = "{sale.offer(0).value.changed_at}"
 
   // The first requests race each other, and are over before any year can be chosen.
@@ -82,7 +103,7 @@ fn linger_and_accept(tab: BrowserTab) {
   wait(1m)
 }
 
-test "a page sends the same, whichever year is tried and is still chosen when the buyer accepts" {
+test "a page sends the same, whatever is tried and is still chosen when the buyer accepts" {
   way = each(Way.all)
   play_tapped(() => {
     untried = traces_of_visit("meg", linger_and_accept)
@@ -91,7 +112,7 @@ test "a page sends the same, whichever year is tried and is still chosen when th
     tried = traces_of_visit("ned", tab => {
       way.choose(tab)
       linger_and_accept(tab)
-      expect tab.is_visible("If I leave in year {way.year}")
+      expect tab.is_visible("If I leave in year {way.year}") and settings_of(tab) == way.settings()
     })
 
     expect tried == untried
@@ -104,7 +125,7 @@ fn save_year_nine(tab: BrowserTab) {
   wait(1m)
 }
 
-test "saving a year sends that year, and none that were tried before it" {
+test "saving a year sends that year and its guesses, and none that were tried before" {
   play_tapped(() => {
     untried = traces_of_visit("meg", save_year_nine)
     expect untried.count(
@@ -112,6 +133,7 @@ test "saving a year sends that year, and none that were tried before it" {
     ) == 1
 
     tried = traces_of_visit("ned", tab => {
+      Way.guesses_reset.choose(tab)
       Way.slider.choose(tab)
       save_year_nine(tab)
     })
