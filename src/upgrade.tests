@@ -1,8 +1,15 @@
-// Starts the server on data in which an earlier release changed an account, and left its rows.
+// Starts the server on data that an earlier release left.
+import test_tabs { css }
 import server/members
+import server/private_rows
+import server/private_rows { Private }
 import server/rules
 import server/saved_state
 import server/scenarios { kill, set_disk_fault, start }
+import server/store
+import ../share/comparison { Letter }
+import ../share/terms { Hundredths, Money, no_guesses }
+import ./accepting
 import ./main
 import ./people
 import ./relatives { new_relative }
@@ -50,5 +57,95 @@ test "with nothing to catch up on, the server still starts on a full disk" {
     set_disk_fault(:full, optional: true)
     start([])
     expect sale.folder(sale.staff).open.size == 1
+  })
+}
+
+// ## From before there were rises, shares and guesses
+
+data OldTerms {
+  entry_price: Money,
+  monthly_charge: Money,
+  fee_per_year: Hundredths,
+  fee_cap: Hundredths,
+}
+
+data OldDetails {
+  title: Text,
+  home: Text,
+  terms: OldTerms,
+  inclusions: Text = "",
+  closes_at: Moment? = none,
+}
+
+data OldContract { offer_id: Text, letter: Letter, details: OldDetails, accepted_at: Moment }
+data OldStay { year: Int, note: Text }
+
+type OldState {
+  contracts: store.Table<Text, OldContract> = store.Table(),
+  stays: store.Table<Text, Private<List<OldStay>>> = store.Table(),
+}
+
+OldState is store.Tables
+
+OldState is saved_state.Stored {
+  keeps_members = true
+  keeps_jobs = true
+
+  fn rules(_before: OldState, _after: OldState, edit _tx: saved_state.Tx) {}
+}
+
+const old_database = saved_state.Database<OldState>.new()
+
+fn save_old_rows(id: Str) {
+  terms = OldTerms { entry_price: 600_000, monthly_charge: 600, fee_per_year: 5, fee_cap: 30 }
+  details = OldDetails { title: "Classic", home: "Villa 12", terms }
+  stays: List<OldStay> = [OldStay { year: 6, note: "My hip" }]
+  with saved_state.Store = old_database.open(state.store_options) {
+    old_database.change(rules.no_caller(), (db, tx) => {
+      db.contracts.insert(id, OldContract {
+        offer_id: "",
+        letter: :a,
+        details,
+        accepted_at: tx.now,
+      })
+
+      db.stays.insert(id, Private(id, stays))
+    })
+  }
+}
+
+// The store won't open in its old shape once the server has run, so this saves the old rows first.
+fn read_old_rows() {
+  save_old_rows("ann")
+  with saved_state.Store = database.open(state.store_options) {
+    (contract, stays) =
+      database.change(rules.no_caller(), (db, _) => (db.contracts.get("ann"), db.stays.get("ann")))
+    expect contract?.details == classic
+    expect stays is some(row)
+      and row.read(private_rows.read_as("ann")) is some(saved)
+      and saved == [state.Stay { year: 6, note: "My hip", guesses: no_guesses }]
+  }
+}
+
+fn main_after_old_rows() -> u8 {
+  read_old_rows() catch e { panic("{e}") }
+  main.main()
+}
+
+test "an old contract has no rise or share, and an old stay has no guesses" {
+  main.play_on(main_after_old_rows, () => { expect scenarios.stored_rows("contracts").size == 1 })
+}
+
+test "such a contract and stay read as they did, and an old page can still save one"
+    with test_tabs {
+  main.play(() => {
+    sale = Sale("ann", [classic])
+    sale.buyer.send(Server.accepting.accept(sale.offer(0)))
+    expect sale.buyer.post("/_calls/stays/save", `{"year":6,"note":"My hip"}`).status() == 200
+    tab = sale.buyer.open_tab("/")
+    expect tab.texts(css(".contract dd"))
+      == ["$600,000", "$600", "5% of the price a year", "30%, or $180,000", "Year 6"]
+    expect tab.texts(css(".stays li :is(strong, .guessed, small)"))
+      == ["My hip", "It costs $223,200, with $420,000 back."]
   })
 }
