@@ -131,6 +131,7 @@ fieldset[name=code] { display: contents }
 .pickers { display: contents }
 @media screen and (min-width: 72rem) and (min-height: 44rem) {
   .pickers { display: grid; gap: 0.5rem; position: sticky; top: 3.75rem; z-index: 3; background: var(--background) }
+  .year-picker { position: static }
   :root:has(.year-picker) { scroll-padding-top: 18rem }
 }
 
@@ -153,6 +154,10 @@ fieldset[name=code] { display: contents }
 .stretch[aria-pressed=true] { border-color: var(--ring); background: var(--selected) }
 .charts { display: grid; grid-template-columns: repeat(auto-fit, minmax(min(26rem, 100%), 1fr)); gap: 1.25rem }
 .explorer [role=tabpanel] { padding: 0 }
+/* A column is as wide as its longest figure needs, however long the offer's name is. */
+.year-table table { table-layout: auto }
+.year-table th { max-width: 7rem }
+.year-table td.wrap { max-width: none; overflow-wrap: normal }
 .year-table tr:has(.chosen-year) { --row-background: var(--selected); font-weight: 700 }
 @media screen { .year-table { max-height: 28rem; isolation: isolate } }
 

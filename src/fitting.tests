@@ -142,6 +142,24 @@ test "the largest figures fit on a phone" {
   })
 }
 
+test "no figure in a table is cut short" {
+  set_time_limit(5m)
+  play(() => {
+    offered = [shared, longest, Details { ..classic, terms: dearest }]
+    tab = Sale("meg", offered[..] + offered).buyer.open_tab("/")
+    tab.type(change_slider, "10")
+    for width in [desk, phone] {
+      tab.resize(width, 800)
+      for display in ["Cost table", "Money back table"] {
+        tab.click(display)
+        expect not tab.overflows_horizontally(css("html, .year-table td, .year-table td *"))
+        expect tab.count(css(".year-table tbody tr")) == 40
+        expect tab.bounding_boxes(css(".year-table th")).all(box => box.width < 300.0)
+      }
+    }
+  })
+}
+
 // ## Long names
 
 test "a long offer name wraps on a phone" {
