@@ -72,8 +72,12 @@ pub fn Terms.departure_fee(self, year: Year) -> Money {
 }
 
 pub fn Terms.charges_paid(self, year: Year) -> Money {
+  claim result.units == charges_after(self, year)
+
   var monthly: Money = @monthly_charge, paid: Money = 0
-  for _ in 0..year {
+  for done in 0..year {
+    invariant monthly.units == charge_in(self, done + 1) and paid.units == charges_after(self, done)
+
     paid += monthly * 12
     monthly += percent_of(monthly, @charge_rise)
   }
@@ -82,22 +86,40 @@ pub fn Terms.charges_paid(self, year: Year) -> Money {
 }
 
 fn Terms.home_value(self, year: Year, change: ValueChange) -> Money {
+  claim result.units == value_after(self, change, year)
+
   var value: Money = @entry_price
-  for _ in 0..year { value += percent_of(value, change) }
+  for done in 0..year {
+    invariant value.units == value_after(self, change, done)
+
+    value += percent_of(value, change)
+  }
+
   value
 }
 
 // The resident's share of the change in the home's value. A loss is negative, and takes no more
 // than the departure fee leaves.
 pub fn Terms.gain(self, year: Year, change: ValueChange) -> Money {
+  spec difference = value_after(self, change, year) - @entry_price.units
+  spec part = difference.abs() * @value_share.units / 10_000
+  spec left = @entry_price.units - @departure_fee(year).units
+  claim result.units == if difference >= 0 { part } else { -min(part, left) }
+
   share = percent_of(@home_value(year, change) - @entry_price, @value_share)
   max(share, @departure_fee(year) - @entry_price)
 }
 
 // A year's own charges only start to lose interest in the next year.
 pub fn Terms.lost_interest(self, year: Year, rate: Interest) -> Money {
+  claim result.units == interest_after(self, rate, year)
+
   var monthly: Money = @monthly_charge, paid: Money = @entry_price, lost: Money = 0
-  for _ in 0..year {
+  for done in 0..year {
+    invariant monthly.units == charge_in(self, done + 1)
+    invariant paid.units == @entry_price.units + charges_after(self, done)
+    invariant lost.units == interest_after(self, rate, done)
+
     lost += percent_of(paid + lost, rate)
     paid += monthly * 12
     monthly += percent_of(monthly, @charge_rise)
@@ -112,7 +134,7 @@ pub fn Terms.money_back(self, year: Year, guesses: Guesses) -> Money {
 
   // Leaving never puts anyone in debt, and only a gain returns more than they paid.
   claim result >= 0
-  claim if result > @entry_price { gain > 0 }
+  claim if result > @entry_price { gain > 0 and @value_share > 0 and guesses.value_change > 0 }
 
   @entry_price - @departure_fee(year) + @gain(year, guesses.value_change)
 }
@@ -146,6 +168,81 @@ pub fn Terms.year_of_cap(self) -> Int? {
   @fee_cap.units.ceil_div(@fee_per_year.units)
 }
 
+// ## The sums as they're defined, in cents
+
+// The monthly charge during a year.
+spec fn charge_in(terms: Terms, year: Int) -> Int {
+  claim result >= terms.monthly_charge.units
+  claim if terms.charge_rise == 0 { result == terms.monthly_charge.units }
+
+  if year <= 1 { return terms.monthly_charge.units }
+  previous = charge_in(terms, year - 1)
+  previous + previous * terms.charge_rise.units / 10_000
+}
+
+spec fn charges_after(terms: Terms, years: Int) -> Int {
+  claim result >= 0
+  claim if terms.charge_rise == 0 and years >= 0 {
+    result == terms.monthly_charge.units * 12 * years
+  }
+
+  if years <= 0 { return 0 }
+  charges_after(terms, years - 1) + 12 * charge_in(terms, years)
+}
+
+spec fn value_after(terms: Terms, change: ValueChange, years: Int) -> Int {
+  claim if change >= 0 { result >= terms.entry_price.units }
+  claim if change <= 0 { 0 <= result <= terms.entry_price.units }
+
+  if years <= 0 { return terms.entry_price.units }
+  previous = value_after(terms, change, years - 1)
+  step = previous * change.units.abs() / 10_000
+  if change >= 0 { previous + step } else { previous - step }
+}
+
+spec fn interest_after(terms: Terms, rate: Interest, years: Int) -> Int {
+  claim result >= 0
+  claim if rate == 0 { result == 0 }
+
+  if years <= 0 { return 0 }
+  earlier = interest_after(terms, rate, years - 1)
+  tied_up = terms.entry_price.units + charges_after(terms, years - 1) + earlier
+  earlier + tied_up * rate.units / 10_000
+}
+
+// ## What follows from them
+
+pub proof fn plain_terms_are_just_the_fee_and_charges(terms: Terms, year: Year) {
+  require terms.charge_rise == 0 and terms.value_share == 0
+
+  spec (fee, charges) = (terms.departure_fee(year).units, terms.monthly_charge.units * 12 * year)
+  claim terms.charges_paid(year).units == charges
+  claim terms.total_cost(year, no_guesses).units == fee + charges
+  claim terms.money_back(year, no_guesses).units == terms.entry_price.units - fee
+}
+
+// Guessing at interest never changes the money back, and nor does any guess if there's no share.
+pub proof fn only_a_share_changes_the_money_back(terms: Terms, guesses: Guesses, year: Year) {
+  claim if terms.value_share == 0 or guesses.value_change == 0 {
+    terms.money_back(year, guesses).units
+      == terms.entry_price.units - terms.departure_fee(year).units
+  }
+}
+
+proof fn a_falling_value_keeps_falling(
+  terms: Terms,
+  change: ValueChange,
+  earlier: Int,
+  later: Int,
+) {
+  require change <= 0 and 0 <= earlier <= later
+  claim value_after(terms, change, later) <= value_after(terms, change, earlier)
+
+  if earlier < later {
+    a_falling_value_keeps_falling(terms, change, earlier, later - 1)
+  }
+}
+
 // Unless the resident shares in a rise in the home's value.
 pub proof fn staying_longer_never_returns_more(
   terms: Terms,
@@ -155,5 +252,9 @@ pub proof fn staying_longer_never_returns_more(
 ) {
   claim if earlier <= later and (terms.value_share == 0 or guesses.value_change <= 0) {
     terms.money_back(later, guesses) <= terms.money_back(earlier, guesses)
+  }
+
+  if earlier <= later and guesses.value_change <= 0 {
+    a_falling_value_keeps_falling(terms, guesses.value_change, earlier, later)
   }
 }

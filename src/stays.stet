@@ -24,6 +24,9 @@ export mutation save(
   note: Note,
   guesses: Guesses = no_guesses,
 ) {
+  // This is the one call that saves a guess, and it changes no offer or contract.
+  claim identical(db.offers, old db.offers) and identical(db.contracts, old db.contracts)
+
   access.require_buyer(db, user)
   var saved = access.stays(db, user, user.id)
   if saved.any(stay => stay.year == year and stay.guesses == guesses) {

@@ -16,7 +16,13 @@ pub view YearTable(measure: Measure, quotes: [Quote], year: Year, guesses: Guess
   live columns = [data_table.column("year", "Year", sortable: false, width: 72)]
     + quotes.map(quote => {
       label: Text = "{quote.letter.capital()}: {quote.title}"
-      data_table.column(quote.letter.name, label, numeric: true, cell_class: "wrap", has_data: false)
+      data_table.column(
+        quote.letter.name,
+        label,
+        numeric: true,
+        cell_class: "wrap",
+        has_data: false,
+      )
     })
 
   live table = data_table.table(rows, row => "{row.year}", @columns, is_paged: false)
