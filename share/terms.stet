@@ -118,6 +118,8 @@ pub fn Terms.lost_interest(self, year: Year, rate: Interest) -> Money {
   for done in 0..year {
     invariant monthly.units == charge_in(self, done + 1)
     invariant paid.units == @entry_price.units + charges_after(self, done)
+
+    // The other two only feed this one, which is the claim for the years so far.
     invariant lost.units == interest_after(self, rate, done)
 
     lost += percent_of(paid + lost, rate)
