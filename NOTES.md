@@ -55,6 +55,7 @@ Staff add buyers, and can disable the account of a buyer or a relative. Admins a
 - An offer may have a yearly rise in the monthly charge, from 0 to 10%, and a share for the resident of any gain or loss in the home's value, from 0 to 100%. Both allow two decimals and start at 0, and are listed with the other terms unless they're 0.
 - Year 1 is charged as quoted. Each later year's monthly charge is the previous year's, plus the rise on it.
 - Whoever looks at a comparison, or a contract's, can guess the yearly change in the home's value, from -10% to 10%, and the yearly interest that the money could have earned, from 0 to 10%. Both go in steps of 0.5, start at 0 on each visit and apply to every offer. One press puts both back to 0.
+- Each guess has a slider and buttons, like the year's. On a large screen they stay in view with the year. On a smaller one only the year does, so that there's room for a chart.
 - The page says that the guesses aren't promises, that staff can't see them, and that the figures make no allowance for inflation. Amounts are in dollars.
 - The home's value starts at the entry price, and changes each year by the guessed percentage of the previous year's value. The resident's gain or loss is their share of the difference from the entry price. A loss takes no more than the departure fee leaves.
 - Each year's lost interest is the guessed percentage of the entry price, all earlier years' charges and all earlier lost interest, together.
@@ -64,7 +65,7 @@ Staff add buyers, and can disable the account of a buyer or a relative. Admins a
 - A fee is rounded down to the cent, in the resident's favor.
 - Offers that tie are all called the cheapest, and a tie's start and end are both marked as changes.
 - No label on a chart covers a line's letter, on a desk screen or a phone.
-- A long name wraps, even with no spaces, so that a phone doesn't scroll sideways.
+- A long name wraps, even with no spaces, so that a phone doesn't scroll sideways. No figure in a table is cut short.
 - A buyer has at most six offers at a time, lettered A to F. An offer keeps its letter until it's withdrawn.
 - Staff can revise an offer that has been sent, until the buyer accepts one. Accepting closes all the others.
 - An offer may have a closing time. After that it's left out of the comparison, unless staff extend it.

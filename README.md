@@ -1,6 +1,6 @@
 # If I Leave in Year Six
 
-A retirement village's portal for buyers. Sales staff send a buyer offers, each with an entry price, a monthly charge and a departure fee that grows to a cap. The buyer picks a year of leaving, and sees what each offer would return and cost, with charts that mark where the cheapest changes. They can save years to come back to, let a relative look, and accept one offer. NOTES.md has the rules.
+A retirement village's portal for buyers. Sales staff send a buyer offers, each with an entry price, a monthly charge and a departure fee that grows to a cap. An offer may also raise its charge each year, and share the change in the home's value. The buyer picks a year of leaving, can guess at that change and at the interest that their money could have earned, and sees what each offer would return and cost, with charts that mark where the cheapest changes. They can save years with their guesses to come back to, let a relative look, and accept one offer. NOTES.md has the rules.
 
     ADMIN_EMAIL=you@example.com ADMIN_PASSWORD=… stet run --watch
 
@@ -13,15 +13,18 @@ Joining the staff ends a relative's permissions. But anyone who joined the staff
 
 ## What's proved
 **The sums**
-- The departure fee never exceeds its cap. The money back is the entry price less that fee, and is never below nothing. Every cent that's paid is either a cost or comes back.
+- The departure fee never exceeds its cap. The money back is the entry price less that fee, plus the gain or less the loss, and is never below nothing. It only exceeds the entry price if the offer shares in a value that's guessed to rise. Every cent that's paid, or lost in interest, is either a cost or comes back.
+- The rising charges, the gain or loss and the lost interest are just as NOTES.md defines them, to the cent. The functions for the fee and the charges aren't given the guesses at all.
+- With no rise, no share and guesses of 0, the cost is just the fee and the charges as quoted, and the money back is the entry price less the fee.
+- Staying longer never returns more, unless the offer shares in a value that's guessed to rise.
 - An offer only has no year for reaching its cap if it never charges a fee. That the page then says "None", and only then, is only tested.
-- The offers that are picked as a year's cheapest are just those that no other beats.
+- The offers that are picked as a year's cheapest are just those that no other beats under the same guesses.
 - The runs of years cover years 1 to 40, each once. Every year of a run has that run's cheapest offers, and a new run starts just where they change, including at a tie's start and end.
 
 **Offers and contracts**
 - No call to the server changes or removes a contract, renames or removes its buyer, or changes their offers. For the name, the function that sets one checks on every call, and no other code can get past that.
 - Only the buyer can accept, and only an offer that has been sent and hasn't expired. If they have no contract, and the offer is still as they saw it, they aren't refused. The contract has the terms that their page sent back. That the page sends what it showed is only tested.
-- Only staff change offers, and never their own.
+- Only staff change offers, and never their own. Saving a stay with its guesses changes no offer or contract.
 - The query for a buyer's offers gives the saved contract if there is one, with its buyer's saved name, and then no offers. Otherwise each offer in it is that buyer's, as it was saved, and only staff get drafts.
 - The offers that are compared are just those that had been sent and hadn't expired when the server answered, or else the contract. Their order, and that none comes twice, are only tested.
 
@@ -36,18 +39,21 @@ Joining the staff ends a relative's permissions. But anyone who joined the staff
 
 **Where the proofs stop**
 - They end at the values that the page is given, and say nothing of what it draws, of how long a reply takes, or of a call that panics.
-- They take Stet's store and sign-in on trust. Whoever can read the server's disk can read saved stays, and its log says who saved or removed one, though not for which year.
+- They take Stet's store and sign-in on trust. Whoever can read the server's disk can read saved stays, and its log says who saved or removed one, though not its year or guesses.
+- That the sums never overflow is only tested, with the largest offer under every pair of guesses.
 - The rules about changes don't cover rows that another release has saved. They're also checked at run time on every change, and none may skip its proof.
 
 ## What's only tested
-- Everything that the page draws. Its figures, tables and charts are compared with answers that were worked out by hand. Chromium measures that no label covers a line's letter, and that the longest names fit on a phone.
-- That the page sends and stores nothing that depends on the years that a buyer tries. src/tried_years.tests compares all that reaches the server from two visits, for each way of choosing a year, through to accepting. The compiler also checks that the files for the slider, the charts and the tables don't themselves call the server or change the address.
+- Everything that the page draws. Its figures, tables and charts are compared with answers that were worked out by hand. That includes giving each figure the right guesses. Chromium measures that no label covers a line's letter, that a line below zero stays in its chart, and that the longest names and the largest figures fit on a phone.
+- That the page sends and stores nothing that depends on the years or the guesses that a buyer tries. src/tried_years.tests compares all that reaches the server from two visits, for each way of choosing a year or a guess, through to accepting. The compiler also checks that the files for the sliders, the charts and the tables don't themselves call the server or change the address.
 - That no reply to any call tells staff that a stay was saved or removed, even if they used to be a relative, or whose relative a new colleague was, or tells a buyer that there's a draft.
 - That a buyer and their relatives can read saved stays, that the buyer can remove one whatever becomes of their offers, and that staff's changes to an offer do what they asked.
+- The order of saved stays, their limit of 40, and that a stay that's already saved or a guess that's out of range is refused.
+- That contracts and stays from before there were rises, shares and guesses read with those at 0.
 - Invitations, their daily limit, and that a buyer's invitee is left with a link that works.
 - That adding a buyer never replaces another at the same address.
 - That each start lists the accounts that an earlier release disabled, and ends the permissions of relatives whom it put on the staff.
-- Disabled accounts, the mail that's sent, that the mailed terms are those that were shown, and that no stay's year or note reaches the log.
+- Disabled accounts, the mail that's sent, that the mailed terms are those that were shown, and that no stay's year, guesses or note reaches the log.
 - Stale screens, races, lost replies, crashes and restarts.
 
 ## Finding your way
@@ -55,7 +61,7 @@ Joining the staff ends a relative's permissions. But anyone who joined the staff
 - src/ is the server. Start with state.stet and rules.stet for the data, and access.stet for who may do what.
 - site/ is the page. Its main screen is site/src/comparison_screen.stet.
 
-The page uses Stet's look, data_table, tabs, dialog, menus, toasts, avatar and icons. The charts are drawn by hand, since there's no part for them. It leaves out range_slider, which has two thumbs where a year needs one, and tooltips, since the figures should be readable without hovering.
+The page uses Stet's look, data_table, tabs, dialog, menus, toasts, avatar and icons. The charts are drawn by hand, since there's no part for them. It leaves out range_slider, which has two thumbs where a year or a guess needs one, and tooltips, since the figures should be readable without hovering.
 
 ## Putting it online
 Stet's pages are experimental, and `stet doc KNOWN.pages` lists their known bugs.

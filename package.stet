@@ -21,7 +21,7 @@ limits src/main.stet
 limits site
   may connect to self
 
-  // Keep the slider, the charts and the tables off these lists, so that they can't send a year.
+  // Keep the sliders, charts and tables off these lists, so that they can't send a year or a guess.
   only site/src/acceptance, site/src/account_screen, site/src/buyer_list, site/src/buyer_screen, site/src/comparison_screen, site/src/family_screen, site/src/home_screen, site/src/layout, site/src/offer_forms, site/src/people_screen, site/src/reset_screens, site/src/saved_stays, site/src/sign_in may use Server
   only site/src/buyer_list, site/src/home_screen, site/src/offer_forms, site/src/reset_screens, site/src/sign_in may use Nav
   nobody may use Http

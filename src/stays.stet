@@ -1,4 +1,5 @@
-// The lengths of stay that a buyer saves to come back to. Those that they only try never get here.
+// The lengths of stay that a buyer saves to come back to, each with its guesses. Those that they
+// only try never get here.
 import calls
 import server/backend { User }
 import server/private_rows { Private }
