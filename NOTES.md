@@ -1,7 +1,7 @@
 # Notes
 
 ## Open questions
-- **Which is "the staff's preview"?** The figures beside the offer form always use guesses of 0, and say so. The Preview button opens the comparison, where whoever looks can set their own guesses. So staff can too, starting from 0, and that page says so.
+- **Should a contract show a name that has since been changed?** Change name works for every buyer, but an accepted offer keeps the name of who accepted it, forever. So "Accepted by" keeps the name that they had then, even a misspelled one, and everything else shows the new name, including the heading above the contract.
 
 ## Rules that always hold
 
@@ -14,6 +14,7 @@
 | Save or remove a stay | Yes | No | No | No |
 | Invite a relative, or stop them looking | Yes | No | No | No |
 | Accept an offer | Yes | No | No | No |
+| Change the buyer's name | No | No | Yes, but never their own | No |
 
 Staff add buyers, and can disable the account of a buyer or a relative. Admins also add staff and give roles.
 
@@ -25,12 +26,16 @@ Staff add buyers, and can disable the account of a buyer or a relative. Admins a
 - With no rise, no share and both guesses at 0, the total cost is the departure fee plus the charges as quoted, and the money back is the entry price less the fee.
 
 ### Accepting
-- An accepted offer keeps its terms, and the name of who accepted it, forever. Those are the terms that everyone is shown, and its buyer is never removed.
+- An accepted offer keeps its terms, and the name of who accepted it as it was then, forever. Those are the terms that everyone is shown, and its buyer is never removed.
 - Only the buyer can accept. A relative never can, and nor can staff.
 - A buyer accepts at most one offer. There's no cooling-off period, so nobody can undo an acceptance.
 - A buyer gets exactly the terms that they were shown.
 - Nobody accepts a draft, or an offer that has been withdrawn or has expired.
 - Only staff prepare offers, and never for themselves.
+
+### Names
+- Only sales staff and admins can change a buyer's name, and never their own.
+- A change of name leaves the buyer's address, password, link to choose one, saved stays and who may look just as they were.
 
 ### Privacy
 - A relative can look only while the buyer allows it and is able to stop it. Only the buyer can allow it.
@@ -40,8 +45,13 @@ Staff add buyers, and can disable the account of a buyer or a relative. Admins a
 ## Other rules that a user would notice
 - Nobody joins by themselves. Staff invite buyers, and buyers invite relatives.
 - A staff member's address can't be added as a buyer or invited as a relative.
-- Add a buyer refuses an address that's already a buyer's under another name, and says whose it is. Nothing changes, and no mail goes.
-- Until a buyer has a password, adding them under the same name, ignoring capitals and outer spaces, sends a new link and saves the name as it was typed. Inviting them again under People mends a misspelled name.
+- Add a buyer refuses an address that's already a buyer's under another name than their current one. It says whose it is, and always points to Change name. Nothing changes, and no mail goes.
+- Until a buyer has a password, adding them under the same name, ignoring capitals and outer spaces, sends a new link and saves the name as it was typed. Inviting them again under People also sends a new link and saves the name. Neither mails the old and new names.
+- Change name, on the staff's page for a buyer, works for everyone on the Buyers list, even if they have no password, are disabled, have a contract or have joined the staff.
+- A name is saved as typed. One that's blank, or over 100 characters, is refused beside the field. Saving exactly the same name changes nothing and sends no mail.
+- A new name shows at once on open pages, and in later mail. Someone else's Family list keeps the name that its owner typed.
+- After Change name, the buyer is mailed the old name and the new one, unless they're disabled. Nobody else is mailed.
+- If a colleague changed the name while the form was open, the save is refused, and the form says what the name is now. Saving again then goes through.
 - While a buyer is disabled, their relatives are strangers to them, with no offers, contract, saved stays or place in the menu. That holds for a buyer who has died, whose family can ask staff for the terms. Enabling the buyer lets the same relatives look again.
 - Joining the staff, as staff or admin and by any route, ends all of a relative's permissions for good, and takes them off each buyer's Family list.
 - A relative sees the stays that the buyer saves, with their notes and guesses. The buyer is told so before inviting anyone.
@@ -55,6 +65,7 @@ Staff add buyers, and can disable the account of a buyer or a relative. Admins a
 - An offer may have a yearly rise in the monthly charge, from 0 to 10%, and a share for the resident of any gain or loss in the home's value, from 0 to 100%. Both allow two decimals and start at 0, and are listed with the other terms unless they're 0.
 - Year 1 is charged as quoted. Each later year's monthly charge is the previous year's, plus the rise on it.
 - Whoever looks at a comparison, or a contract's, can guess the yearly change in the home's value, from -10% to 10%, and the yearly interest that the money could have earned, from 0 to 10%. Both go in steps of 0.5, start at 0 on each visit and apply to every offer. One press puts both back to 0.
+- The figures beside the staff's offer form always use guesses of 0, and say so. The Preview button opens the comparison, where staff can set their own.
 - Each guess has a slider and buttons, like the year's. On a large screen they stay in view with the year. On a smaller one only the year does, so that there's room for a chart.
 - The page says that the guesses aren't promises, that staff can't see them, and that the figures make no allowance for inflation. Amounts are in dollars.
 - The home's value starts at the entry price, and changes each year by the guessed percentage of the previous year's value. The resident's gain or loss is their share of the difference from the entry price. A loss takes no more than the departure fee leaves.
@@ -74,7 +85,6 @@ Staff add buyers, and can disable the account of a buyer or a relative. Admins a
 - Deleting an invitation that was never taken up also deletes that person's offers, and their place as anyone's relative. That and joining the staff are the only ways in which staff end a permission.
 - A link to choose a password lasts a week, and inviting that person again replaces it. A buyer can't replace someone else's link while it still works, but staff can. Once it has expired, a buyer's invitation renews it, even for someone whom staff added as a buyer.
 - An entry price is from $1 to $100,000,000, and a monthly charge is at most $100,000.
-- Once a buyer has accepted an offer, their name can't change anywhere in the app.
 - A buyer is mailed when an offer is sent, and is mailed the terms that they accept. A revision or a withdrawal shows on their page, and sends no mail.
 - A withdrawn offer goes back to the staff's drafts.
 - All staff work with all buyers. Their list of people includes relatives, but doesn't say whose they are or were.
