@@ -10,9 +10,16 @@ pub type UserName = state.UserName
 
 pub fn name_of(db: State, user_id: Str) -> Text { db.names.get(user_id) else "" }
 
-// Only someone new, an invitee or a new buyer is given a name, so they can't have a contract.
+// The name that a buyer had when they accepted an offer.
+pub fn name_on_contract(db: State, buyer_id: Str) -> Text {
+  db.contract_names.get(buyer_id) else name_of(db, buyer_id)
+}
+
 pub fn set_name(edit db: State, user_id: Str, name: UserName) {
-  if db.contracts.has(user_id) { panic("a contract keeps its buyer's name") }
+  if db.contracts.has(user_id) and not db.contract_names.has(user_id) {
+    db.contract_names.insert(user_id, db.names.get(user_id) else panic("a buyer has a name"))
+  }
+
   db.names.put(user_id, name)
 }
 

@@ -19,7 +19,7 @@ pub data Offer {
   changed_at: Moment,
 }
 
-pub data Contract { letter: Letter, details: Details, accepted_at: Moment }
+pub data Contract { letter: Letter, details: Details, accepted_by: Text, accepted_at: Moment }
 
 // Once there's a contract, the three lists are empty.
 pub data Folder {
@@ -44,6 +44,7 @@ export query folder(user: User, db: State, now: Now, buyer_id: Text) -> Folder {
         or roles.is_staff(user.role)
         or (db.relatives.has((buyer_id, user.id)) and not db.disabled.has(buyer_id))))
 
+  claim if succeeds { result.buyer_name == (db.names.row(buyer_id) else "") }
   claim if succeeds { shows_the_saved_contract(result, db, buyer_id) }
 
   // Each offer that's shown is one of this buyer's, as it was saved. An open one has been sent and
@@ -78,7 +79,8 @@ export query folder(user: User, db: State, now: Now, buyer_id: Text) -> Folder {
   var found = Folder { buyer_name: account.name_of(db, buyer_id), standing }
   if access.contract(db, user, buyer_id)
       is some(state.Contract { letter, details, accepted_at, .. }) {
-    found.contract = Contract { letter, details, accepted_at }
+    accepted_by = account.name_on_contract(db, buyer_id)
+    found.contract = Contract { letter, details, accepted_by, accepted_at }
     return found
   }
 
@@ -104,12 +106,12 @@ export query folder(user: User, db: State, now: Now, buyer_id: Text) -> Folder {
   found
 }
 
-// The contract that's shown is the saved one, under its buyer's saved name, whoever looks and
-// whatever has become of the offers.
+// The contract that's shown is the saved one, under the name that its buyer accepted it in, whoever
+// looks and whatever has become of the offers.
 pub spec fn shows_the_saved_contract(found: Folder, db: State, buyer_id: Str) -> Bool {
   saved = db.contracts.row(buyer_id) else return found.contract is none
   found.contract is some(contract)
-    and found.buyer_name == (db.names.row(buyer_id) else "")
+    and contract.accepted_by == (db.contract_names.row(buyer_id) else db.names.row(buyer_id) else "")
     and contract.details == saved.details
     and contract.letter == saved.letter
     and contract.accepted_at == saved.accepted_at

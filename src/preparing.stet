@@ -14,6 +14,7 @@ import ./state { State }
 // The staff's screens await this, so that nobody else is shown them.
 export query folder(user: User, db: State, now: Now, buyer_id: Text) -> offers.Folder {
   claim if succeeds { roles.is_staff(user.role) and user.id != buyer_id }
+  claim if succeeds { result.buyer_name == (db.names.row(buyer_id) else "") }
   claim if succeeds { offers.shows_the_saved_contract(result, db, buyer_id) }
 
   _ = access.permit(db, user, buyer_id, :prepare_offers)

@@ -83,9 +83,18 @@ pub fn contracts_keep_their_buyers(before: State, after: State) -> Bool {
   })
 }
 
-// A contract is shown with its buyer's name, so changing that would change who had accepted it.
+// A buyer who has a contract is only renamed once the name that they accepted under has been set
+// aside, and that is never changed.
 pub fn contracts_keep_their_names(before: State, after: State) -> Bool {
-  after.names.all_changes(before.names, (id, _, _) => not after.contracts.has(id))
+  is_set_aside = after.names.all_changes(before.names, (id, _, name) => {
+    not after.contracts.has(id) or (name is not none and after.contract_names.has(id))
+  })
+
+  is_as_accepted = after.contract_names.all_changes(before.contract_names, (id, earlier, name) => {
+    earlier is none and before.contracts.has(id) and name == before.names.get(id)
+  })
+
+  is_set_aside and is_as_accepted
 }
 
 pub fn only_the_buyer_accepts(before: State, after: State, tx: Tx) -> Bool {

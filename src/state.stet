@@ -33,7 +33,7 @@ pub OfferIndexes is store.Indexes<OfferKey, Offer> {
   }
 }
 
-// An accepted offer. It has its own copy of the details, and its buyer's name can no longer change.
+// An accepted offer. It has its own copy of the details.
 pub data Contract { offer_id: Text, letter: Letter, details: Details, accepted_at: Moment }
 
 // A buyer's permission for someone to look. The name is the one that the buyer calls them by.
@@ -66,6 +66,9 @@ pub type State {
   pub offers: store.Table<OfferKey, Offer, store.InMemory, OfferIndexes> = store.Table(),
   // By the buyer's id, so nobody can have two.
   pub contracts: store.Table<Text, Contract> = store.Table(),
+  // The name that a buyer accepted under, by their id. It's set aside here when their name next
+  // changes, so until then it's the one in `names`.
+  pub contract_names: store.Table<Text, UserName> = store.Table(),
   pub relatives: Relatives = store.Table(),
   pub links: store.Table<Text, Link> = store.Table(),  // by the invitee's id
   // By the buyer's id. Any code can read a key, so the years and guesses are only inside the
@@ -109,6 +112,7 @@ pub State is saved_state.Stored {
       buyers: _,
       offers: _,
       contracts: _,
+      contract_names: _,
       relatives: _,
       links: _,
       stays: _,

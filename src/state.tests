@@ -1,6 +1,7 @@
 // These tests break each rule on purpose. The mutations never do, so nothing else would notice if a
 // rule were weakened or removed.
 import ../share/terms { classic, gradual }
+import ./account
 
 const now = Moment.epoch() + 24h
 const details = Details { title: "Classic", home: "Villa 12", terms: classic }
@@ -96,6 +97,27 @@ test "a contract keeps the name of who accepted it" {
     db.contracts.put("meg", contract)
     db.names.put("meg", "Peg")
   })
+}
+
+test "a buyer who has a contract can be renamed again and again, and it keeps the first name" {
+  var db = after_accepting()
+  names: List<UserName> = ["Peg", "Meg", "Margaret"]
+  for name in names {
+    expect is_allowed("sam", db, after => account.set_name(edit after, "meg", name))
+    account.set_name(edit db, "meg", name)
+    expect account.name_of(db, "meg") == name and account.name_on_contract(db, "meg") == "Meg"
+  }
+}
+
+test "only a contract's own name is set aside, and it's never changed or removed" {
+  expect not is_allowed("sam", village(), db => db.contract_names.put("meg", "Meg"))
+  expect not is_allowed("sam", after_accepting(), db => db.contract_names.put("meg", "Peg"))
+
+  var renamed = after_accepting()
+  account.set_name(edit renamed, "meg", "Peg")
+  expect not is_allowed("sam", renamed, db => db.contract_names.put("meg", "Peg"))
+  expect not is_allowed("sam", renamed, db => db.contract_names.remove("meg"))
+  expect not is_allowed("sam", renamed, db => db.names.remove("meg"))
 }
 
 test "only the buyer can accept" {

@@ -41,11 +41,11 @@ pub view AcceptButton(offer: Offer) {
   }
 }
 
-pub view ContractCard(contract: Contract, buyer_name: Str) {
+pub view ContractCard(contract: Contract) {
   <div class="card contract" id="contract" tabindex="-1">
     <div class="stack">
       <Icon name={icons.badge_check} class="seal"/>
-      <h2>"Accepted by {buyer_name}"</h2>
+      <h2>"Accepted by {contract.accepted_by}"</h2>
       <p>{locale.date_time(contract.accepted_at, date_style: :long)}</p>
       <p class="muted">
         "These terms are fixed for good. Nobody can change them, not even the sales team."

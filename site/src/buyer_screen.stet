@@ -26,7 +26,7 @@ view BuyerScreen(buyer_id: Text) at "/buyers/{buyer_id}" in Shell {
     }
   </header>
   if @folder.contract is some(contract) {
-    <ContractCard contract={contract} buyer_name={@folder.buyer_name}/>
+    <ContractCard contract={contract}/>
   } else {
     <OffersByStage folder={@folder}/>
   }

@@ -37,7 +37,7 @@ view ComparisonScreen(buyer_id: Text) at "/offers/{buyer_id}" in Shell {
     </p>
   </hgroup>
   if @folder.contract is some(contract) {
-    <ContractCard contract={contract} buyer_name={@folder.buyer_name}/>
+    <ContractCard contract={contract}/>
   }
   <div class="explorer">
     if @quotes.is_empty() {
