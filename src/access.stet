@@ -10,7 +10,7 @@ import ./state { Contract, Offer, State, Stay }
 // What a user is to a buyer.
 pub type Standing = buyer | relative | staff
 
-pub type Action = look | read_stays | prepare_offers | accept
+pub type Action = look | read_stays | prepare_offers | rename | accept
 
 // Returns none for a stranger.
 fn standing_of(db: State, user: User, buyer_id: Str) -> Standing? {
@@ -33,6 +33,8 @@ table refusal(action: Action, standing: Standing) -> Str? {
   :read_stays     | _      => none
   :prepare_offers | :staff => none
   :prepare_offers | _      => "Only staff can prepare offers, and never their own."
+  :rename         | :staff => none
+  :rename         | _      => "Only staff can change a buyer's name, and never their own."
   :accept         | :buyer => none
   :accept         | _      => "Only the buyer can accept an offer."
 }

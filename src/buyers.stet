@@ -1,13 +1,15 @@
 // The staff's list of prospective residents.
-import calls
+import calls { Seen }
 import fields
 import unicode
-import server/backend { After, Now, Staff, Tx }
+import server/backend { After, Now, Staff, Tx, User }
 import server/members
+import ./access
 import ./account
 import ./account { UserName }
 import ./account_mail
 import ./links
+import ./notices
 import ./people
 import ./state { Buyer, State }
 
@@ -82,4 +84,22 @@ fn check_is_same_buyer(db: State, known: members.Member, name: Str) {
     "That address belongs to {saved_name.trim()}, who is already a buyer.{advice}",
     field: "email",
   )
+}
+
+// `seen` is the name that the form showed.
+export mutation rename(
+  user: User,
+  edit db: State,
+  edit tx: Tx,
+  buyer_id: Text,
+  seen: Seen<Text>,
+  name: UserName,
+) {
+  _ = access.permit(db, user, buyer_id, :rename)
+  old_name = account.name_of(db, buyer_id)
+  seen.check_unchanged(old_name, message: "A colleague has changed the name. It's now {old_name}.")
+  if name == old_name { return }
+
+  account.set_name(edit db, buyer_id, name)
+  if not db.disabled.has(buyer_id) { notices.name_changed(db, edit tx, buyer_id, old_name, name) }
 }

@@ -41,6 +41,16 @@ pub fn offer_accepted(db: State, edit tx: Tx, buyer_id: Str, details: Details) {
   tell_buyer(db, edit tx, buyer_id, "The terms that you accepted", text.trim())
 }
 
+pub fn name_changed(db: State, edit tx: Tx, buyer_id: Str, old_name: Str, new_name: Str) {
+  text: Text = """
+    The sales team has changed the name that we have for you.
+
+    Old name: {old_name}
+    New name: {new_name}
+    """
+  tell_buyer(db, edit tx, buyer_id, "We've changed your name", text)
+}
+
 pub fn relative_invited(edit tx: Tx, buyer_name: Str, to: Str) {
   text: Text = """
     {buyer_name} has invited you to look at their offers from a retirement village.
@@ -50,7 +60,7 @@ pub fn relative_invited(edit tx: Tx, buyer_name: Str, to: Str) {
 }
 
 fn tell_buyer(db: State, edit tx: Tx, buyer_id: Str, subject: Str, text: Str) {
-  buyer = db.buyers.get(buyer_id) else panic("only a buyer has offers")
+  buyer = db.buyers.get(buyer_id) else panic("not a buyer")
   queue(edit tx, Notice { buyer_id, to: buyer.email, subject, text })
 }
 

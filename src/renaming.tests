@@ -1,0 +1,174 @@
+// Changing a buyer's name.
+import calls { Seen }
+import tasks
+import test_tabs { css }
+import server/scenarios { Checkpoint, TestClient, anonymous, checkpoint, kill, start, wait }
+import ./accepting
+import ./account { mailed_code, signed_in, UserName }
+import ./buyers
+import ./main { play }
+import ./people { invited }
+import ./relatives { new_relative }
+import ./reset
+import ./village { classic, Sale }
+
+with scenarios
+
+// Staff add a buyer at meg@example.com under this name, and she chooses a password.
+fn sale_to(name: UserName) -> Sale {
+  (staff, since) = (signed_in("admin"), checkpoint())
+  buyer_id = staff.send(Server.buyers.add(name, "meg@example.com"))
+  anonymous().send(Server.reset.set_password(mailed_code("meg", since), "a-password"))
+  Sale { staff, buyer: signed_in("meg"), buyer_id }
+}
+
+fn rename(caller: TestClient, buyer_id: Str, seen: Str, name: UserName) {
+  caller.send(Server.buyers.rename(buyer_id, Seen.of(Text(seen)), name))
+}
+
+fn listed_names(staff: TestClient) -> List<Text> {
+  staff.send(Server.buyers.list()).map(buyer => copy buyer.name).sorted()
+}
+
+// A checkpoint by which all earlier mail has gone.
+fn once_mail_has_gone() -> Checkpoint {
+  wait(1m)
+  checkpoint()
+}
+
+fn mail_since(since: Checkpoint) -> List<Text> {
+  wait(1m)
+  since.outgoing_calls("MAIL").map(sent => copy sent.body)
+}
+
+test "a buyer who has no password yet is told of their new name, and their link still works" {
+  play(() => {
+    (staff, added) = (signed_in("admin"), checkpoint())
+    id = staff.send(Server.buyers.add("Ned Stone", "ned@example.com"))
+    (code, since) = (mailed_code("ned", added), once_mail_has_gone())
+    rename(staff, id, "Ned Stone", "Ned Stoner")
+    expect mail_since(since).map(mail => mail.lines().map(line => Text(line))) == [
+      [
+        "The sales team has changed the name that we have for you.",
+        "",
+        "Old name: Ned Stone",
+        "New name: Ned Stoner",
+        "",
+        "https://app.example/offers/{id}",
+      ],
+    ]
+    expect since.outgoing_calls("MAIL ned@example.com").size == 1
+
+    anonymous().send(Server.reset.set_password(code, "a-password"))
+    expect signed_in("ned").send(Server.account.my_name()) == "Ned Stoner"
+  })
+}
+
+test "a name is saved as typed, and only exactly the same one sends no mail" {
+  play(() => {
+    (sale, since) = (sale_to("Margaret Hill"), once_mail_has_gone())
+    name: UserName = each("Margaret Hill", "Margaret HILL", " Margaret Hill ", "瑪格麗特 <b>&")
+    rename(sale.staff, sale.buyer_id, "Margaret Hill", name)
+    expect listed_names(sale.staff) == [name]
+    expect mail_since(since).size == if name == "Margaret Hill" { 0 } else { 1 }
+  })
+}
+
+test "only staff can change a name, only a buyer's, and never their own" {
+  play(() => {
+    (sale, own) = (sale_to("Margaret Hill"), Sale("ned", []))
+    ((rae, rae_id), (stranger, _)) = (new_relative(sale.buyer, "rae"), invited("oz"))
+    sale.staff.send(Server.people.set_role(own.buyer_id, each(:staff, :admin)))
+    (ned, everyone) = (signed_in("ned"), sale.staff.send(Server.people.list()))
+    since = once_mail_has_gone()
+
+    // A wrong guess at the name is refused in the same way, so it doesn't give the name away.
+    for seen in ["Margaret Hill", "Someone else"] {
+      for caller in [copy sale.buyer, copy rae] {
+        expect rename(caller, sale.buyer_id, seen, "Peg") fails e and e.kind is :forbidden
+      }
+
+      expect rename(stranger, sale.buyer_id, seen, "Peg") fails e and e.kind is :not_found
+      expect rename(anonymous(), sale.buyer_id, seen, "Peg") fails e and e.kind is :signed_out
+    }
+
+    expect rename(ned, own.buyer_id, "ned", "Ted") fails e
+      and e.message == "Only staff can change a buyer's name, and never their own."
+    expect rename(sale.staff, rae_id, "rae", "Ray") fails e and e.kind is :not_found
+    expect sale.staff.send(Server.people.list()) == everyone
+    expect mail_since(since).is_empty()
+
+    // He's still on the Buyers list, so a colleague can.
+    rename(invited("sam", :staff).0, own.buyer_id, "ned", "Ted")
+    expect listed_names(sale.staff) == ["Margaret Hill", "Ted"]
+  })
+}
+
+test "of two names that are saved at once, one is refused and told the other" {
+  play(() => {
+    simulate(only: [], () => {
+      sale = sale_to("Margret Hill")
+      (staff, since) = ([invited("sam", :staff).0, copy sale.staff], once_mail_has_gone())
+      names: List<UserName> = ["Margaret Hill", "Margret Hall"]
+      replies = tasks.map_index(2, i => {
+        staff[i].post_call(Server.buyers.rename(sale.buyer_id, Seen.of("Margret Hill"), names[i]))
+      })
+
+      winner = replies.find_where(reply => reply.status() == 200) else panic("both were refused")
+      expect replies[1 - winner].contains("It's now {names[winner]}.")
+      expect listed_names(sale.staff) == [names[winner]]
+      expect mail_since(since).size == 1
+    })
+  })
+}
+
+test "a disabled buyer is renamed with no mail, and nobody's place in a family changes"
+    with test_tabs {
+  play(() => {
+    (sale, ned) = (sale_to("Margaret Hill"), Sale("ned", []))
+    (rae, _) = new_relative(sale.buyer, "rae")
+    ned.buyer.send(Server.relatives.invite("Sis", "meg@example.com"))
+    sale.staff.send(Server.people.set_disabled(sale.buyer_id, true))
+    since = once_mail_has_gone()
+    rename(sale.staff, sale.buyer_id, "Margaret Hill", "Margaret Moss")
+    expect mail_since(since).is_empty()
+
+    kill()
+    start([])
+    expect listed_names(sale.staff) == ["Margaret Moss", "ned"]
+    expect anonymous().send(Server.account.sign_in("meg@example.com", "a-password")) fails _
+    expect sale.folder(rae) fails e and e.kind is :not_found
+    expect ned.buyer.open_tab("/family").texts(css(".list strong")) == ["Sis"]
+
+    sale.staff.send(Server.people.set_disabled(sale.buyer_id, false))
+    expect sale.folder(rae).buyer_name == "Margaret Moss"
+    expect ned.folder(signed_in("meg")).standing is :relative
+    expect mail_since(since).is_empty()
+  })
+}
+
+test "a contract keeps the name that it was accepted under, and its heading has the new one"
+    with test_tabs {
+  play(() => {
+    sale = sale_to("Margret Hill")
+    (rae, _) = new_relative(sale.buyer, "rae")
+    sale.send(classic)
+    rename(sale.staff, sale.buyer_id, "Margret Hill", "Margaret Hill")
+    sale.buyer.send(Server.accepting.accept(sale.offer(0)))
+    contract = sale.folder(sale.buyer).contract
+    rename(sale.staff, sale.buyer_id, "Margaret Hill", "Margaret Mos")
+    rename(sale.staff, sale.buyer_id, "Margaret Mos", "Margaret Moss")
+
+    kill()
+    start([])
+    expect sale.folder(sale.buyer).contract == contract
+    for (viewer, screen, heading) in [
+      (copy sale.buyer, "offers", "Your contract"),
+      (rae, "offers", "Margaret Moss's contract"),
+      (copy sale.staff, "buyers", "Margaret Moss"),
+    ] {
+      tab = viewer.open_tab("/{screen}/{sale.buyer_id}")
+      expect tab.texts(css("h1, .contract h2")) == [heading, "Accepted by Margaret Hill"]
+    }
+  })
+}
