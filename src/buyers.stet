@@ -4,6 +4,7 @@ import fields
 import unicode
 import server/backend { After, Now, Staff, Tx, User }
 import server/members
+import ../share/wording
 import ./access
 import ./account
 import ./account { UserName }
@@ -97,7 +98,7 @@ export mutation rename(
 ) {
   _ = access.permit(db, user, buyer_id, :rename)
   old_name = account.name_of(db, buyer_id)
-  seen.check_unchanged(old_name, message: "A colleague has changed the name. It's now {old_name}.")
+  seen.check_unchanged(old_name, message: wording.renamed_meanwhile(old_name))
   if name == old_name { return }
 
   account.set_name(edit db, buyer_id, name)

@@ -1,4 +1,5 @@
 // What fits on a desk screen and on a phone, measured in Chromium.
+import calls { Seen }
 import test_tabs { BoundingBox, BrowserTab, css }
 import server/scenarios { TestClient }
 import ../share/offer_details { Details, Home, Inclusions, Title }
@@ -239,6 +240,32 @@ test "no screen scrolls sideways on a phone, whatever has been typed" {
     sale.buyer.send(Server.accepting.accept(sale.offer(0)))
     _ = tour.visit("contract", sale.buyer, offers)
     _ = tour.visit("contract for staff", sale.staff, office)
+    expect tour.too_wide == []
+  })
+}
+
+test "the longest name is saved, and neither the page nor its form scrolls sideways on a phone" {
+  set_time_limit(5m)
+  play(() => {
+    sale = Sale("meg", [classic])
+    var tour = Tour {}
+    tab = tour.visit("one buyer", sale.staff, "/buyers/{sale.buyer_id}")
+    tab.click("Change name")
+    tab.type("Their name", longest_name)
+    tour.measure("typing", tab)
+    tab.click("Save name")
+    expect tab.texts(css("h1")) == [longest_name]
+    tour.measure("saved", tab)
+
+    // The form then has two such names, the contract's and a colleague's.
+    sale.buyer.send(Server.accepting.accept(sale.offer(0)))
+    tab.click("Change name")
+    other = UserName.of("M".repeat(100)) else panic("too long")
+    sale.staff.send(Server.buyers.rename(sale.buyer_id, Seen.of(Text(longest_name)), other))
+    tab.click("Save name")
+    expect tab.has_text(css("dialog .form-error"), "It's now {other}.")
+    tour.measure("refused", tab)
+    expect not tab.overflows_horizontally(css("dialog :is(form, p, .form-error)"))
     expect tour.too_wide == []
   })
 }

@@ -111,7 +111,8 @@ export query folder(user: User, db: State, now: Now, buyer_id: Text) -> Folder {
 pub spec fn shows_the_saved_contract(found: Folder, db: State, buyer_id: Str) -> Bool {
   saved = db.contracts.row(buyer_id) else return found.contract is none
   found.contract is some(contract)
-    and contract.accepted_by == (db.contract_names.row(buyer_id) else db.names.row(buyer_id) else "")
+    and contract.accepted_by
+      == (db.contract_names.row(buyer_id) else db.names.row(buyer_id) else "")
     and contract.details == saved.details
     and contract.letter == saved.letter
     and contract.accepted_at == saved.accepted_at

@@ -1,8 +1,10 @@
 // Changing a buyer's name.
 import calls { Seen }
 import tasks
-import test_tabs { css }
-import server/scenarios { Checkpoint, TestClient, anonymous, checkpoint, kill, start, wait }
+import test_tabs { BrowserTab, css }
+import server/scenarios {
+  Checkpoint, TestClient, anonymous, becomes_true, checkpoint, kill, start, wait,
+}
 import ./accepting
 import ./account { mailed_code, signed_in, UserName }
 import ./buyers
@@ -10,7 +12,8 @@ import ./main { play }
 import ./people { invited }
 import ./relatives { new_relative }
 import ./reset
-import ./village { classic, Sale }
+import ./stays
+import ./village { classic, gradual, Sale }
 
 with scenarios
 
@@ -170,5 +173,137 @@ test "a contract keeps the name that it was accepted under, and its heading has 
       tab = viewer.open_tab("/{screen}/{sale.buyer_id}")
       expect tab.texts(css("h1, .contract h2")) == [heading, "Accepted by Margaret Hill"]
     }
+  })
+}
+
+// ## Through the page
+
+fn open_form(staff: TestClient, buyer_id: Str) -> BrowserTab {
+  tab = staff.open_tab("/buyers/{buyer_id}")
+  tab.click("Change name")
+  tab
+}
+
+fn save(tab: BrowserTab, name: Str) {
+  tab.type("Their name", name)
+  tab.click("Save name")
+}
+
+test "every open page follows a new name, and the buyer keeps all that they had" with test_tabs {
+  play(() => {
+    sale = sale_to("Margret Hill")
+    for details in [classic, gradual] { sale.send(details) }
+    sale.buyer.send(Server.stays.save(6, "My hip"))
+    (rae, _) = new_relative(sale.buyer, "rae")
+    (list, accounts) = (sale.staff.open_tab("/"), sale.staff.open_tab("/people"))
+    (hers, raes, since) = (sale.buyer.open_tab("/"), rae.open_tab("/"), once_mail_has_gone())
+
+    office = open_form(sale.staff, sale.buyer_id)
+    expect office.value("Their name") == "Margret Hill"
+    save(office, "Margaret Hill")
+    expect office.texts(css("h1")) == ["Margaret Hill"] and office.count(css("dialog")) == 0
+
+    [mail] = mail_since(since) else panic("there should be just one mail")
+    expect mail.contains("Old name: Margret Hill\nNew name: Margaret Hill\n")
+    expect since.outgoing_calls("MAIL meg@example.com").size == 1
+    expect list.texts(css("tbody td:first-child")) == ["Margaret Hill"]
+    expect accounts.has_text(css(".list"), "Margaret Hill (meg@example.com)")
+    expect hers.texts(css(".me .wide-only")) == ["Margaret Hill"]
+    expect raes.texts(css("nav a, h1")) == ["Margaret Hill", "Margaret Hill's offers"]
+    expect raes.texts(css(".stays li strong")) == ["My hip"]
+    expect raes.has_text(css(".stays li small"), "Gradual (B) is cheapest, at $167,400")
+
+    later = checkpoint()
+    sale.buyer.send(Server.relatives.invite("Al", "al@example.com"))
+    expect mail_since(later).count(text => text.starts_with("Margaret Hill has invited you")) == 1
+  })
+}
+
+test "a blank or overlong name is refused beside the field" with test_tabs {
+  play(() => {
+    (sale, since) = (sale_to("Margaret Hill"), once_mail_has_gone())
+    (tab, name) = (open_form(sale.staff, sale.buyer_id), each("", "   ", "\u{a0}", "W".repeat(101)))
+    save(tab, name)
+    expect tab.texts(css("dialog label + .field-error"))
+      == ["Enter a name of up to 100 characters."]
+
+    call = `{"buyer_id":"ID","seen":"Margaret Hill","name":"NAME"}`.replace("ID", sale.buyer_id)
+    expect sale.staff.post("/_calls/buyers/rename", call.replace("NAME", name)).status() == 400
+    expect listed_names(sale.staff) == ["Margaret Hill"] and mail_since(since).is_empty()
+    expect sale.staff.post("/_calls/buyers/rename", call.replace("NAME", "Peg")).status() == 200
+  })
+}
+
+test "the form opens with the current name, whatever was typed and abandoned" with test_tabs {
+  play(() => {
+    (sale, since) = (sale_to("Margaret Hill"), once_mail_has_gone())
+    tab = open_form(sale.staff, sale.buyer_id)
+    tab.type("Their name", "Peg")
+    if each(true, false) { tab.click("Cancel") } else { tab.reload() }
+    tab.click("Change name")
+    expect tab.value("Their name") == "Margaret Hill"
+    tab.click("Save name")
+    expect tab.count(css("dialog")) == 0 and mail_since(since).is_empty()
+  })
+}
+
+test "a save is refused if a colleague changed the name while the form was open" with test_tabs {
+  play(() => {
+    sale = sale_to("Margret Hill")
+    (sam, kit) = (invited("sam", :staff).0, invited("kit", :staff).0)
+    (sams, kits) = (open_form(sam, sale.buyer_id), open_form(kit, sale.buyer_id))
+    (since, types_first) = (once_mail_has_gone(), each(true, false))
+    if types_first { kits.type("Their name", "Margret Hall") }
+    save(sams, "Margaret Hill")
+    wait(each(0s, 20s))  // Kit's page may or may not have heard.
+    if not types_first {
+      if each(false, true) { save(kits, " ") }  // This refusal mustn't use up the other.
+      kits.type("Their name", "Margret Hall")
+    }
+
+    kits.click("Save name")
+    expect kits.texts(css("dialog .form-error"))
+      == ["That wasn't saved, because a colleague has changed the name. It's now Margaret Hill."]
+    expect mail_since(since).size == 1 and listed_names(kit) == ["Margaret Hill"]
+
+    kits.click("Save name")
+    expect listed_names(kit) == ["Margret Hall"]
+  })
+}
+
+test "a form that has seen the name change and change back is refused too" with test_tabs {
+  play(() => {
+    sale = sale_to("Margret Hill")
+    tab = open_form(sale.staff, sale.buyer_id)
+    rename(sale.staff, sale.buyer_id, "Margret Hill", "Peg")
+    wait(20s)
+    rename(sale.staff, sale.buyer_id, "Peg", "Margret Hill")
+    wait(20s)
+    save(tab, "Margret Hall")
+    expect tab.has_text(css("dialog .form-error"), "It's now Margret Hill.")
+    expect listed_names(sale.staff) == ["Margret Hill"]
+  })
+}
+
+test "a save whose reply is lost is made once, and isn't taken for a colleague's" with test_tabs {
+  play(() => {
+    (sale, since) = (sale_to("Margret Hill"), once_mail_has_gone())
+    tab = open_form(sale.staff, sale.buyer_id)
+    tab.set_network(:lost_reply(1))
+    save(tab, "Margaret Hill")
+    expect becomes_true(45s, () => tab.count(css("dialog")) == 0)
+    expect tab.texts(css("h1")) == ["Margaret Hill"] and mail_since(since).size == 1
+  })
+}
+
+test "the form says that a contract will keep its name" with test_tabs {
+  play(() => {
+    sale = Sale("meg", [classic])
+    sale.buyer.send(Server.accepting.accept(sale.offer(0)))
+    tab = open_form(sale.staff, sale.buyer_id)
+    save(tab, "Margaret Moss")
+    tab.click("Change name")
+    expect tab.value("Their name") == "Margaret Moss"
+    expect tab.is_visible("Their contract will still say that meg accepted it.")
   })
 }

@@ -1,16 +1,19 @@
-// Where staff manage one buyer's offers.
+// Where staff manage one buyer's offers, and change their name.
 import calls
 import icons { Icon }
 import widgets/dialog
 import widgets/menus
+import ../../share/wording
+import ../../src/buyers
 import ../../src/offers { Folder, Offer }
 import ../../src/preparing
 import ./acceptance { ContractCard }
-import ./layout { Shell }
+import ./layout { Field, Shell }
 import ./offer_card { ClosingTime, OfferHeading, TermList }
 
 view BuyerScreen(buyer_id: Text) at "/buyers/{buyer_id}" in Shell {
   live folder = await Server.preparing.folder(buyer_id)
+  var is_renaming = false
 
   <title>{@folder.buyer_name}</title>
   <header>
@@ -18,6 +21,7 @@ view BuyerScreen(buyer_id: Text) at "/buyers/{buyer_id}" in Shell {
       <h1>{@folder.buyer_name}</h1>
       <p>"They see the offers that you send. You can't see which lengths of stay they try."</p>
     </hgroup>
+    <button on.click={@is_renaming = true}><Icon name={icons.pencil}/>"Change name"</button>
     <a class="button" href="/offers/{buyer_id}"><Icon name={icons.chart_line}/>"Preview"</a>
     if @folder.contract is none {
       <a class="button primary" href="/buyers/{buyer_id}/new">
@@ -30,6 +34,55 @@ view BuyerScreen(buyer_id: Text) at "/buyers/{buyer_id}" in Shell {
   } else {
     <OffersByStage folder={@folder}/>
   }
+  if @is_renaming {
+    <NameDialog buyer_id={buyer_id} folder={@folder} on.close={@is_renaming = false}/>
+  }
+}
+
+// This doesn't edit a Draft, which would let a save through if a colleague's came before any
+// typing.
+view NameDialog(buyer_id: Str, folder: Folder, on.close) {
+  live decision = calls.deciding_on(folder.buyer_name)
+
+  <dialog.Dialog aria-label="Change their name" on.close={on.close()}>
+    <form
+      data-never-store=""
+      on.submit={
+        await Server.buyers.rename(buyer_id, @decision.seen, form) catch e {
+          // If the page had already heard of the change, it stopped the call without naming it.
+          is_stopped = e.code == "changed_elsewhere" and e.status is none
+          fail if is_stopped {
+            calls.invalid(wording.renamed_meanwhile(folder.buyer_name))
+          } else {
+            e
+          }
+        }
+        await on.close()
+      }
+    >
+      <h2>"Change their name"</h2>
+      <p class="muted">
+        "We'll email them the old name and the new one, unless their account is disabled."
+      </p>
+      if folder.contract is some(contract) {
+        <p class="muted">
+          "Their contract will still say that {contract.accepted_by} accepted it."
+        </p>
+      }
+      <Field
+        label="Their name"
+        name="name"
+        value={folder.buyer_name}
+        required
+        autocomplete="off"
+        autofocus
+      />
+      <footer>
+        <button class="primary">"Save name"</button>
+        <button type="button" on.click={on.close()}>"Cancel"</button>
+      </footer>
+    </form>
+  </dialog.Dialog>
 }
 
 view OffersByStage(folder: Folder) {
