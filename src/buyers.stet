@@ -75,14 +75,9 @@ fn check_is_same_buyer(db: State, known: members.Member, name: Str) {
     return
   }
 
-  advice = if known.invited and not known.disabled {
-    " To mend a misspelled name, invite them again under People."
-  } else {
-    ""
-  }
-
+  advice = "If their name is wrong, use Change name on their page."
   fail calls.invalid(
-    "That address belongs to {saved_name.trim()}, who is already a buyer.{advice}",
+    "That address belongs to {saved_name.trim()}, who is already a buyer. {advice}",
     field: "email",
   )
 }

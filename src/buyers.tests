@@ -9,6 +9,8 @@ import ./village { classic }
 
 with scenarios
 
+const pointer = "If their name is wrong, use Change name on their page."
+
 // Has staff add a buyer, who then chooses a password. Returns the buyer and their id.
 pub fn new_buyer(staff: TestClient, name: Str) -> (TestClient, Text) {
   since = checkpoint()
@@ -39,7 +41,7 @@ test "someone who has an account becomes a buyer without a new password, but onl
     expect admin.send(Server.buyers.add("Meg Hale", "meg@example.com")) fails e
       and e.message == "There's already a buyer with that address."
     expect admin.send(Server.buyers.add("Peg", "meg@example.com")) fails e
-      and e.message == "That address belongs to Meg Hale, who is already a buyer."
+      and e.message == "That address belongs to Meg Hale, who is already a buyer. {pointer}"
   })
 }
 
@@ -83,7 +85,7 @@ test "a second buyer at one address is refused, and staff are told whose it is" 
     tab.click("Add buyer")
     expect listed(staff) == ["Ann Hale: 1"]
     expect tab.has_text(css("dialog"), "That address belongs to Ann Hale, who is already a buyer.")
-    expect tab.has_text(css("dialog"), "To mend a misspelled name, invite them again under People.")
+    expect tab.has_text(css("dialog"), pointer)
 
     wait(1m)
     expect since.outgoing_calls("MAIL").is_empty()
@@ -121,6 +123,7 @@ type Event =
   | add(Spelling)
   | add_in_capitals(Spelling)
   | invite(Spelling)
+  | rename(Spelling)
   | sign_up
   | toggle_disabled
 
@@ -141,7 +144,7 @@ fn Holder.add(edit self, staff: TestClient, name: Spelling, address: Str) {
   if @is_buyer and @name is some(held) and held.person != name.person {
     is_added = false
     expect reply.contains(held.text.trim())
-    expect reply.contains("under People") == (not @has_password and not @is_disabled)
+    expect reply.contains(pointer) and not reply.contains("under People")
   }
 
   expect (reply.status() == 200) == is_added
@@ -164,6 +167,10 @@ test "whatever came before, adding a buyer never puts one person in another's pl
         :invite(name) => {
           _ = staff.post_call(Server.people.invite(name.text, hales, :member))
           if not holder.has_password and not holder.is_disabled { holder.name = name }
+        }
+        :rename(name) => if account is some(person) {
+          _ = staff.post_call(Server.buyers.rename(person.id, Seen.of(person.name), name.text))
+          if holder.is_buyer { holder.name = name }
         }
         :sign_up => if holder.name is some(name)
             and not holder.has_password

@@ -64,6 +64,9 @@ test "a buyer who has no password yet is told of their new name, and their link 
 
     anonymous().send(Server.reset.set_password(code, "a-password"))
     expect signed_in("ned").send(Server.account.my_name()) == "Ned Stoner"
+    expect staff.send(Server.buyers.add("Ned Stone", "ned@example.com")) fails e
+      and e.message.starts_with("That address belongs to Ned Stoner,")
+      and e.message.contains("Change name")
   })
 }
 
