@@ -15,6 +15,12 @@ pub fn name_on_contract(db: State, buyer_id: Str) -> Text {
   db.contract_names.get(buyer_id) else name_of(db, buyer_id)
 }
 
+// Names an account that has just been made.
+pub fn add_name(edit db: State, user_id: Str, name: UserName) {
+  if db.contracts.has(user_id) { panic("someone new has no contract") }
+  db.names.insert(user_id, name)
+}
+
 pub fn set_name(edit db: State, user_id: Str, name: UserName) {
   if db.contracts.has(user_id) and not db.contract_names.has(user_id) {
     db.contract_names.insert(user_id, db.names.get(user_id) else panic("a buyer has a name"))
@@ -43,7 +49,7 @@ export mutation join(
   if not anyone_may_join { fail calls.forbidden("You need an invitation to join.") }
   account_mail.check_can_send()
   backend.sign_up_with_code(edit session, email, password, code, database, (draft, user) => {
-    set_name(edit draft.state, user.id, name)
+    add_name(edit draft.state, user.id, name)
   })
 }
 

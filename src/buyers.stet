@@ -12,6 +12,7 @@ import ./account_mail
 import ./links
 import ./notices
 import ./people
+import ./roles
 import ./state { Buyer, State }
 
 pub type Progress = needs_offers | deciding | accepted
@@ -63,6 +64,7 @@ NewBuyer is backend.Change {
       fail calls.invalid("There's already a buyer with that address.", field: "email")
     }
 
+    if member.id == tx.user_id { panic("a member of staff's address is refused") }
     account.set_name(edit db, member.id, @name)
     member.id
   }
@@ -91,6 +93,28 @@ export mutation rename(
   seen: Seen<Text>,
   name: UserName,
 ) {
+  // Staff can rename any buyer but themselves, if the name is still the one that they saw.
+  claim succeeds
+    == (old db.buyers.has(buyer_id)
+      and roles.is_staff(user.role)
+      and user.id != buyer_id
+      and seen.value == (old db.names.row(buyer_id) else ""))
+
+  claim if succeeds { db.names.row(buyer_id) == name }
+
+  // Nothing else changes, for this buyer or anyone else.
+  claim every id: Text {
+    id == buyer_id or identical(db.names.row(id), old db.names.row(id))
+  }
+
+  claim identical(db, State { ..old db, names: db.names, contract_names: db.contract_names })
+  claim identical(tx.members, old tx.members)
+  claim every id: Text {
+    if db.contracts.has(id) {
+      account.name_on_contract(db, id) == old account.name_on_contract(db, id)
+    }
+  }
+
   _ = access.permit(db, user, buyer_id, :rename)
   old_name = account.name_of(db, buyer_id)
   seen.check_unchanged(old_name, message: wording.renamed_meanwhile(old_name))

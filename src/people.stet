@@ -25,7 +25,7 @@ pub fn add_first_admin() {
     "ADMIN_PASSWORD",
     database,
     Role.admin.rank(),
-    (draft, admin) => { account.set_name(edit draft.state, admin.id, "Admin") },
+    (draft, admin) => { account.add_name(edit draft.state, admin.id, "Admin") },
   )
 }
 
@@ -91,6 +91,7 @@ Invitation is backend.Change {
   fn save(self, staff: Staff, edit db: State, edit tx: Tx) {
     if @role is not :member { roles.check_at_least(staff.role, :admin) }
     member = links.send(edit db, edit tx, @email, members.as_staff(staff))
+    if member.id == tx.user_id { panic("an invitee has never signed in") }
     members.set_role(edit tx, member.id, @role.rank(), members.as_staff(staff), database)
     account.set_name(edit db, member.id, @name)
   }

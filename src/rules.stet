@@ -13,6 +13,12 @@ pub fn names_are_respected(before: State, after: State, tx: Tx) -> Bool {
   })
 }
 
+pub fn only_staff_rename_buyers(before: State, after: State, tx: Tx) -> Bool {
+  after.names.all_changes(before.names, (id, old_name, _) => {
+    old_name is none or not before.buyers.has(id) or (roles.is_staff(tx.role) and id != tx.user_id)
+  })
+}
+
 pub fn disabled_follows_accounts(before: State, after: State, tx: Tx) -> Bool {
   after.disabled.all_changes(before.disabled, (id, _, row) => {
     (row is not none) == (tx.members.get(id)?.disabled == true)

@@ -124,6 +124,12 @@ pub State is saved_state.Stored {
     )
     proved require kept_names
 
+    kept_buyers_names = tx.keeps_rule(
+      "only staff change a buyer's name, and never their own",
+      rules.only_staff_rename_buyers(before, after, tx),
+    )
+    proved require kept_buyers_names
+
     kept_disabled = tx.keeps_rule(
       "someone is only listed as disabled, or taken off that list, as their account says",
       rules.disabled_follows_accounts(before, after, tx),

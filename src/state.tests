@@ -40,8 +40,20 @@ fn passes(before: State, after: State, edit tx: saved_state.Tx) -> Bool {
 }
 
 test "only staff change someone else's name" {
-  expect is_allowed(each("meg", "sam"), village(), db => db.names.put("meg", "Peg"))
-  expect not is_allowed("rae", village(), db => db.names.put("meg", "Peg"))
+  var before = village()
+  before.names.insert("oz", "Oz")
+  expect is_allowed(each("oz", "sam"), before, db => db.names.put("oz", "Ozzie"))
+  expect not is_allowed("rae", before, db => db.names.put("oz", "Ozzie"))
+}
+
+test "only staff change a buyer's name, and never their own" {
+  expect is_allowed("sam", village(), db => db.names.put("meg", "Peg"))
+  expect not is_allowed(each("meg", "rae", ""), village(), db => db.names.put("meg", "Peg"))
+
+  var before = village()
+  before.names.insert("sam", "Sam")
+  before.buyers.insert("sam", buyer())
+  expect not is_allowed("sam", before, db => db.names.put("sam", "Samuel"))
 }
 
 test "someone is only listed as disabled, or taken off that list, as their account says" {
