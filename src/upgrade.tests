@@ -1,4 +1,5 @@
 // Starts the server on data that an earlier release left.
+import calls { Seen }
 import test_tabs { css }
 import server/members
 import server/private_rows
@@ -10,6 +11,8 @@ import server/store
 import ../share/comparison { Letter }
 import ../share/terms { Hundredths, Money, no_guesses }
 import ./accepting
+import ./account { signed_in }
+import ./buyers
 import ./main
 import ./people
 import ./relatives { new_relative }
@@ -81,6 +84,8 @@ data OldContract { offer_id: Text, letter: Letter, details: OldDetails, accepted
 data OldStay { year: Int, note: Text }
 
 type OldState {
+  names: store.Table<Text, Text> = store.Table(),
+  buyers: store.Table<Text, state.Buyer> = store.Table(),
   contracts: store.Table<Text, OldContract> = store.Table(),
   stays: store.Table<Text, Private<List<OldStay>>> = store.Table(),
 }
@@ -102,6 +107,8 @@ fn save_old_rows(id: Str) {
   stays: List<OldStay> = [OldStay { year: 6, note: "My hip" }]
   with saved_state.Store = old_database.open(state.store_options) {
     old_database.change(rules.no_caller(), (db, tx) => {
+      db.names.insert(id, "Ann Hale")
+      db.buyers.insert(id, state.Buyer { email: "ann@example.com", added_at: tx.now })
       db.contracts.insert(id, OldContract {
         offer_id: "",
         letter: :a,
@@ -134,6 +141,16 @@ fn main_after_old_rows() -> u8 {
 
 test "an old contract has no rise or share, and an old stay has no guesses" {
   main.play_on(main_after_old_rows, () => { expect scenarios.stored_rows("contracts").size == 1 })
+}
+
+test "an old contract keeps its name when its buyer's is changed" with test_tabs {
+  main.play_on(main_after_old_rows, () => {
+    staff = signed_in("admin")
+    shown = css("h1, .contract h2")
+    expect staff.open_tab("/buyers/ann").texts(shown) == ["Ann Hale", "Accepted by Ann Hale"]
+    staff.send(Server.buyers.rename("ann", Seen.of("Ann Hale"), "Ann Moss"))
+    expect staff.open_tab("/buyers/ann").texts(shown) == ["Ann Moss", "Accepted by Ann Hale"]
+  })
 }
 
 test "such a contract and stay read as they did, and an old page can still save one"
