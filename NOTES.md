@@ -51,7 +51,7 @@ Staff add buyers, and can disable the account of a buyer or a relative. Admins a
 - A name is saved as typed. One that's blank, or over 100 characters, is refused beside the field. Saving exactly the same name changes nothing and sends no mail.
 - A new name shows at once on open pages, and in later mail. Someone else's Family list keeps the name that its owner typed.
 - After Change name, the buyer is mailed the old name and the new one, unless they're disabled. Nobody else is mailed.
-- If a colleague changed the name while the form was open, the save is refused, and the form says what the name is now. Saving again then goes through.
+- If a colleague changed the name while the form was open, the save is refused, and the form says what the name is now. Saving again then goes through. A name that was changed and changed back before the page heard of it counts as unchanged.
 - While a buyer is disabled, their relatives are strangers to them, with no offers, contract, saved stays or place in the menu. That holds for a buyer who has died, whose family can ask staff for the terms. Enabling the buyer lets the same relatives look again.
 - Joining the staff, as staff or admin and by any route, ends all of a relative's permissions for good, and takes them off each buyer's Family list.
 - A relative sees the stays that the buyer saves, with their notes and guesses. The buyer is told so before inviting anyone.

@@ -1,6 +1,6 @@
 # If I Leave in Year Six
 
-A retirement village's portal for buyers. Sales staff send a buyer offers, each with an entry price, a monthly charge and a departure fee that grows to a cap. An offer may also raise its charge each year, and share the change in the home's value. The buyer picks a year of leaving, can guess at that change and at the interest that their money could have earned, and sees what each offer would return and cost, with charts that mark where the cheapest changes. They can save years with their guesses to come back to, let a relative look, and accept one offer. NOTES.md has the rules.
+A retirement village's portal for buyers. Sales staff send a buyer offers, each with an entry price, a monthly charge and a departure fee that grows to a cap. An offer may also raise its charge each year, and share the change in the home's value. The buyer picks a year of leaving, can guess at that change and at the interest that their money could have earned, and sees what each offer would return and cost, with charts that mark where the cheapest changes. They can save years with their guesses to come back to, let a relative look, and accept one offer. Staff can change a buyer's name. NOTES.md has the rules.
 
     ADMIN_EMAIL=you@example.com ADMIN_PASSWORD=… stet run --watch
 
@@ -22,11 +22,17 @@ Joining the staff ends a relative's permissions. But anyone who joined the staff
 - The runs of years cover years 1 to 40, each once. Every year of a run has that run's cheapest offers, and a new run starts just where they change, including at a tie's start and end.
 
 **Offers and contracts**
-- No call to the server changes or removes a contract, renames or removes its buyer, or changes their offers. For the name, the function that sets one checks on every call, and no other code can get past that.
+- No call to the server changes or removes a contract, changes the name that it was accepted under, removes its buyer, or changes their offers.
 - Only the buyer can accept, and only an offer that has been sent and hasn't expired. If they have no contract, and the offer is still as they saw it, they aren't refused. The contract has the terms that their page sent back. That the page sends what it showed is only tested.
 - Only staff change offers, and never their own. Saving a stay with its guesses changes no offer or contract.
-- The query for a buyer's offers gives the saved contract if there is one, with its buyer's saved name, and then no offers. Otherwise each offer in it is that buyer's, as it was saved, and only staff get drafts.
+- The query for a buyer's offers gives the saved contract if there is one, with the name that it was accepted under, and then no offers. Otherwise each offer in it is that buyer's, as it was saved, and only staff get drafts.
 - The offers that are compared are just those that had been sent and hadn't expired when the server answered, or else the contract. Their order, and that none comes twice, are only tested.
+
+**Names**
+- Only staff change a buyer's name, and never their own. Adding a buyer and inviting someone check on every call that it isn't the caller's.
+- Change name succeeds just when staff ask for it, for a buyer other than themselves, and the name is still the one that their page sent back. It saves the name that it's given. That the page sends the name that it showed, and the new one as typed, is only tested.
+- It changes no account, no other person's name, and no offer, contract, saved stay, permission or Family list. That the buyer's password, link and session then still work is only tested.
+- The queries for a buyer's offers and for a relative's menu give the buyer's current name.
 
 **Who may look**
 - That query answers the buyer, the staff and the relatives who are allowed at that moment, and nobody else. No relative counts as allowed while the buyer is listed as disabled. That no other call gives the offers away is only tested.
@@ -52,6 +58,7 @@ Joining the staff ends a relative's permissions. But anyone who joined the staff
 - That contracts and stays from before there were rises, shares and guesses read with those at 0.
 - Invitations, their daily limit, and that a buyer's invitee is left with a link that works.
 - That adding a buyer never replaces another at the same address.
+- That open pages, the staff's lists and later mail follow a change of name, and who is mailed about it. That a contract from an earlier release keeps its name.
 - That each start lists the accounts that an earlier release disabled, and ends the permissions of relatives whom it put on the staff.
 - Disabled accounts, the mail that's sent, that the mailed terms are those that were shown, and that no stay's year, guesses or note reaches the log.
 - Stale screens, races, lost replies, crashes and restarts.
