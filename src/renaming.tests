@@ -112,9 +112,9 @@ test "only staff can change a name, only a buyer's, and never their own" {
 
 test "of two names that are saved at once, one is refused and told the other" {
   play(() => {
+    sale = sale_to("Margret Hill")
+    (staff, since) = ([invited("sam", :staff).0, copy sale.staff], once_mail_has_gone())
     simulate(only: [], () => {
-      sale = sale_to("Margret Hill")
-      (staff, since) = ([invited("sam", :staff).0, copy sale.staff], once_mail_has_gone())
       names: List<UserName> = ["Margaret Hill", "Margret Hall"]
       replies = tasks.map_index(2, i => {
         staff[i].post_call(Server.buyers.rename(sale.buyer_id, Seen.of("Margret Hill"), names[i]))

@@ -1,3 +1,4 @@
+import calls { Seen }
 import tasks
 import test_tabs { css }
 import server/scenarios { Reply, TestClient, anonymous, becomes_true, checkpoint, wait }
@@ -397,6 +398,15 @@ fn check_is_secret(saved: [Year], then_accepts: Bool = false, secret: fn(TestCli
 
     for staff in all_staff {
       staff.send(Server.people.withdraw(staff.send(Server.buyers.add("Al", "al@example.com"))))
+    }
+
+    // two_worlds can't make up the name that a form showed.
+    renaming = Server.buyers.rename(sale.buyer_id, Seen.of("meg"), "Peg")
+    expect former_relative.send(renaming) fails e and e.kind is :not_found
+    expect anonymous().send(renaming) fails e and e.kind is :signed_out
+    for staff in all_staff {
+      staff.send(renaming)
+      staff.send(Server.buyers.rename(sale.buyer_id, Seen.of("Peg"), "meg"))
     }
   })
 }
