@@ -13,44 +13,47 @@ Joining the staff ends a relative's permissions. But anyone who joined the staff
 
 ## What's proved
 **The sums**
-- The departure fee never exceeds its cap. The money back is the entry price less that fee, plus the gain or less the loss, and is never below nothing. It only exceeds the entry price if the offer shares in a value that's guessed to rise. Every cent that's paid, or lost in interest, is either a cost or comes back.
-- The rising charges, the gain or loss and the lost interest are just as NOTES.md defines them, to the cent. The functions for the fee and the charges aren't given the guesses at all.
+- The departure fee never exceeds its cap. An offer that's worked out to have no fee never charges one.
+- The money back is the entry price less the fee, plus the gain or less the loss, and is never below nothing. Every cent that's paid, or lost in interest, is either a cost or comes back.
+- The rising charges, the gain or loss and the lost interest are just as NOTES.md defines them, to the cent. No guess changes the fee or the charges.
 - With no rise, no share and guesses of 0, the cost is just the fee and the charges as quoted, and the money back is the entry price less the fee.
-- Staying longer never returns more, unless the offer shares in a value that's guessed to rise.
-- An offer only has no year for reaching its cap if it never charges a fee. That the page then says "None", and only then, is only tested.
-- The offers that are picked as a year's cheapest are just those that no other beats under the same guesses.
-- The runs of years cover years 1 to 40, each once. Every year of a run has that run's cheapest offers, and a new run starts just where they change, including at a tie's start and end.
+- Nobody gets back more than the entry price, or more by staying longer, unless the offer shares in a value that's guessed to rise.
+- A year's cheapest offers are just those that no other beats under the same guesses.
+- Every change in the cheapest from year 1 to 40 is found, including a tie's start and end, and none is made up.
 
 **Offers and contracts**
-- No call to the server changes or removes a contract, changes the name that it was accepted under, removes its buyer, or changes their offers.
-- Only the buyer can accept, and only an offer that has been sent and hasn't expired. If they have no contract, and the offer is still as they saw it, they aren't refused. The contract has the terms that their page sent back. That the page sends what it showed is only tested.
-- Only staff change offers, and never their own. Saving a stay with its guesses changes no offer or contract.
-- The query for a buyer's offers gives the saved contract if there is one, with the name that it was accepted under, and then no offers. Otherwise each offer in it is that buyer's, as it was saved, and only staff get drafts.
+- Nobody can change or remove a contract, change the name that it was accepted under, remove its buyer, or change that buyer's offers.
+- Only the buyer can accept, and only an offer that has been sent and hasn't expired. A buyer who has no contract can accept any such offer.
+- An acceptance is refused unless the offer is just as the buyer's page had it, and the contract gets those terms.
+- Only staff change offers, and never their own. Saving a stay changes no offer or contract.
+- The page is given the buyer's contract as it was saved, with the name that it was accepted under. Until there is one, it's given only that buyer's offers, as they were saved, and only staff get drafts.
 - The offers that are compared are just those that had been sent and hadn't expired when the server answered, or else the contract. Their order, and that none comes twice, are only tested.
 
 **Names**
-- Only staff change a buyer's name, and never their own. Adding a buyer and inviting someone check on every call that it isn't the caller's.
-- Change name succeeds just when staff ask for it, for a buyer other than themselves, and the name is still the one that their page sent back. It saves the name that it's given. That the page sends the name that it showed, and the new one as typed, is only tested.
-- It changes no account, no other person's name, and no offer, contract, saved stay, permission or Family list. That the buyer's password, link and session then still work is only tested.
-- The queries for a buyer's offers and for a relative's menu give the buyer's current name.
+- Only staff change a buyer's name, and never their own. For Add a buyer and People's invitations, "never their own" is checked on every call.
+- Change name saves the name that it's given, for any other buyer. It's refused unless their current name is the one that the staff's page had.
+- Change name changes no account, no other person's name, and no offer, contract, saved stay, permission or Family list. That the buyer's password, link and session then still work is only tested.
+- A buyer's offers, and their relatives' menus, come with the buyer's current name.
 
 **Who may look**
-- That query answers the buyer, the staff and the relatives who are allowed at that moment, and nobody else. No relative counts as allowed while the buyer is listed as disabled. That no other call gives the offers away is only tested.
-- Only the buyer can let a relative look, and the server never refuses a signed-in buyer who stops one. The list that's sent for a relative's menu has just the buyers who allow them at that moment.
-- Someone is only put on the list of disabled accounts, or taken off it, as their account says. That disabling and enabling always update the list is only tested.
-- A change that puts someone on the staff, by any route, leaves them nobody's relative. That nobody on the staff is then given a permission is checked on every change.
-- Nobody but the buyer ends a permission, unless its relative is on the staff or their name is deleted. That a name only goes with an unused invitation is only tested.
-- Only the buyer changes their saved stays. Only one function can open those, and it refuses everyone but the buyer and their allowed relatives who aren't staff. Only src/stays.stet may call it.
-- For everyone else, saving or removing a stay changes no answer or refusal from the queries in src/privacy.stet. Those are all that are handed the saved data today, and a new one has to be added there. The staff's list of people, and the mutations, are only tested.
+- A buyer's offers are given to the buyer, the staff and the relatives who are allowed at that moment, and anyone else who asks for them is refused. That they don't leak by another route is only tested.
+- Only the buyer can let a relative look, and a signed-in buyer can always stop one. A relative's menu has just the buyers who allow them at that moment.
+- No relative can look while the buyer is on the app's list of disabled accounts. Nobody is wrongly put on that list or taken off it, but that disabling and enabling always update it is only tested.
+- Someone who joins the staff, by any route, is then nobody's relative. That nobody on the staff becomes one is checked on every change.
+- Only the buyer ends a relative's permission, unless the relative joins the staff or is deleted. That only someone with an unused invitation can be deleted is only tested.
+- Only the buyer changes their saved stays. Only they, and their allowed relatives who aren't staff, can read them.
+- For everyone else, what a buyer has in their saved stays makes no difference to the offers, the menu, the Family list or the Buyers list, or to being refused one. That saving or removing a stay leaves no other trace that staff can see is only tested. So are the People list and the replies to changes.
 
 **Where the proofs stop**
-- They end at the values that the page is given, and say nothing of what it draws, of how long a reply takes, or of a call that panics.
+- **They don't show that someone saw a change before they pressed Accept or Save name.** An open page follows other people's changes, so it may have newer terms or a newer name than the person read. Stopping their press is then up to the page. That's only tested, and it fails if the change came while they were signed out (REVIEWS.md).
+- They say nothing of what the page draws, of whether it sends what was typed, of how long a reply takes, or of a call that panics.
 - They take Stet's store and sign-in on trust. Whoever can read the server's disk can read saved stays, and its log says who saved or removed one, though not its year or guesses.
 - That the sums never overflow is only tested, with the largest offer under every pair of guesses.
-- The rules about changes don't cover rows that another release has saved. They're also checked at run time on every change, and none may skip its proof.
+- The rules on who may change what cover every change that this release makes, but not data that another release saved.
+- A new query is outside the proof that saved stays make no difference, until it's added to src/privacy.stet.
 
 ## What's only tested
-- Everything that the page draws. Its figures, tables and charts are compared with answers that were worked out by hand. That includes giving each figure the right guesses. Chromium measures that no label covers a line's letter, that a line below zero stays in its chart, and that the longest names and the largest figures fit on a phone.
+- Everything that the page draws. Its figures, tables and charts are compared with answers that were worked out by hand. That includes giving each figure the right guesses. Chromium measures that no label covers a line's letter, that a line below zero stays in its chart, and that the longest names and the largest figures fit on a phone that's 360 pixels wide.
 - That the page sends and stores nothing that depends on the years or the guesses that a buyer tries. src/tried_years.tests compares all that reaches the server from two visits, for each way of choosing a year or a guess, through to accepting. The compiler also checks that the files for the sliders, the charts and the tables don't themselves call the server or change the address.
 - That no reply to any call tells staff that a stay was saved or removed, even if they used to be a relative, or whose relative a new colleague was, or tells a buyer that there's a draft.
 - That a buyer and their relatives can read saved stays, that the buyer can remove one whatever becomes of their offers, and that staff's changes to an offer do what they asked.
