@@ -115,7 +115,7 @@ test "an acceptance can be sent again after a crash or a failed disk" {
 
 // ## Through the page
 
-fn begin_accepting(tab: BrowserTab, letter: Str) {
+pub fn begin_accepting(tab: BrowserTab, letter: Str) {
   tab.click("Accept offer {letter}…")
   tab.click("Accept this offer")  // This does nothing until the box is ticked.
   tab.click("I understand that this can't be undone")
