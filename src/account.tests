@@ -60,10 +60,14 @@ pub fn sign_in_by_form(tab: BrowserTab, name: Str, password: Str) {
   tab.click("Sign in")
 }
 
-// Changes their password on another device, to the same one, and waits for `tab` to find out.
-pub fn end_sessions(name: Str, tab: BrowserTab) {
+// Changes their password on another device, to the same one.
+pub fn end_sessions(name: Str) {
   signed_in(name).send(Server.account.change_password("a-password", "a-password"))
+}
+
+pub fn sign_in_again(tab: BrowserTab, name: Str) {
   expect becomes_true(1m, () => tab.is_visible("Your session has ended."))
+  sign_in_by_form(tab, name, "a-password")
 }
 
 test "signing in takes the right password, which its owner can change" with scenarios, test_tabs {

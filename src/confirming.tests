@@ -1,20 +1,24 @@
 // What a buyer is bound to when an offer changes while they're confirming it.
 import calls { Seen }
 import test_tabs { BrowserTab, css }
-import server/scenarios { becomes_true, wait }
+import server/scenarios { becomes_true, kill, start, wait }
 import ../share/offer_details { Details }
 import ../share/terms { Terms }
+import ../share/wording { dollars }
 import ./accepting { begin_accepting }
-import ./account { end_sessions, sign_in_by_form }
+import ./account { end_sessions, sign_in_again }
 import ./main { play }
 import ./stays
 import ./village { classic, Sale }
 
 with scenarios, test_tabs
 
-fn revise_to(sale: Sale, terms: Terms) {
-  sale.revise(Seen.of(copy sale.folder(sale.staff).open[0]), Details { ..classic, terms })
+// The buyer may be signed out, so this doesn't ask her for the offer.
+fn revise(sale: Sale, details: Details) {
+  sale.revise(Seen.of(copy sale.folder(sale.staff).open[0]), details)
 }
+
+fn revise_to(sale: Sale, terms: Terms) { revise(sale, Details { ..classic, terms }) }
 
 fn agreed_terms(sale: Sale) -> Terms? { sale.folder(sale.staff).contract?.details.terms }
 
@@ -25,22 +29,28 @@ fn expect_stopped(sale: Sale, tab: BrowserTab, showing: [Str]) {
   for figure in showing { expect tab.is_visible(css("dialog dd", text: figure)) }
 }
 
-// The page goes on trying to send what was pressed, and hears of any revision with its answer.
-fn confirm_in_an_outage(tab: BrowserTab, pressing: Str, meanwhile: fn()) {
+pub fn in_an_outage(tab: BrowserTab, length: Duration, meanwhile: fn()) {
   tab.set_network(:offline)
-  tab.click(pressing)
-  begin_accepting(tab, "A")
   meanwhile()
-  wait(3s)
+  wait(length)
   tab.set_network(:ok)
   wait(10s)
 }
 
+// The page goes on trying to send what was pressed, and hears of any revision with its answer.
+fn confirm_in_an_outage(tab: BrowserTab, pressing: Str, meanwhile: fn()) {
+  in_an_outage(tab, 3s, () => {
+    tab.click(pressing)
+    begin_accepting(tab, "A")
+    meanwhile()
+  })
+}
+
 fn confirm_across_a_sign_in(tab: BrowserTab, meanwhile: fn()) {
   begin_accepting(tab, "A")
-  end_sessions("meg", tab)
+  end_sessions("meg")
   meanwhile()
-  sign_in_by_form(tab, "meg", "a-password")
+  sign_in_again(tab, "meg")
 }
 
 const dearer = Terms { ..classic.terms, entry_price: 700_000 }
@@ -132,4 +142,126 @@ test "a double click doesn't get past the message that the offer has changed" {
     wait(1m)
     expect agreed_terms(sale) is none and tab.has_text(css("dialog"), "has changed since")
   })
+}
+
+// ## However the news reaches her page
+
+// What's happening to a buyer who has the dialog open, as staff make their change.
+type Trouble =
+  | nothing
+  | reopening
+  | hidden_tab
+  | outage
+  | save_in_an_outage
+  | save_that_gives_up
+  | lost_reply_to_a_save
+  | press_that_gives_up
+  | signed_out
+  | press_while_signed_out
+  | restart
+
+fn Trouble.around(self, tab: BrowserTab, meanwhile: fn()) {
+  match self {
+    :nothing => meanwhile()
+    :reopening => reopen(tab, meanwhile)
+    :hidden_tab => {
+      tab.hide()
+      meanwhile()
+      tab.show()
+    }
+    :outage => in_an_outage(tab, 3s, meanwhile)
+    :save_in_an_outage | :save_that_gives_up => {
+      in_an_outage(tab, if self is :save_in_an_outage { 3s } else { 1m }, () => {
+        reopen(tab, () => save_another_year(tab))
+        meanwhile()
+      })
+    }
+    :lost_reply_to_a_save => {
+      tab.set_network(:lost_reply(1))
+      reopen(tab, () => save_another_year(tab))
+      meanwhile()
+      wait(10s)
+    }
+    :press_that_gives_up => in_an_outage(tab, 1m, () => {
+      tab.click("Accept this offer")
+      meanwhile()
+    })
+    :signed_out | :press_while_signed_out => {
+      end_sessions("meg")
+      if self is :press_while_signed_out { tab.click("Accept this offer") }
+      meanwhile()
+      sign_in_again(tab, "meg")
+    }
+    :restart => {
+      kill()
+      start([])
+      meanwhile()
+    }
+  }
+}
+
+fn reopen(tab: BrowserTab, meanwhile: fn()) {
+  tab.click("Not yet")
+  meanwhile()
+  begin_accepting(tab, "A")
+}
+
+fn save_another_year(tab: BrowserTab) {
+  tab.click("A year later")
+  tab.click(css(".save-stay button"))
+}
+
+type Change = price | charge | fee | rise | share | home | inclusions | closing_time
+
+fn Change.made_to(self, details: Details) -> Details {
+  var revised = details
+  match self {
+    :price => revised.terms.entry_price += 0.01
+    :charge => revised.terms.monthly_charge += 1
+    :fee => revised.terms.fee_per_year += 1
+    :rise => revised.terms.charge_rise += 1
+    :share => revised.terms.value_share += 1
+    :home => revised.home = "{details.home}a"
+    :inclusions => revised.inclusions = "{details.inclusions}No garage. "
+    :closing_time => revised.closes_at = (details.closes_at else Clock.now()) + 24h
+  }
+
+  revised
+}
+
+// She presses at the end of each round, at once or when her page has had time to catch up.
+data Round { trouble: Trouble, change: Change, is_hasty: Bool }
+
+type Rounds = List<Round> where it.size <= 3
+
+fn play_rounds(rounds: [Round], last: Trouble) {
+  sale = Sale("meg", [classic])
+  tab = sale.buyer.open_tab("/")
+  begin_accepting(tab, "A")
+  var latest = classic
+  for Round { trouble, change, is_hasty } in rounds {
+    latest = change.made_to(latest)
+    trouble.around(tab, () => revise(sale, latest))
+    if not is_hasty { wait(20s) }
+    expect_stopped(sale, tab, [dollars(latest.terms.entry_price)])
+    wait(1s)
+  }
+
+  last.around(tab, () => {})
+  tab.click("Accept this offer")
+  expect sale.folder(sale.staff).contract?.details == latest
+}
+
+test "each kind of trouble stops the press if the offer changed, and only then" {
+  set_time_limit(5m)
+  trouble = each(Trouble.all)
+  play(() => play_rounds([Round { trouble, change: :price, is_hasty: each(false, true) }], trouble))
+}
+
+test "a buyer is only ever bound to terms that she opened, or was told had changed" (
+  rounds: Rounds,
+  last: Trouble,
+) {
+  set_time_limit(5m)
+  play(() => play_rounds(rounds, last))
 }
