@@ -30,6 +30,7 @@ Staff add buyers, and can disable the account of a buyer or a relative. Admins a
 - Only the buyer can accept. A relative never can, and nor can staff.
 - A buyer accepts at most one offer. There's no cooling-off period, so nobody can undo an acceptance.
 - A buyer gets exactly the terms that they were shown.
+- A buyer is never bound to terms that changed while they were confirming, unless they were told so first.
 - Nobody accepts a draft, or an offer that has been withdrawn or has expired.
 - Only staff prepare offers, and never for themselves.
 
@@ -79,6 +80,7 @@ Staff add buyers, and can disable the account of a buyer or a relative. Admins a
 - A long name wraps, even with no spaces, so that a phone doesn't scroll sideways. No figure in a table is cut short.
 - A buyer has at most six offers at a time, lettered A to F. An offer keeps its letter until it's withdrawn.
 - Staff can revise an offer that has been sent, until the buyer accepts one. Accepting closes all the others.
+- If an offer has been revised since the buyer's page first showed it, their next press of Accept makes no contract. The dialog shows the new terms and says that the offer has changed, whatever has happened to their connection or session. Pressing again accepts, unless it has changed once more.
 - An offer may have a closing time. After that it's left out of the comparison, unless staff extend it.
 - A buyer can allow at most eight relatives at a time.
 - A buyer can try 30 invitations in any 24 hours, counting those that are refused. A restart of the server resets the count. A refusal may say that an address is staff's, or is disabled.

@@ -144,6 +144,23 @@ test "a double click doesn't get past the message that the offer has changed" {
   })
 }
 
+test "a refusal that comes behind the sign-in form is there to read afterwards" {
+  play(() => {
+    sale = Sale("meg", [classic])
+    tab = sale.buyer.open_tab("/")
+    begin_accepting(tab, "A")
+    revise_to(sale, dearer)
+    wait(20s)
+    tab.set_network(:late_reply(1900ms))
+    tab.click("Accept this offer")
+    end_sessions("meg")
+    wait(5s)
+    sign_in_again(tab, "meg")
+    expect agreed_terms(sale) is none
+    expect tab.has_text(css("dialog [role=alert]"), "has changed since")
+  })
+}
+
 // ## However the news reaches her page
 
 // What's happening to a buyer who has the dialog open, as staff make their change.

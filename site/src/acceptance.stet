@@ -1,14 +1,14 @@
 // Accepting an offer, and the contract that comes of it.
-import calls
 import icons { Icon }
 import locale
 import widgets/dialog
 import ../../src/accepting
 import ../../src/offers { Contract, Offer }
+import ./deciding { deciding_on }
 import ./offer_card { OfferHeading, TermList }
 
 pub view AcceptButton(offer: Offer) {
-  live decision = calls.deciding_on(offer)
+  live decision = deciding_on(offer)
   var is_asking = false
 
   if offer.letter is some(letter) {
@@ -18,7 +18,7 @@ pub view AcceptButton(offer: Offer) {
     <dialog.AlertDialog aria-label="Accept this offer?" on.close={@is_asking = false}>
       <form
         on.submit={
-          await Server.accepting.accept(@decision.seen)
+          await @decision.send(seen => await Server.accepting.accept(seen))
           Window.focus("contract")
         }
       >
