@@ -1,6 +1,6 @@
-// What a buyer is bound to when an offer changes while they're confirming it.
+// What a press does when the offer has changed since it was read.
 import calls { Seen }
-import test_tabs { BrowserTab, css }
+import test_tabs { BrowserTab, css, role }
 import server/scenarios { becomes_true, kill, start, wait }
 import ../share/offer_details { Details }
 import ../share/terms { Terms }
@@ -8,8 +8,10 @@ import ../share/wording { dollars }
 import ./accepting { begin_accepting }
 import ./account { end_sessions, sign_in_again }
 import ./main { play }
+import ./people { invited }
+import ./preparing
 import ./stays
-import ./village { classic, Sale }
+import ./village { classic, gradual, Sale }
 
 with scenarios, test_tabs
 
@@ -281,4 +283,50 @@ test "a buyer is only ever bound to terms that she opened, or was told had chang
 ) {
   set_time_limit(5m)
   play(() => play_rounds(rounds, last))
+}
+
+// ## The staff's buttons
+
+type Decision = send | withdraw | delete
+
+fn Decision.press(self, tab: BrowserTab) {
+  labels: [Str] = match self {
+    :send => ["Send Classic"]
+    :withdraw => ["More for Classic", "Withdraw", "Withdraw it"]
+    :delete => ["More for Classic", "Delete", "Delete it"]
+  }
+
+  for label in labels { tab.click(label) }
+}
+
+test "staff are told of a colleague's revision before they send, withdraw or delete an offer" {
+  play(() => {
+    (sale, decision) = (Sale("meg", []), each(Decision.all))
+    if decision is :withdraw { sale.send(classic) }
+    seen = if decision is :withdraw { sale.offer(0) } else { sale.draft(classic) }
+    _ = sale.draft(gradual)
+    tab = invited("kit", :staff).0.open_tab("/buyers/{sale.buyer_id}")
+    revised = Details { ..classic, terms: dearer }
+    if each(true, false) {
+      in_an_outage(tab, 3s, () => {
+        tab.click("Send Gradual")
+        sale.revise(seen, revised)
+      })
+    } else {
+      end_sessions("kit")
+      sale.revise(seen, revised)
+      sign_in_again(tab, "kit")
+    }
+
+    before = sale.folder(sale.staff)
+    decision.press(tab)
+    expect sale.folder(sale.staff) == before
+    expect tab.has_text(role(:alert), "has changed")
+
+    wait(1s)
+    decision.press(tab)
+    is_sent = sale.folder(sale.staff).open.any(offer => offer.details == revised)
+    is_draft = sale.folder(sale.staff).drafts.any(offer => offer.details == revised)
+    expect is_sent == (decision is :send) and is_draft == (decision is :withdraw)
+  })
 }

@@ -6,8 +6,9 @@ import server/scenarios {
   Checkpoint, TestClient, anonymous, becomes_true, checkpoint, kill, start, wait,
 }
 import ./accepting
-import ./account { mailed_code, signed_in, UserName }
+import ./account { end_sessions, mailed_code, sign_in_again, signed_in, UserName }
 import ./buyers
+import ./confirming { in_an_outage }
 import ./main { play }
 import ./people { invited }
 import ./relatives { new_relative }
@@ -271,6 +272,33 @@ test "a save is refused if a colleague changed the name while the form was open"
 
     kits.click("Save name")
     expect listed_names(kit) == ["Margret Hall"]
+  })
+}
+
+test "a colleague's change is still told after an outage or a new sign-in" with test_tabs {
+  play(() => {
+    sale = sale_to("Margret")
+    _ = sale.draft(classic)
+    tab = invited("kit", :staff).0.open_tab("/buyers/{sale.buyer_id}")
+    if each(true, false) {
+      in_an_outage(tab, 3s, () => {
+        tab.click("Send Classic")
+        tab.click("Change name")
+        rename(sale.staff, sale.buyer_id, "Margret", "Margaret Hill")
+      })
+    } else {
+      tab.click("Change name")
+      end_sessions("kit")
+      rename(sale.staff, sale.buyer_id, "Margret", "Margaret Hill")
+      sign_in_again(tab, "kit")
+    }
+
+    save(tab, "Margret Hall")
+    expect listed_names(sale.staff) == ["Margaret Hill"]
+    expect tab.has_text(css("dialog .form-error"), "It's now Margaret Hill.")
+
+    tab.click("Save name")
+    expect listed_names(sale.staff) == ["Margret Hall"]
   })
 }
 
