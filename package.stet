@@ -25,6 +25,8 @@ limits site
   only site/src/acceptance, site/src/account_screen, site/src/buyer_list, site/src/buyer_screen, site/src/comparison_screen, site/src/family_screen, site/src/home_screen, site/src/layout, site/src/offer_forms, site/src/people_screen, site/src/reset_screens, site/src/saved_stays, site/src/sign_in may use Server
   only site/src/buyer_list, site/src/home_screen, site/src/offer_forms, site/src/reset_screens, site/src/sign_in may use Nav
   nobody may use Http
+  // It overlooks a change that comes with a sign-in or with the answer to a save. Use site/src/deciding.
+  nobody may use calls.deciding_on
 
 ui site/
 shared share/  // Both the server and the page may import these files, so anyone can read them.
