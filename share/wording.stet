@@ -18,7 +18,7 @@ pub fn percent(share: Hundredths) -> Text {
   "{digits.strip_suffix(".00") else digits.strip_suffix("0") else digits}%"
 }
 
-// Why a change of name was refused. The page or the server may be the first to notice.
+// Why a change of name was refused. The page tells from this which name staff have been given.
 pub fn renamed_meanwhile(name: Str) -> Text {
   "That wasn't saved, because a colleague has changed the name. It's now {name}."
 }

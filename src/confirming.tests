@@ -11,7 +11,7 @@ import ./main { play }
 import ./people { invited }
 import ./preparing
 import ./stays
-import ./village { classic, gradual, Sale }
+import ./village { classic, gradual, in_an_outage, Sale }
 
 with scenarios, test_tabs
 
@@ -29,14 +29,6 @@ fn expect_stopped(sale: Sale, tab: BrowserTab, showing: [Str]) {
   expect agreed_terms(sale) is none
   expect tab.has_text(css("dialog [role=alert]"), "has changed since")
   for figure in showing { expect tab.is_visible(css("dialog dd", text: figure)) }
-}
-
-pub fn in_an_outage(tab: BrowserTab, length: Duration, meanwhile: fn()) {
-  tab.set_network(:offline)
-  meanwhile()
-  wait(length)
-  tab.set_network(:ok)
-  wait(10s)
 }
 
 // The page goes on trying to send what was pressed, and hears of any revision with its answer.

@@ -8,13 +8,12 @@ import server/scenarios {
 import ./accepting
 import ./account { end_sessions, mailed_code, sign_in_again, signed_in, UserName }
 import ./buyers
-import ./confirming { in_an_outage }
 import ./main { play }
 import ./people { invited }
 import ./relatives { new_relative }
 import ./reset
 import ./stays
-import ./village { classic, gradual, Sale }
+import ./village { classic, gradual, in_an_outage, Sale }
 
 with scenarios
 

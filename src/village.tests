@@ -1,6 +1,7 @@
 // The people and offers that the scenes share.
 import calls { Edit, Seen }
-import server/scenarios { TestClient }
+import test_tabs { BrowserTab }
+import server/scenarios { TestClient, wait }
 import ../share/offer_details { Details }
 import ../share/terms
 import ./account { signed_in }
@@ -44,4 +45,13 @@ pub fn Sale.send(self, details: Details) { @staff.send(Server.preparing.send(@dr
 pub fn Sale.revise(self, seen: Seen<Offer>, details: Details) {
   change = Edit.of(seen.value.details, details)
   _ = @staff.send(Server.preparing.revise(@buyer_id, seen.value.id, change))
+}
+
+// The last wait is for the page to catch up.
+pub fn in_an_outage(tab: BrowserTab, length: Duration, meanwhile: fn()) {
+  tab.set_network(:offline)
+  meanwhile()
+  wait(length)
+  tab.set_network(:ok)
+  wait(10s)
 }

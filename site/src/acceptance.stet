@@ -18,7 +18,7 @@ pub view AcceptButton(offer: Offer) {
     <dialog.AlertDialog aria-label="Accept this offer?" on.close={@is_asking = false}>
       <form
         on.submit={
-          await @decision.send(seen => await Server.accepting.accept(seen))
+          await @decision.act(seen => await Server.accepting.accept(seen))
           Window.focus("contract")
         }
       >

@@ -1,5 +1,5 @@
 // Where staff manage one buyer's offers, and change their name.
-import calls
+import calls { Seen }
 import icons { Icon }
 import widgets/dialog
 import widgets/menus
@@ -8,6 +8,7 @@ import ../../src/buyers
 import ../../src/offers { Folder, Offer }
 import ../../src/preparing
 import ./acceptance { ContractCard }
+import ./deciding { deciding_on }
 import ./layout { Field, Shell }
 import ./offer_card { ClosingTime, OfferHeading, TermList }
 
@@ -42,20 +43,29 @@ view BuyerScreen(buyer_id: Text) at "/buyers/{buyer_id}" in Shell {
 // This doesn't edit a Draft, which would let a save through if a colleague's came before any
 // typing.
 view NameDialog(buyer_id: Str, folder: Folder, on.close) {
-  live decision = calls.deciding_on(folder.buyer_name)
+  var known_name = folder.buyer_name
+  var refusal = ""
+
+  // A new name only counts as known once a refusal has given it. Until then this sends a blank,
+  // which the server refuses even if the name has been changed back.
+  task follow_name {
+    restart on folder.buyer_name, @refusal
+
+    if @refusal == wording.renamed_meanwhile(folder.buyer_name) {
+      @known_name = folder.buyer_name
+      @refusal = ""
+    } else if folder.buyer_name != @known_name {
+      @known_name = ""
+    }
+  }
 
   <dialog.Dialog aria-label="Change their name" on.close={on.close()}>
     <form
       data-never-store=""
       on.submit={
-        await Server.buyers.rename(buyer_id, @decision.seen, form) catch e {
-          // If the page had already heard of the change, it stopped the call without naming it.
-          is_stopped = e.code == "changed_elsewhere" and e.status is none
-          fail if is_stopped {
-            calls.invalid(wording.renamed_meanwhile(folder.buyer_name))
-          } else {
-            e
-          }
+        await Server.buyers.rename(buyer_id, Seen.of(@known_name), form) catch e {
+          @refusal = e.message
+          fail e
         }
         await on.close()
       }
@@ -120,7 +130,7 @@ view OfferCards(offers: [Offer], closing_label: Str = "Open until") {
 }
 
 view OfferButtons(offer: Offer) {
-  live decision = calls.deciding_on(offer)
+  live decision = deciding_on(offer)
   live title = offer.details.title
 
   action withdraw() {
@@ -128,7 +138,7 @@ view OfferButtons(offer: Offer) {
 
     detail = "The buyer will no longer see it, and it will go back to your drafts."
     if await dialog.confirm("Withdraw {@title}?", detail: detail, accept: "Withdraw it") {
-      await Server.preparing.withdraw(@decision.seen)
+      await @decision.act(seen => await Server.preparing.withdraw(seen))
     }
   }
 
@@ -136,13 +146,16 @@ view OfferButtons(offer: Offer) {
     skip if running
 
     if await dialog.confirm("Delete {@title}?", accept: "Delete it", is_destructive: true) {
-      await Server.preparing.delete(@decision.seen)
+      await @decision.act(seen => await Server.preparing.delete(seen))
     }
   }
 
   <footer class="row">
     if offer.letter is none {
-      <button aria-label="Send {@title}" on.click={await Server.preparing.send(@decision.seen)}>
+      <button
+        aria-label="Send {@title}"
+        on.click={await @decision.act(seen => await Server.preparing.send(seen))}
+      >
         <Icon name={icons.send}/>"Send"
       </button>
     }

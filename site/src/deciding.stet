@@ -9,7 +9,7 @@ pub helper deciding_on(shown: Offer) {
   var known = shown
   var is_told = false
 
-  pub fn send(call: fn(Seen<Offer>) fails CallError) {
+  pub fn act(call: fn(Seen<Offer>) fails CallError) {
     await call(Seen.of(@known)) catch e {
       @is_told = e.code == "changed_elsewhere"
       fail e
