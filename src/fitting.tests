@@ -1,9 +1,9 @@
 // What fits on a desk screen and on a phone, measured in Chromium.
 import calls { Seen }
 import test_tabs { BoundingBox, BrowserTab, css }
-import server/scenarios { TestClient }
+import server/scenarios { TestClient, wait }
 import ../share/offer_details { Details, Home, Inclusions, Title }
-import ../share/terms { dearest, Percent, Terms }
+import ../share/terms { dearest, Money, Percent, Terms }
 import ./account { signed_in, UserName }
 import ./guesses { change_slider, interest_slider }
 import ./main { play }
@@ -158,6 +158,69 @@ test "no figure in a table is cut short" {
         expect tab.bounding_boxes(css(".year-table th")).all(box => box.width < 300.0)
       }
     }
+  })
+}
+
+// ## Dialogs
+
+const short_windows = [(390, 664), (844, 390), (1366, 650)]
+
+// Whether all of each match is in the window, and in the part of the dialog that's scrolled to.
+fn is_in_view(tab: BrowserTab, target: Str, height: Int) -> Bool {
+  frame = tab.bounding_box(css("dialog[open]"))
+  (top, bottom) = (max(frame.y, 0.0), min(frame.y + frame.height, F64(height)))
+  tab.bounding_boxes(target).all(box => top <= box.y and box.y + box.height <= bottom)
+}
+
+const wordy = Details {
+  ..shared,
+  inclusions: Inclusions.of("Gardening ".repeat(100)) else panic("too long"),
+}
+
+const name_and_price = "dialog :is(h2, h3, .terms > :first-child)"
+
+test "the Accept dialog opens at the offer's name and price, every time" {
+  set_time_limit(5m)
+  play(() => {
+    (tab, (width, height)) = (Sale("meg", [wordy]).buyer.open_tab("/"), each(short_windows))
+    tab.resize(width, height)
+    for _ in 0..2 {
+      tab.click("Accept offer A…")
+      expect tab.texts(css(name_and_price))
+        == ["Accept this offer?", "Shared", "Entry price $600,000"]
+      expect is_in_view(tab, css(name_and_price), height)
+
+      tab.scroll_by(css("dialog h2"), 0.0, 5_000.0)
+      expect is_in_view(tab, css("dialog :is(label, button)"), height)
+      tab.click("Not yet")
+    }
+  })
+}
+
+test "a buyer can accept by keyboard alone, and sees the message that stops a press" {
+  set_time_limit(5m)
+  play(() => {
+    (sale, (width, height)) = (Sale("meg", [wordy]), each(short_windows))
+    tab = sale.buyer.open_tab("/")
+    tab.resize(width, height)
+    tab.press_in("Accept offer A…", "enter")
+    tab.press("tab")
+    expect tab.is_focused("I understand that this can't be undone")
+    expect is_in_view(tab, css("dialog input"), height)
+    for key in ["space", "tab"] { tab.press(key) }
+    expect tab.is_focused("Accept this offer") and is_in_view(tab, "Accept this offer", height)
+
+    for entry_price in [Money(700_000), Money(800_000)] {
+      sale.revise(sale.offer(0), Details { ..wordy, terms: Terms { ..wordy.terms, entry_price } })
+      wait(each(0s, 20s))  // Her page may or may not have heard.
+      tab.press("enter")
+      expect tab.has_text(css("dialog [role=alert]"), "has changed since")
+      expect is_in_view(tab, css("dialog [role=alert]"), height)
+      wait(1s)
+    }
+
+    tab.press("enter")
+    expect sale.folder(sale.buyer).contract?.details.terms.entry_price == 800_000
   })
 }
 
