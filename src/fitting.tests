@@ -224,6 +224,40 @@ test "a buyer can accept by keyboard alone, and sees the message that stops a pr
   })
 }
 
+// Each dialog that asks for a yes, about the longest offer.
+type Question = accept | withdraw | delete | delete_invitation
+
+fn Question.open(self, width: Int, height: Int) -> BrowserTab {
+  sale = Sale("meg", [])
+  if self is :delete { _ = sale.draft(longest) } else { sale.send(longest) }
+  _ = sale.staff.send(Server.buyers.add(longest_name, "ned@example.com"))
+
+  (office, more) = (Text("/buyers/{sale.buyer_id}"), Text("More for {longest.title}"))
+  tab = match self {
+    :accept => sale.buyer.open_tab("/")
+    :withdraw | :delete => sale.staff.open_tab(office)
+    :delete_invitation => sale.staff.open_tab("/people")
+  }
+
+  tab.resize(width, height)
+  match self {
+    :accept => tab.click("Accept offer A…")
+    :withdraw => for label in [more[..], "Withdraw"] { tab.click(label) }
+    :delete => for label in [more[..], "Delete"] { tab.click(label) }
+    :delete_invitation => tab.click("Delete ned@example.com")
+  }
+
+  tab
+}
+
+test "every question opens at what it's about, however much it holds" {
+  set_time_limit(5m)
+  play(() => {
+    (question, (width, height)) = (each(Question.all), each((phone, 560), (640, 360), (844, 390)))
+    expect is_in_view(question.open(width, height), css(name_and_price), height)
+  })
+}
+
 // ## Long names
 
 test "a long offer name wraps on a phone" {
