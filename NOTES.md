@@ -81,7 +81,8 @@ Staff add buyers, and can disable the account of a buyer or a relative. Admins a
 - A buyer has at most six offers at a time, lettered A to F. An offer keeps its letter until it's withdrawn.
 - Staff can revise an offer that has been sent, until the buyer accepts one. Accepting closes all the others.
 - If an offer has been revised since the buyer's page first showed it, their next press of Accept makes no contract. The dialog shows the new terms and says that the offer has changed, whatever has happened to their connection or session. Pressing again accepts, unless it has changed once more.
-- In the same way, Send, Withdraw and Delete are stopped once if a colleague has revised the offer since the page first showed it.
+- The Accept dialog opens at its top, with its heading, the offer's name and the entry price in view. A message that stops a press appears above them, and the dialog scrolls to it.
+- Send, Withdraw and Delete are also stopped once, if a colleague has revised the offer since the page first showed it.
 - An offer may have a closing time. After that it's left out of the comparison, unless staff extend it.
 - A buyer can allow at most eight relatives at a time.
 - A buyer can try 30 invitations in any 24 hours, counting those that are refused. A restart of the server resets the count. A refusal may say that an address is staff's, or is disabled.

@@ -161,6 +161,11 @@ fieldset[name=code] { display: contents }
 .year-table tr:has(.chosen-year) { --row-background: var(--selected); font-weight: 700 }
 @media screen { .year-table { max-height: 28rem; isolation: isolate } }
 
+/* Accepting. A refusal goes above the terms, so that scrolling to it shows them too. */
+.accepting .form-error { order: -1; scroll-margin-top: 2rem }
+/* A short window is wide, which leaves room for the price under the longest name. */
+@media (max-height: 30rem) { .accepting { width: 44rem } }
+
 /* The contract */
 .contract { display: grid; grid-template-columns: repeat(auto-fit, minmax(min(19rem, 100%), 1fr)); gap: 1.5rem 4rem; align-items: center; border: 2px solid var(--primary) }
 .contract > .stack { --gap: 0.5rem }

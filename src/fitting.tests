@@ -210,12 +210,13 @@ test "a buyer can accept by keyboard alone, and sees the message that stops a pr
     for key in ["space", "tab"] { tab.press(key) }
     expect tab.is_focused("Accept this offer") and is_in_view(tab, "Accept this offer", height)
 
-    for entry_price in [Money(700_000), Money(800_000)] {
+    // Her page has heard of the first revision when she presses, but not of the second.
+    for (entry_price, pause) in [(Money(700_000), 20s), (Money(800_000), 0s)] {
       sale.revise(sale.offer(0), Details { ..wordy, terms: Terms { ..wordy.terms, entry_price } })
-      wait(each(0s, 20s))  // Her page may or may not have heard.
+      wait(pause)
       tab.press("enter")
       expect tab.has_text(css("dialog [role=alert]"), "has changed since")
-      expect is_in_view(tab, css("dialog [role=alert]"), height)
+      expect is_in_view(tab, css("dialog [role=alert], {name_and_price}"), height)
       wait(1s)
     }
 
@@ -254,7 +255,9 @@ test "every question opens at what it's about, however much it holds" {
   set_time_limit(5m)
   play(() => {
     (question, (width, height)) = (each(Question.all), each((phone, 560), (640, 360), (844, 390)))
-    expect is_in_view(question.open(width, height), css(name_and_price), height)
+    tab = question.open(width, height)
+    expect is_in_view(tab, css(name_and_price), height)
+    expect is_within(tab.bounding_box(css("dialog[open]")), width)
   })
 }
 

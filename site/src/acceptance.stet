@@ -15,14 +15,19 @@ pub view AcceptButton(offer: Offer) {
     <button on.click={@is_asking = true}>"Accept offer {letter.capital()}…"</button>
   }
   if @is_asking {
-    <dialog.AlertDialog aria-label="Accept this offer?" on.close={@is_asking = false}>
+    <dialog.AlertDialog
+      class="accepting"
+      aria-label="Accept this offer?"
+      on.close={@is_asking = false}
+    >
       <form
         on.submit={
           await @decision.act(seen => await Server.accepting.accept(seen))
           Window.focus("contract")
         }
       >
-        <h2>"Accept this offer?"</h2>
+        // Otherwise the box would get the focus, and the dialog would open scrolled down to it.
+        <h2 tabindex="-1" autofocus>"Accept this offer?"</h2>
         <div class="card offer">
           <OfferHeading letter={offer.letter} details={offer.details}/>
           <TermList details={offer.details}/>
