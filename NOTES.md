@@ -38,6 +38,9 @@ Staff add buyers, and can disable the account of a buyer or a relative. Admins a
 - Only sales staff and admins can change a buyer's name, and never their own.
 - A change of name leaves the buyer's address, password, link to choose one, saved stays and who may look just as they were.
 
+### Screens
+- At any width from 360 pixels, whatever the names, everything in the top bar and the menu can be read and pressed, and the page doesn't scroll sideways.
+
 ### Privacy
 - A relative can look only while the buyer allows it and is able to stop it. Only the buyer can allow it.
 - Sales staff can't see the lengths of stay or the guesses that a buyer tries or saves. That includes admins.
@@ -77,7 +80,8 @@ Staff add buyers, and can disable the account of a buyer or a relative. Admins a
 - A fee is rounded down to the cent, in the resident's favor.
 - Offers that tie are all called the cheapest, and a tie's start and end are both marked as changes.
 - No label on a chart covers a line's letter, on a desk screen or a phone.
-- A long name wraps, even with no spaces, so that a phone doesn't scroll sideways. No figure in a table is cut short.
+- A long name wraps, even with no spaces. No figure in a table is cut short.
+- The top bar stays in view as the page scrolls, unless it may need more than one row. Above 768 pixels wide, that's with over two links, two buyers who share, or a name of over 20 characters. At 768 or less, the menu is at the foot, unless it has over four links or a name of over 30 characters. Then it joins the top bar, and they scroll with the page.
 - A buyer has at most six offers at a time, lettered A to F. An offer keeps its letter until it's withdrawn.
 - Staff can revise an offer that has been sent, until the buyer accepts one. Accepting closes all the others.
 - If an offer has been revised since the buyer's page first showed it, their next press of Accept makes no contract. The dialog shows the new terms and says that the offer has changed, whatever has happened to their connection or session. Pressing again accepts, unless it has changed once more.

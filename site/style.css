@@ -20,8 +20,38 @@ h3 { font-size: 1.25rem }
 /* A name may have no spaces, and still has to fit on a phone. */
 h1, h2, p, .stretch, .field-error, .toast { overflow-wrap: anywhere }
 
-.brand { font-family: var(--font-heading) }
+/* The top bar and the menu. They grow to hold their names, and one that could grow tall scrolls
+   away with the page, so that it can't cover the year. */
+.shell { --under-bar: 3.75rem }
+.shell > header { height: auto; min-height: 3.5rem }
+.brand { font-family: var(--font-heading); line-height: 1.1 }
 .me { display: flex; align-items: center; gap: 0.5rem; color: inherit; text-decoration: none }
+.person { min-width: 0; max-width: 100%; line-height: 1.1; white-space: normal; overflow-wrap: break-word }
+
+@media (width > 48rem) {
+  .shell .places { flex: none }
+  .person { max-width: 16vw }
+  .crowded { --under-bar: 0px }
+  .crowded > header { position: static; padding-block: 0.5rem }
+  .crowded .places { flex: 1 1 0; flex-wrap: wrap; min-width: 0 }
+  .crowded .places a { max-width: 100% }
+  .crowded .places .person { max-width: none }
+}
+@media (48rem < width <= 72rem) {
+  .crowded > header { flex-wrap: wrap }
+  .crowded .places { order: 1; flex-basis: 100% }
+  .crowded .me .person { max-width: 32vw }
+}
+@media (width <= 48rem) {
+  .shell > header { min-height: 3.25rem }
+  .shell .places { height: auto; min-height: 3.5rem }
+  .shell .places a { min-width: 0; text-align: center }
+  .long-menu { --under-bar: 0px; padding-bottom: 0 }
+  .long-menu > header { position: static; flex-wrap: wrap; padding-top: 0.5rem }
+  .long-menu .brand { flex: 1 1 0 }
+  .long-menu .places { position: static; order: 1; flex: 1 1 100%; flex-wrap: wrap; min-width: 0 }
+  .long-menu .places a { flex: 1 1 8rem; padding: 0.4rem }
+}
 
 /* Signing in */
 .welcome {
@@ -101,7 +131,7 @@ fieldset[name=code] { display: contents }
 }
 /* It stays under the top bar as the page scrolls, unless that would fill a short window. */
 @media screen and (min-height: 36rem) {
-  .year-picker { position: sticky; top: 3.75rem; z-index: 3; box-shadow: 0 -0.75rem 0 0.1rem var(--background) }
+  .year-picker { position: sticky; top: var(--under-bar); z-index: 3; box-shadow: 0 -0.75rem 0 0.1rem var(--background) }
   :root:has(.year-picker) { scroll-padding-top: 12rem }
 }
 .year-picker h2 { min-width: 11em; font-size: clamp(1.35rem, 3vw, 1.75rem); font-weight: 400 }
@@ -130,7 +160,7 @@ fieldset[name=code] { display: contents }
 /* The guesses stay in view with the year, where there's room for both above a chart. */
 .pickers { display: contents }
 @media screen and (min-width: 72rem) and (min-height: 44rem) {
-  .pickers { display: grid; gap: 0.5rem; position: sticky; top: 3.75rem; z-index: 3; background: var(--background) }
+  .pickers { display: grid; gap: 0.5rem; position: sticky; top: var(--under-bar); z-index: 3; background: var(--background) }
   .year-picker { position: static }
   :root:has(.year-picker) { scroll-padding-top: 18rem }
 }

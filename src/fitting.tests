@@ -287,8 +287,8 @@ const longest = Details {
 const longest_name = UserName.of("W".repeat(100)) else panic("too long")
 const longest_note = Note.of("W".repeat(200)) else panic("too long")
 
-// Lists the screens, dialogs and toasts that are too wide for a phone.
-data Tour { too_wide: List<Text> = [] }
+// Lists the screens, dialogs and toasts that are too wide for the window.
+data Tour { width: Int = phone, too_wide: List<Text> = [] }
 
 fn Tour.measure(edit self, name: Str, tab: BrowserTab) {
   if tab.overflows_horizontally(css("html, dialog[open], .toast")) { @too_wide.push(name) }
@@ -296,12 +296,12 @@ fn Tour.measure(edit self, name: Str, tab: BrowserTab) {
 
 fn Tour.visit(edit self, name: Str, viewer: TestClient, address: Str) -> BrowserTab {
   tab = viewer.open_tab(address)
-  tab.resize(phone, 800)
+  tab.resize(@width, 800)
   @measure(name, tab)
   tab
 }
 
-test "no screen scrolls sideways on a phone, whatever has been typed" {
+test "no screen scrolls sideways on a phone or wider, whatever has been typed" {
   set_time_limit(5m)
   play(() => {
     (staff, (buyer, _)) = (signed_in("admin"), invited("meg"))
@@ -312,7 +312,7 @@ test "no screen scrolls sideways on a phone, whatever has been typed" {
     sale.buyer.send(Server.stays.save(20, longest_note))
     (offers, office) = (Text("/offers/{sale.buyer_id}"), Text("/buyers/{sale.buyer_id}"))
 
-    var tour = Tour {}
+    var tour = Tour { width: each(phone, 769, 1024, desk) }
     _ = tour.visit("no offers", sale.staff, office)
     for details in [longest, Details { ..longest, terms: gradual.terms }] { sale.send(details) }
     tab = tour.visit("own offers", sale.buyer, offers)

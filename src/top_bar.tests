@@ -118,14 +118,15 @@ fn expect_to_fit(tab: BrowserTab, width: Int) {
 
   // What stays in view mustn't hide the year, or the end of the page.
   if tab.count(css(".year-picker")) == 0 { return }
-  tab.scroll_by(css(".outcomes"), 0.0, 300.0)
+  tab.scroll_by(css("main"), 0.0, tab.bounding_box(css(".outcomes")).y - 200.0)
   year = tab.bounding_box(css(".year-picker h2"))
   expect year.y >= 0.0
   expect not tab.bounding_boxes(css(".shell > header, nav")).any(bar => bar.overlaps(year))
 
-  tab.scroll_by(css(".offer-cards"), 0.0, 5_000.0)
+  tab.scroll_by(css("main"), 0.0, 9_000.0)
   last = tab.bounding_box(css(".offer-cards footer"))
   expect not tab.bounding_boxes(css(".shell > header, nav")).any(bar => bar.overlaps(last))
+  tab.scroll_by(css("main"), 0.0, -9_000.0)
 }
 
 type Width = Int where 360 <= it <= 1_400
@@ -160,5 +161,19 @@ test "the top bar and the menu fit with the most that each of their layouts take
     name = Name { spelling: each(:widest, :widest_with_spaces), length }
     tab = tab_of(part, name, List.filled(sharers, name))
     for width in widths { expect_to_fit(tab, width) }
+  })
+}
+
+test "an ordinary buyer's top bar and menu stay in view as the page scrolls" {
+  set_time_limit(5m)
+  play(() => {
+    tab = named_buyer("meg", "Margaret Thompson").buyer.open_tab("/")
+    for width in widths {
+      tab.resize(width, 700)
+      before = tab.bounding_boxes(css(".shell > header, nav"))
+      tab.scroll_by(css("main"), 0.0, 100.0)
+      expect tab.bounding_boxes(css(".shell > header, nav")) == before
+      expect before[0].y == 0.0 and before[0].height <= 56.0
+    }
   })
 }

@@ -34,14 +34,14 @@ pub view Shell(children: view()) in Layout {
 
   task live { await Server.follow_changes() }
 
-  <div class="shell">
+  <div class="shell" class.crowded={is_crowded(@mine)} class.long-menu={has_long_menu(@mine)}>
     <header>
       <a class="brand" href="/"><Icon name={icons.trees}/>{app_name}</a>
       <Menu mine={@mine}/>
       <div class="row end">
         <a class="me" href="/account" aria-label="Your account">
           <Avatar name={@mine.name}/>
-          <span class="wide-only">{@mine.name}</span>
+          <span class="person wide-only">{@mine.name}</span>
         </a>
         <button class="ghost" on.click={Server.sign_out("/")}>"Sign out"</button>
       </div>
@@ -50,10 +50,27 @@ pub view Shell(children: view()) in Layout {
   </div>
 }
 
+fn count_links(mine: Places) -> Int {
+  mine.shared.size + 2 * [mine.is_staff, mine.buyer_id is not none].count(it => it)
+}
+
+// Whether it may be too much for one row of a tablet's top bar.
+fn is_crowded(mine: Places) -> Bool {
+  count_links(mine) > 2
+    or mine.shared.size > 1
+    or mine.name.char_count() > 20
+    or mine.shared.any(sharer => sharer.name.char_count() > 20)
+}
+
+// Whether it may be too much for the strip at the foot of a phone.
+fn has_long_menu(mine: Places) -> Bool {
+  count_links(mine) > 4 or mine.shared.any(sharer => sharer.name.char_count() > 30)
+}
+
 view Menu(mine: Places) {
   live path = router.segments().join("/")
 
-  <nav>
+  <nav class="places">
     if mine.is_staff {
       <MenuLink href="/" is_current={@path == "" or @path.starts_with("buyers/")}>
         <Icon name={icons.handshake}/>"Buyers"
@@ -72,7 +89,7 @@ view Menu(mine: Places) {
     }
     for sharer in mine.shared {
       <MenuLink href="/offers/{sharer.id}" is_current={@path == "offers/{sharer.id}"}>
-        <Icon name={icons.eye}/>{sharer.name}
+        <Icon name={icons.eye}/><span class="person">{sharer.name}</span>
       </MenuLink>
     }
   </nav>
