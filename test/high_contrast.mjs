@@ -94,7 +94,7 @@ async function readColors(selector, png) {
 }
 
 async function look(selector) {
-  await tab.run(() => document.getAnimations().forEach(it => it.finish()))
+  await until("a still page", () => tab.run(() => document.getAnimations().every(it => it.playState !== "running")))
   const { data } = await tab.send("Page.captureScreenshot")
   writeFileSync("last.png", data, "base64")
   return tab.run(readColors, selector, data)
@@ -133,6 +133,9 @@ for (const [title, entry_price, monthly_charge, fee_per_year, fee_cap] of [
 
 const [, code] = await until("Meg's link", () => printed.match(/http\S+#([\w.-]+)/))
 await call("reset/set_password", { code, password })
+await call("account/sign_in", { email: "meg@example.com", password })
+await call("stays/save", { year: 6, note: "My hip" })
+await call("relatives/invite", { name: "Rae", email: "rae@example.com" })
 
 // The window is tall enough that nothing scrolls.
 await tab.send("Emulation.setDeviceMetricsOverride", {
@@ -144,7 +147,7 @@ for (const theme of ["light", "dark"]) {
     features: [{ name: "forced-colors", value: "active" }, { name: "prefers-color-scheme", value: theme }],
   })
   await call("account/sign_in", { email: "meg@example.com", password })
-  await visit(`/offers/${buyer_id}`, ".stretch")
+  await visit(`/offers/${buyer_id}`, ".stays li")
   for (const [year, chosen, words] of [
     [6, 0, "Cheapest in years 1 to 8 B Gradual"],
     [9, 1, "Cheapest in years 9 to 40 A Classic"],
@@ -155,6 +158,28 @@ for (const theme of ["light", "dark"]) {
     assert.equal(boxes[chosen].texts.map(it => it.text).join(" "), words)
     expectReadable(where, boxes.flatMap(it => it.texts))
     if (contrast(boxes[0].fill, boxes[1].fill) < 3) faults.push(`${where}: the chosen box doesn't stand out`)
+  }
+
+  // All the text of every screen has to be readable too.
+  const read = async (name, selector = "body") =>
+    expectReadable(`${theme}, ${name}`, (await look(selector)).flatMap(it => it.texts))
+
+  await read("the charts")
+  await press("[role=tab]:nth-child(2)", ".year-table")
+  await tab.run(() => { document.querySelector(".year-table").style.maxHeight = "none" })
+  await read("a table")
+  await press(".offer footer button", "dialog[open]")
+  await read("accepting", "dialog[open]")
+
+  for (const [name, paths] of [
+    ["meg", ["/family", "/account", "/forgot-password"]],
+    ["admin", ["/", "/people", `/buyers/${buyer_id}`, `/buyers/${buyer_id}/new`]],
+  ]) {
+    await call("account/sign_in", { email: `${name}@example.com`, password })
+    for (const path of paths) {
+      await visit(path, path === "/" ? ".row-link" : "h1")
+      await read(path)
+    }
   }
 }
 
