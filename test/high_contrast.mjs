@@ -3,7 +3,6 @@
 // turn those on or read a pixel, so this opens the built server's pages in Chromium.
 import assert from "node:assert/strict"
 import { spawn } from "node:child_process"
-import { writeFileSync } from "node:fs"
 import { setTimeout as sleep } from "node:timers/promises"
 import { openTab } from "./chromium.mjs"
 
@@ -28,23 +27,33 @@ let printed = ""
 for (const stream of [server.stdout, server.stderr]) stream.on("data", text => printed += text)
 await until("the server", async () => (await fetch(`${site}/healthz`)).ok)
 
-const tab = await openTab()
-
-async function visit(path, selector) {
-  await tab.run(() => document.body?.replaceChildren())
-  await tab.send("Page.navigate", { url: site + path })
-  await waitFor(selector)
+async function post(name, args, cookies = []) {
+  const headers = { "content-type": "application/json", cookie: cookies.join("; "), origin: site }
+  const reply = await fetch(`${site}/_calls/${name}`, { method: "POST", headers, body: JSON.stringify(args) })
+  if (!reply.ok) assert.fail(`${name}: ${await reply.text()}`)
+  return reply
 }
 
-const waitFor = selector =>
-  until(selector, () => tab.run(it => document.querySelector(it) !== null, selector))
+async function signIn(email) {
+  const reply = await post("account/sign_in", { email, password })
+  const cookies = reply.headers.getSetCookie().map(it => it.split(";")[0])
+  return { cookies, call: async (name, args) => (await post(name, args, cookies)).json() }
+}
 
-const call = (name, args) => tab.run(async (name, args) => {
-  const headers = { "content-type": "application/json" }
-  const reply = await fetch(`/_calls/${name}`, { method: "POST", headers, body: JSON.stringify(args) })
-  if (!reply.ok) throw new Error(`${name}: ${await reply.text()}`)
-  return reply.json()
-}, name, args)
+const tab = await openTab()
+
+// This leaves the last page first, since one that's open reloads itself when its user changes.
+async function visit(user, path, selector) {
+  await tab.send("Page.navigate", { url: "about:blank" })
+  await until("a blank page", () => tab.run(() => location.href === "about:blank"))
+  for (const cookie of user.cookies) {
+    const [, name, value] = cookie.match(/(.*?)=(.*)/)
+    await tab.send("Network.setCookie", { name, value, url: site, secure: name.startsWith("__") })
+  }
+
+  await tab.send("Page.navigate", { url: site + path })
+  await until(selector, () => tab.run(it => document.querySelector(it) !== null, selector))
+}
 
 // The page's script may not have come yet, so this presses until something shows that it worked.
 const press = (selector, outcome) => until(outcome, () => tab.run((selector, outcome) => {
@@ -93,11 +102,16 @@ async function readColors(selector, png) {
   })
 }
 
+// Things fade in, so this waits until two pictures in a row are the same, and nothing is moving.
 async function look(selector) {
-  await until("a still page", () => tab.run(() => document.getAnimations().every(it => it.playState !== "running")))
-  const { data } = await tab.send("Page.captureScreenshot")
-  writeFileSync("last.png", data, "base64")
-  return tab.run(readColors, selector, data)
+  let latest
+  await until("a still page", async () => {
+    const earlier = latest
+    latest = (await tab.send("Page.captureScreenshot")).data
+    return latest === earlier
+      && tab.run(() => document.getAnimations().every(it => it.playState !== "running"))
+  })
+  return tab.run(readColors, selector, latest)
 }
 
 // WCAG's ratio, from 1 to 21. It asks for 4.5 for text, and 3 for the state of a control.
@@ -119,23 +133,22 @@ function expectReadable(where, texts) {
 }
 
 // Meg has Classic as A and Gradual as B.
-await visit("/", "form")
-await call("account/sign_in", { email: "admin@example.com", password })
-const buyer_id = await call("buyers/add", { name: "Meg", email: "meg@example.com" })
+const staff = await signIn("admin@example.com")
+const buyer_id = await staff.call("buyers/add", { name: "Meg", email: "meg@example.com" })
 for (const [title, entry_price, monthly_charge, fee_per_year, fee_cap] of [
   ["Classic", 600_000, 600, 5, 30],
   ["Gradual", 650_000, 700, 3, 36],
 ]) {
   const terms = { entry_price, monthly_charge, fee_per_year, fee_cap }
-  await call("preparing/draft", { buyer_id, details: { title, home: "Villa 12", terms } })
-  await call("preparing/send", { seen: (await call("preparing/folder", { buyer_id })).drafts[0] })
+  await staff.call("preparing/draft", { buyer_id, details: { title, home: "Villa 12", terms } })
+  await staff.call("preparing/send", { seen: (await staff.call("preparing/folder", { buyer_id })).drafts[0] })
 }
 
 const [, code] = await until("Meg's link", () => printed.match(/http\S+#([\w.-]+)/))
-await call("reset/set_password", { code, password })
-await call("account/sign_in", { email: "meg@example.com", password })
-await call("stays/save", { year: 6, note: "My hip" })
-await call("relatives/invite", { name: "Rae", email: "rae@example.com" })
+await post("reset/set_password", { code, password })
+const meg = await signIn("meg@example.com")
+await meg.call("stays/save", { year: 6, note: "My hip" })
+await meg.call("relatives/invite", { name: "Rae", email: "rae@example.com" })
 
 // The window is tall enough that nothing scrolls.
 await tab.send("Emulation.setDeviceMetricsOverride", {
@@ -146,8 +159,7 @@ for (const theme of ["light", "dark"]) {
   await tab.send("Emulation.setEmulatedMedia", {
     features: [{ name: "forced-colors", value: "active" }, { name: "prefers-color-scheme", value: theme }],
   })
-  await call("account/sign_in", { email: "meg@example.com", password })
-  await visit(`/offers/${buyer_id}`, ".stays li")
+  await visit(meg, `/offers/${buyer_id}`, ".stays li")
   for (const [year, chosen, words] of [
     [6, 0, "Cheapest in years 1 to 8 B Gradual"],
     [9, 1, "Cheapest in years 9 to 40 A Classic"],
@@ -171,13 +183,12 @@ for (const theme of ["light", "dark"]) {
   await press(".offer footer button", "dialog[open]")
   await read("accepting", "dialog[open]")
 
-  for (const [name, paths] of [
-    ["meg", ["/family", "/account", "/forgot-password"]],
-    ["admin", ["/", "/people", `/buyers/${buyer_id}`, `/buyers/${buyer_id}/new`]],
+  for (const [user, paths] of [
+    [meg, ["/family", "/account", "/forgot-password"]],
+    [staff, ["/", "/people", `/buyers/${buyer_id}`, `/buyers/${buyer_id}/new`]],
   ]) {
-    await call("account/sign_in", { email: `${name}@example.com`, password })
     for (const path of paths) {
-      await visit(path, path === "/" ? ".row-link" : "h1")
+      await visit(user, path, path === "/" ? ".row-link" : "h1")
       await read(path)
     }
   }
