@@ -80,6 +80,7 @@ Staff add buyers, and can disable the account of a buyer or a relative. Admins a
 - A fee is rounded down to the cent, in the resident's favor.
 - Offers that tie are all called the cheapest, and a tie's start and end are both marked as changes.
 - No label on a chart covers a line's letter, on a desk screen or a phone.
+- With forced colors, as in Windows' contrast themes, the chosen year's box under "Over the years" has the theme's highlight colors.
 - A long name wraps, even with no spaces. No figure in a table is cut short.
 - The top bar stays in view as the page scrolls, unless it may need more than one row. Above 768 pixels wide, that's with over two links, two buyers who share, or a name of over 20 characters. At 768 or less, the menu is at the foot, unless it has over four links or a name of over 30 characters. Then it joins the top bar, and they scroll with the page.
 - A buyer has at most six offers at a time, lettered A to F. An offer keeps its letter until it's withdrawn.

@@ -182,6 +182,8 @@ fieldset[name=code] { display: contents }
 .stretch { display: grid; flex: 1 1 14rem; gap: 0.35rem; justify-content: start; align-content: start; padding: 0.75rem 1rem; border: 1px solid var(--border); border-radius: var(--radius); text-align: start }
 .stretch > span { display: flex; align-items: center; gap: 0.5rem }
 .stretch[aria-pressed=true] { border-color: var(--ring); background: var(--selected) }
+/* With forced colors, the look gives a pressed button the theme's text for a highlight. */
+@media (forced-colors: active) { .stretch[aria-pressed=true] { border-color: Highlight; background: Highlight } }
 .charts { display: grid; grid-template-columns: repeat(auto-fit, minmax(min(26rem, 100%), 1fr)); gap: 1.25rem }
 .explorer [role=tabpanel] { padding: 0 }
 /* A column is as wide as its longest figure needs, however long the offer's name is. */
