@@ -63,6 +63,7 @@ view NameDialog(buyer_id: Str, folder: Folder, on.close) {
     <form
       data-never-store=""
       on.submit={
+        // allow(unchecked-edit): a refresh can only make `known_name` blank.
         await Server.buyers.rename(buyer_id, Seen.of(@known_name), form) catch e {
           @refusal = e.message
           fail e

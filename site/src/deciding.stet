@@ -10,6 +10,7 @@ pub helper deciding_on(shown: Offer) {
   var is_told = false
 
   pub fn act(call: fn(Seen<Offer>) fails CallError) {
+    // allow(unchecked-edit): no refresh changes `known`.
     await call(Seen.of(@known)) catch e {
       @is_told = e.code == "changed_elsewhere"
       fail e
