@@ -1,7 +1,7 @@
 # Notes
 
 ## Open questions
-- **Should a contract show a name that has since been changed?** Change name works for every buyer, but an accepted offer keeps the name of who accepted it, forever. So "Accepted by" keeps the name that they had then, even a misspelled one, and everything else shows the new name, including the heading above the contract.
+There are none.
 
 ## Rules that always hold
 
@@ -50,12 +50,17 @@ Staff add buyers, and can disable the account of a buyer or a relative. Admins a
 - Nobody joins by themselves. Staff invite buyers, and buyers invite relatives.
 - A staff member's address can't be added as a buyer or invited as a relative.
 - Add a buyer refuses an address that's already a buyer's under another name than their current one. It says whose it is, and always points to Change name. Nothing changes, and no mail goes.
-- Until a buyer has a password, adding them under the same name, ignoring capitals and outer spaces, sends a new link and saves the name as it was typed. Inviting them again under People also sends a new link and saves the name. Neither mails the old and new names.
+- Until a buyer has a password, adding them under the same name, ignoring capitals and outer spaces, sends a new link and saves the name as it was typed. Inviting them again under People also sends a new link and saves the name, even if it's someone else's, with no warning. Neither mails the old and new names.
+- Inviting anyone again under People also gives them the role in the form, which starts at "member". So it can take a new colleague off the staff, with no message.
+- "Make staff" and "Make admin" act at one press, on anyone's row, including a buyer's or a relative's.
+- Add a buyer, at the address of a relative who isn't a buyer, gives their account the name that was typed, with no warning or mail about that. They can still look wherever they could.
+- Change name is only for buyers. A relative's account keeps the name that they were first invited under, and once they have a password, inviting them again doesn't change it.
 - Change name, on the staff's page for a buyer, works for everyone on the Buyers list, even if they have no password, are disabled, have a contract or have joined the staff.
 - A name is saved as typed. One that's blank, or over 100 characters, is refused beside the field. Saving exactly the same name changes nothing and sends no mail.
 - A new name shows at once on open pages, and in later mail. Someone else's Family list keeps the name that its owner typed.
+- "Accepted by" keeps the name that the buyer had then, even a misspelled one. Everything else shows the new name, including the heading above the contract.
 - After Change name, the buyer is mailed the old name and the new one, unless they're disabled. Nobody else is mailed.
-- If a colleague changed the name while the form was open, the save is refused, and the form says what the name is now. Saving again then goes through. A name that was changed and changed back before the page heard of it counts as unchanged.
+- If a colleague changed the name while the form was open, the save is refused, and the form says what the name is now, even after an outage or a new sign-in. Saving again then goes through. A name that was changed and changed back before the page heard of it counts as unchanged.
 - While a buyer is disabled, their relatives are strangers to them, with no offers, contract, saved stays or place in the menu. That holds for a buyer who has died, whose family can ask staff for the terms. Enabling the buyer lets the same relatives look again.
 - Joining the staff, as staff or admin and by any route, ends all of a relative's permissions for good, and takes them off each buyer's Family list.
 - A relative sees the stays that the buyer saves, with their notes and guesses. The buyer is told so before inviting anyone.
@@ -85,15 +90,16 @@ Staff add buyers, and can disable the account of a buyer or a relative. Admins a
 - The top bar stays in view as the page scrolls, unless it may need more than one row. Above 768 pixels wide, that's with over two links, two buyers who share, or a name of over 20 characters. At 768 or less, the menu is at the foot, unless it has over four links or a name of over 30 characters. Then it joins the top bar, and they scroll with the page.
 - A buyer has at most six offers at a time, lettered A to F. An offer keeps its letter until it's withdrawn.
 - Staff can revise an offer that has been sent, until the buyer accepts one. Accepting closes all the others.
-- If an offer has been revised since the buyer's page first showed it, their next press of Accept makes no contract. The dialog shows the new terms and says that the offer has changed, whatever has happened to their connection or session. Pressing again accepts, unless it has changed once more.
+- If an offer has been revised since the buyer's page first showed it, even before they opened the Accept dialog, their next press of Accept makes no contract. The dialog shows the new terms and says that the offer has changed, whatever has happened to their connection or session. Pressing again accepts, unless it has changed once more.
+- If an offer is withdrawn while its Accept dialog is open, the dialog closes with no message.
 - The Accept dialog opens at its top, with its heading, the offer's name and the entry price in view. A message that stops a press appears above them, and the dialog scrolls to it.
 - Send, Withdraw and Delete are also stopped once, if a colleague has revised the offer since the page first showed it.
 - An offer may have a closing time. After that it's left out of the comparison, unless staff extend it.
 - A buyer can allow at most eight relatives at a time.
 - A buyer can try 30 invitations in any 24 hours, counting those that are refused. A restart of the server resets the count. A refusal may say that an address is staff's, or is disabled.
 - Deleting an invitation that was never taken up also deletes that person's offers, and their place as anyone's relative. That and joining the staff are the only ways in which staff end a permission.
-- A link to choose a password lasts a week, and inviting that person again replaces it. A buyer can't replace someone else's link while it still works, but staff can. Once it has expired, a buyer's invitation renews it, even for someone whom staff added as a buyer.
+- A link to choose a password lasts a week, and inviting that person again replaces it. A buyer's invitation doesn't replace someone else's link while it still works, but the staff's does. So can anyone who gives the address to "Forgot your password?", and the new link is mailed to the invitee. Once it has expired, a buyer's invitation renews it, even for someone whom staff added as a buyer.
 - An entry price is from $1 to $100,000,000, and a monthly charge is at most $100,000.
-- A buyer is mailed when an offer is sent, and is mailed the terms that they accept. A revision or a withdrawal shows on their page, and sends no mail.
+- A buyer is mailed when an offer is sent, even if they're disabled, and is mailed the terms that they accept. A revision or a withdrawal shows on their page, and sends no mail.
 - A withdrawn offer goes back to the staff's drafts.
 - All staff work with all buyers. Their list of people includes relatives, but doesn't say whose they are or were.
