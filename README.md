@@ -24,14 +24,14 @@ Joining the staff ends a relative's permissions. But anyone who joined the staff
 **Offers and contracts**
 - Nobody can change or remove a contract, change the name that it was accepted under, remove its buyer, or change that buyer's offers.
 - Only the buyer can accept, and only an offer that has been sent and hasn't expired. A buyer who has no contract can accept any such offer.
-- An acceptance is refused unless the offer is just as the buyer's page had it, and the contract gets those terms.
+- An acceptance is refused unless the offer is just like the one that the buyer's page sends, and the contract gets those terms.
 - Only staff change offers, and never their own. Saving a stay changes no offer or contract.
 - The page is given the buyer's contract as it was saved, with the name that it was accepted under. Until there is one, it's given only that buyer's offers, as they were saved, and only staff get drafts.
 - The offers that are compared are just those that had been sent and hadn't expired when the server answered, or else the contract. Their order, and that none comes twice, are only tested.
 
 **Names**
 - Only staff change a buyer's name, and never their own. For Add a buyer and People's invitations, "never their own" is checked on every call.
-- Change name saves the name that it's given, for any other buyer. It's refused unless their current name is the one that the staff's page had.
+- Change name saves the name that it's given, for any other buyer. It's refused unless their current name is the one that the staff's page sends.
 - Change name changes no account, no other person's name, and no offer, contract, saved stay, permission or Family list. That the buyer's password, link and session then still work is only tested.
 - A buyer's offers, and their relatives' menus, come with the buyer's current name.
 
@@ -45,7 +45,7 @@ Joining the staff ends a relative's permissions. But anyone who joined the staff
 - For everyone else, what a buyer has in their saved stays makes no difference to the offers, the menu, the Family list or the Buyers list, or to being refused one. That saving or removing a stay leaves no other trace that staff can see is only tested. So are the People list and the replies to changes.
 
 **Where the proofs stop**
-- **They don't show that someone saw a change before they pressed Accept or Save name.** An open page follows other people's changes, so it may have newer terms or a newer name than the person read. Stopping their press is then up to the page. That's only tested, and it fails if the change came while they were signed out (REVIEWS.md).
+- **They don't show that someone saw a change before they pressed Accept or Save name.** An open page follows other people's changes, so it may have newer terms or a newer name than the person read. So the page sends what it first showed, and moves on only once the server has refused that and said why. That it does so is only tested.
 - They say nothing of what the page draws, of whether it sends what was typed, of how long a reply takes, or of a call that panics.
 - They take Stet's store and sign-in on trust. Whoever can read the server's disk can read saved stays, and its log says who saved or removed one, though not its year or guesses.
 - That the sums never overflow is only tested, with the largest offer under every pair of guesses.
@@ -54,6 +54,10 @@ Joining the staff ends a relative's permissions. But anyone who joined the staff
 
 ## What's only tested
 - Everything that the page draws. Its figures, tables and charts are compared with answers that were worked out by hand. That includes giving each figure the right guesses. Chromium measures that no label covers a line's letter, that a line below zero stays in its chart, and that the longest names and the largest figures fit on a phone that's 360 pixels wide.
+- That a press is stopped once after each change, and otherwise goes through. For Accept, src/confirming.tests draws revisions amid outages, lost replies, restarts and ended sessions. Change name, Send, Withdraw and Delete are tried across an outage and a new sign-in.
+- That the Accept dialog opens at the offer's name and price, works by keyboard, and shows the message that stops a press, in short windows.
+- That the top bar and the menu fit, for drawn names, roles and widths from 360 to 1,400 pixels, with up to nine buyers sharing.
+- That the text of the main screens can be read with forced colors, light and dark. test/high_contrast.mjs uses Chromium's emulation, and not Windows' own themes.
 - That the page sends and stores nothing that depends on the years or the guesses that a buyer tries. src/tried_years.tests compares all that reaches the server from two visits, for each way of choosing a year or a guess, through to accepting. The compiler also checks that the files for the sliders, the charts and the tables don't themselves call the server or change the address.
 - That no reply to any call tells staff that a stay was saved or removed, even if they used to be a relative, or whose relative a new colleague was, or tells a buyer that there's a draft.
 - That a buyer and their relatives can read saved stays, that the buyer can remove one whatever becomes of their offers, and that staff's changes to an offer do what they asked.
@@ -71,7 +75,7 @@ Joining the staff ends a relative's permissions. But anyone who joined the staff
 - src/ is the server. Start with state.stet and rules.stet for the data, and access.stet for who may do what.
 - site/ is the page. Its main screen is site/src/comparison_screen.stet.
 
-The page uses Stet's look, data_table, tabs, dialog, menus, toasts, avatar and icons. The charts are drawn by hand, since there's no part for them. It leaves out range_slider, which has two thumbs where a year or a guess needs one, and tooltips, since the figures should be readable without hovering.
+The page uses Stet's look, data_table, tabs, dialog, menus, toasts, avatar and icons. The charts are drawn by hand, since there's no part for them. It leaves out range_slider, which has two thumbs where a year or a guess needs one, and tooltips, since the figures should be readable without hovering. site/src/deciding.stet takes the place of `calls.deciding_on`, which overlooks a change that comes with a sign-in or with the answer to a save.
 
 ## Putting it online
 Stet's pages are experimental, and `stet doc KNOWN.pages` lists their known bugs.

@@ -1,4 +1,5 @@
 # Reviews
+Of the bugs below, only number 4 is still there. The owner has settled every question by keeping the program as it is.
 
 ## 2027-01-08, at dd25702
 
