@@ -52,9 +52,9 @@ Staff add buyers, and can disable the account of a buyer or a relative. Admins a
 - Add a buyer refuses an address that's already a buyer's under another name than their current one. It says whose it is, and always points to Change name. Nothing changes, and no mail goes.
 - Until a buyer has a password, adding them under the same name, ignoring capitals and outer spaces, sends a new link and saves the name as it was typed. Inviting them again under People also sends a new link and saves the name, even if it's someone else's, with no warning. Neither mails the old and new names.
 - Inviting anyone again under People also gives them the role in the form, which starts at "member". So it can take a new colleague off the staff, with no message.
-- "Make staff" and "Make admin" act at one press, on anyone's row, including a buyer's or a relative's.
+- "Make staff" and "Make admin" act at one press, even on a buyer's or a relative's row.
 - Add a buyer, at the address of a relative who isn't a buyer, gives their account the name that was typed, with no warning or mail about that. They can still look wherever they could.
-- Change name is only for buyers. A relative's account keeps the name that they were first invited under, and once they have a password, inviting them again doesn't change it.
+- Change name is only for buyers. Once a relative has a password, inviting them again doesn't change the name on their account.
 - Change name, on the staff's page for a buyer, works for everyone on the Buyers list, even if they have no password, are disabled, have a contract or have joined the staff.
 - A name is saved as typed. One that's blank, or over 100 characters, is refused beside the field. Saving exactly the same name changes nothing and sends no mail.
 - A new name shows at once on open pages, and in later mail. Someone else's Family list keeps the name that its owner typed.
