@@ -305,6 +305,7 @@ test "staff are told of a colleague's revision before they send, withdraw or del
         sale.revise(seen, revised)
       })
     } else {
+      tab.click(css("h1"))  // A page that nobody has touched may just reload as a visitor's.
       end_sessions("kit")
       sale.revise(seen, revised)
       sign_in_again(tab, "kit")
