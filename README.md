@@ -8,8 +8,10 @@ Open http://127.0.0.1:8081, sign in, and add a buyer. `stet run` prints the mail
 
 To check it, run `stet prove --thorough` and `stet test --thorough --scripts`. That needs Node 22.15 or later, and Chromium.
 
-## A limit on ending permissions
-Joining the staff ends a relative's permissions. But anyone who joined the staff and left it again before the release that brought in that rule keeps theirs, since no history of roles was saved. An admin can end them by making that person staff and then a member again.
+## Known limits
+- **A permission from an early release may have outlived a spell on the staff.** Joining the staff ends a relative's permissions. But anyone who joined the staff and left it again before the release that brought in that rule keeps theirs, since no history of roles was saved. An admin can end them by making that person staff and then a member again.
+- **A chart's labels hide each other when the cheapest offer changes several years running,** as it may four times in four years on a phone. The boxes above the charts still give every change.
+- **With forced colors, as in Windows' contrast themes, the charts' upright line for the chosen year disappears.** The dots on each offer's line still mark that year.
 
 ## What's proved
 **The sums**
