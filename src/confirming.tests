@@ -125,6 +125,40 @@ test "a revision from before the dialog opened stops the first press, if the pag
   })
 }
 
+test "a revision that was undone stops the first press, and one to another offer doesn't" {
+  play(() => {
+    sale = Sale("meg", [classic, gradual])
+    tab = sale.buyer.open_tab("/")
+    begin_accepting(tab, "A")
+    if each(true, false) {
+      for terms in [dearer, classic.terms] {
+        revise_to(sale, terms)
+        expect becomes_true(15s, () => tab.has_text(css("dialog"), dollars(terms.entry_price)))
+      }
+
+      expect_stopped(sale, tab, ["$600,000"])
+      expect tab.has_text(css("dialog"), "That offer has changed since you saw it.")
+    } else {
+      sale.revise(sale.offer(1), Details { ..gradual, terms: dearer })
+      expect becomes_true(15s, () => tab.has_text(css(".outcome.offer-b"), "$700,000"))
+    }
+
+    tab.click("Accept this offer")
+    expect agreed_terms(sale) == classic.terms
+  })
+}
+
+test "withdrawing an offer closes its Accept dialog, with no message and no contract" {
+  play(() => {
+    sale = Sale("meg", [classic, gradual])
+    tab = sale.buyer.open_tab("/")
+    begin_accepting(tab, "A")
+    sale.staff.send(Server.preparing.withdraw(sale.offer(0)))
+    expect becomes_true(15s, () => tab.texts(css(".outcome h3")) == ["Gradual"])
+    expect tab.count(css("dialog, .toast, .form-error")) == 0 and agreed_terms(sale) is none
+  })
+}
+
 test "a double click doesn't get past the message that the offer has changed" {
   play(() => {
     sale = Sale("meg", [classic])

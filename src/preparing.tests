@@ -1,6 +1,7 @@
 import tasks
 import test_tabs { css }
-import server/scenarios { anonymous, stored_rows, wait }
+import server/scenarios { anonymous, becomes_true, stored_rows, wait }
+import ./accepting
 import ./account { signed_in }
 import ./buyers
 import ./main { play }
@@ -49,6 +50,22 @@ test "of seven offers that are sent at once, six get a letter" {
     replies = tasks.map_index(7, i => sale.staff.post_call(Server.preparing.send(drafts[i])))
     expect replies.count(reply => reply.contains("six offers at a time")) == 1
     expect sale.folder(sale.buyer).open.filter_map(offer => offer.letter) == Letter.all
+  })
+}
+
+test "an offer that has expired counts as one of the six until it's withdrawn" {
+  play(() => {
+    sale = Sale("meg", [Details { ..classic, closes_at: Clock.now() + 1h }])
+    first = sale.offer(0)
+    for _ in 0..5 { sale.send(gradual) }
+    wait(1h)
+    sending = Server.preparing.send(sale.draft(low_entry))
+    expect sale.staff.send(sending) fails e
+      and e.message == "A buyer can have six offers at a time. Withdraw one first."
+
+    sale.staff.send(Server.preparing.withdraw(first))
+    sale.staff.send(sending)
+    expect labels(sale.folder(sale.buyer).open)[0] == "A Low entry"
   })
 }
 
@@ -168,6 +185,21 @@ test "staff copy, revise, withdraw and delete offers" with test_tabs {
     tab.click("Delete it")
     expect tab.texts(css("[aria-label=Drafts] h3")) == ["Classic"]
     expect tab.count(css("[aria-label=Sent] h3")) == 0
+  })
+}
+
+test "the form that revises an offer goes when the buyer accepts another" with test_tabs {
+  play(() => {
+    sale = Sale("meg", [classic, gradual])
+    tab = sale.staff.open_tab("/buyers/{sale.buyer_id}")
+    tab.click("Revise Gradual")
+    expect tab.is_visible(
+      "This offer has been sent, so the buyer will see your changes as soon as you save."
+    )
+
+    sale.buyer.send(Server.accepting.accept(sale.offer(0)))
+    expect becomes_true(15s, () => tab.count(css("form")) == 0)
+    expect tab.is_visible("meg has accepted an offer, so their offers can no longer be changed.")
   })
 }
 

@@ -383,3 +383,34 @@ test "a relative's menu has just the buyers who allow them now" with test_tabs {
       == ["Buyers", "People"]
   })
 }
+
+test "a relative whom nobody allows any longer is welcomed, and has an empty menu" with test_tabs {
+  play(() => {
+    sale = Sale("meg", [classic, gradual])
+    (rae, rae_id) = new_relative(sale.buyer, "rae")
+    sale.buyer.send(Server.relatives.stop_sharing(rae_id))
+    tab = rae.open_tab("/")
+    expect tab.texts(css("h1, .empty"))
+      == ["Welcome, rae", "Nobody is sharing their offers with you at the moment."]
+    expect tab.count(css("nav a")) == 0
+  })
+}
+
+test "a relative who is added as a buyer is renamed with no mail, and can still look"
+    with test_tabs {
+  play(() => {
+    sale = Sale("meg", [classic, gradual])
+    (rae, _) = new_relative(sale.buyer, "rae")
+    wait(1m)
+    since = checkpoint()
+    _ = sale.staff.send(Server.buyers.add("Jo Park", "rae@example.com"))
+    wait(1m)
+    expect since.outgoing_calls("MAIL").is_empty()
+
+    tab = rae.open_tab("/")
+    expect tab.texts(css("nav a, .me .person")) == ["My offers", "Family", "meg", "Jo Park"]
+    tab.click("meg")
+    expect tab.texts(css(".outcome h3")) == ["Classic", "Gradual"]
+    expect family_of(sale) == ["rae"]
+  })
+}

@@ -301,6 +301,29 @@ test "a colleague's change is still told after an outage or a new sign-in" with 
   })
 }
 
+test "each of a colleague's changes stops one save, even if it overtakes the last refusal"
+    with test_tabs {
+  play(() => {
+    sale = Sale("meg", [classic, gradual])
+    tab = open_form(invited("kit", :staff).0, sale.buyer_id)
+    tab.type("Their name", "Meg Hall")
+    rename(sale.staff, sale.buyer_id, "meg", "Meg Hill")
+    wait(each(0s, 20s))  // Kit's page may or may not have heard.
+    tab.set_network(each(:ok, :late_reply(1900ms)))
+    tab.click("Save name")
+    rename(sale.staff, sale.buyer_id, "Meg Hill", "Meg Moss")
+    wait(each(3s, 20s))
+    expect tab.has_text(css("dialog .form-error"), "It's now Meg Hill.")
+
+    tab.click("Save name")
+    expect tab.has_text(css("dialog .form-error"), "It's now Meg Moss.")
+    expect listed_names(sale.staff) == ["Meg Moss"]
+
+    tab.click("Save name")
+    expect listed_names(sale.staff) == ["Meg Hall"]
+  })
+}
+
 test "a form that has seen the name change and change back is refused too" with test_tabs {
   play(() => {
     sale = sale_to("Margret Hill")
