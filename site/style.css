@@ -73,7 +73,6 @@ h1, h2, p, .stretch, .field-error, .toast { overflow-wrap: anywhere }
 .sign-in-again[open] { display: grid; gap: 1rem }
 .sign-in-again > .row { order: -1 }
 .sign-in-again::backdrop { background: var(--background) }
-fieldset[name=code] { display: contents }
 
 /* An offer has the same color wherever it appears. */
 .offer-a { --offer: light-dark(#1f66a8, #7db8f0) }

@@ -5,7 +5,7 @@ import server/two_worlds
 import ../share/offer_details { Details, Inclusions }
 import ../share/terms { no_guesses }
 import ./accepting
-import ./account { joined, signed_in }
+import ./account { signed_in }
 import ./main { play }
 import ./offers
 import ./people { invited }
@@ -66,7 +66,7 @@ fn set_up_users(name: Str) -> Customer {
   _ = sale.draft(details)
   (relative, _) = new_relative(sale.buyer, "kin-{name}")
   (former_relative, former_id) = new_relative(sale.buyer, "former-{name}")
-  (signed_out, admin) = (joined("old-{name}"), signed_in("admin"))
+  (signed_out, admin) = (invited("old-{name}").0, signed_in("admin"))
   expect signed_out.post("/_calls/sign_out", "").status() == 204
   ((clerk, _), (leaver, leaver_id)) =
     (invited("clerk-{name}", :staff), invited("left-{name}", :staff))

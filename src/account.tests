@@ -1,30 +1,15 @@
-// Scenes get their users from `joined`, `signed_in` and `join_by_form`, and from people.tests.
-import test_tabs { BrowserTab, open_tab }
+import test_tabs { BrowserTab, css, open_tab }
 import server/scenarios {
-  Checkpoint, Reply, TestClient, anonymous, as_user, becomes_true, checkpoint, last_as_reply,
+  Checkpoint, TestClient, anonymous, as_user, becomes_true, checkpoint, last_as_reply, wait,
 }
 import ./main { play }
 import ./people { invited }
 
-// `Server.FILE.NAME(…)` makes the call that the page would. A client's `send` sends it and returns
-// the result, or fails as it would on the page. `post_call` returns the whole reply.
-pub fn joined(name: Str) -> TestClient {
-  if not anyone_may_join { return invited(name).0 }
-  since = checkpoint()
-  _ = post_join(name, none)
-  as_user(name).with_login(post_join(name, mailed_code(name, since)))
-}
-
-fn post_join(name: Str, code: Text?) -> Reply {
-  anonymous().post_call(Server.account.join(name, "{name}@example.com", "a-password", code))
-}
-
-// Returns the code in the newest mail to them that has one, which starts with that or with a link
-// that ends in it. The app's own notices have none.
+// Returns the code that ends the newest link to choose a password that they were mailed.
 pub fn mailed_code(name: Str, since: Checkpoint) -> Text {
   expect becomes_true(20s, () => not mails_with_codes(name, since).is_empty())
   line = copy last_as_reply(mails_with_codes(name, since)).body.lines()[0]
-  Text(line.cut('#').1 else line)
+  Text(line.cut('#').1 else panic("not a link"))
 }
 
 fn mails_with_codes(name: Str, since: Checkpoint) -> List<scenarios.OutgoingCall> {
@@ -36,22 +21,6 @@ fn mails_with_codes(name: Str, since: Checkpoint) -> List<scenarios.OutgoingCall
 pub fn signed_in(name: Str) -> TestClient {
   signing_in = Server.account.sign_in("{name}@example.com", "a-password")
   as_user(name).with_login(anonymous().post_call(signing_in))
-}
-
-pub fn join_by_form(tab: BrowserTab, name: Str) {
-  if not anyone_may_join {
-    _ = invited(name)
-    return sign_in_by_form(tab, name, "a-password")
-  }
-
-  tab.click("Create an account")
-  tab.type("Email", "{name}@example.com")
-  tab.type("Name", name)
-  tab.type("Password", "a-password")
-  since = checkpoint()
-  tab.click("Join")
-  tab.type("Code", mailed_code(name, since))
-  tab.click("Join")
 }
 
 pub fn sign_in_by_form(tab: BrowserTab, name: Str, password: Str) {
@@ -72,7 +41,7 @@ pub fn sign_in_again(tab: BrowserTab, name: Str) {
 
 test "signing in takes the right password, which its owner can change" with scenarios, test_tabs {
   play(() => {
-    (_, tab) = (joined("ann"), open_tab("/"))
+    (_, tab) = (invited("ann"), open_tab("/"))
     sign_in_by_form(tab, "ann", "a-wrong-one")
     expect tab.is_visible("Those details don't match an account.")
     sign_in_by_form(tab, "ann", "a-password")
@@ -84,13 +53,16 @@ test "signing in takes the right password, which its owner can change" with scen
   })
 }
 
-test "nobody joins without the code that was mailed to their address" with scenarios {
+test "a visitor is offered no way to join, and a direct call is refused" with scenarios, test_tabs {
   play(() => {
-    since = checkpoint()
-    _ = post_join("ann", none)
-    code = if anyone_may_join { mailed_code("ann", since) } else { "" }
-    refusal = if anyone_may_join { "That code is wrong" } else { "You need an invitation" }
-    expect post_join("bo", code).contains(refusal)
-    expect anonymous().send(Server.account.sign_in("bo@example.com", "a-password")) fails _
+    (tab, since) = (open_tab("/"), checkpoint())
+    expect tab.texts(css("button, a")) == ["Sign in", "Forgot your password?"]
+
+    al = `{"name":"Al","email":"al@example.com","password":"a-password","code":CODE}`
+    reply = anonymous().post("/_calls/account/join", al.replace("CODE", each("null", `"123456"`)))
+    expect reply.status() == 403 and reply.text_at("message") == "You need an invitation to join."
+    expect anonymous().send(Server.account.sign_in("al@example.com", "a-password")) fails _
+    wait(1m)
+    expect since.outgoing_calls("MAIL").is_empty()
   })
 }

@@ -102,7 +102,7 @@ pub State is saved_state.Stored {
     people.end_staff_permissions(edit after.relatives, tx, ids)
   }
 
-  // This runs after every change, whichever mutation, job or sign-up made it. If a rule is broken,
+  // This runs after every change, whichever mutation or job made it. If a rule is broken,
   // nothing is saved.
   fn rules(before: State, after: State, edit tx: saved_state.Tx) {
     // A new table won't compile until it's listed here, as a reminder to give it a rule.
