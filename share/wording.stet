@@ -1,4 +1,4 @@
-// How amounts, terms and refusals are put into words.
+// How amounts and terms are put into words.
 import ./terms { Hundredths, Money, Terms }
 
 // Cents are only shown if there are some.
@@ -16,11 +16,6 @@ pub fn total_cost(cost: Money) -> Text {
 pub fn percent(share: Hundredths) -> Text {
   digits: Text = "{share}"
   "{digits.strip_suffix(".00") else digits.strip_suffix("0") else digits}%"
-}
-
-// Why a change of name was refused. The page tells from this which name staff have been given.
-pub fn renamed_meanwhile(name: Str) -> Text {
-  "That wasn't saved, because a colleague has changed the name. It's now {name}."
 }
 
 pub data Clause { key name: Text, value: Text }

@@ -4,7 +4,7 @@ import fields
 import unicode
 import server/backend { After, Now, Staff, Tx, User }
 import server/members
-import ../share/wording
+import ../share/stopped
 import ./access
 import ./account
 import ./account { UserName }
@@ -84,7 +84,8 @@ fn check_is_same_buyer(db: State, known: members.Member, name: Str) {
   )
 }
 
-// `seen` is the name that the form showed.
+// `seen` is the name that the form showed. `has_untold_change` says that the form has seen it
+// change since, which stops the save even if it has changed back.
 export mutation rename(
   user: User,
   edit db: State,
@@ -92,12 +93,14 @@ export mutation rename(
   buyer_id: Text,
   seen: Seen<Text>,
   name: UserName,
+  has_untold_change: Bool = false,
 ) {
   // Staff can rename any buyer but themselves, if the name is still the one that they saw.
   claim succeeds
     == (old db.buyers.has(buyer_id)
       and roles.is_staff(user.role)
       and user.id != buyer_id
+      and not has_untold_change
       and seen.value == (old db.names.row(buyer_id) else ""))
 
   claim if succeeds { db.names.row(buyer_id) == name }
@@ -117,7 +120,7 @@ export mutation rename(
 
   _ = access.permit(db, user, buyer_id, :rename)
   old_name = account.name_of(db, buyer_id)
-  seen.check_unchanged(old_name, message: wording.renamed_meanwhile(old_name))
+  if has_untold_change or seen.value != old_name { fail stopped.by_new_name(old_name) }
   if name == old_name { return }
 
   account.set_name(edit db, buyer_id, name)

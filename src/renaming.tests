@@ -309,10 +309,12 @@ test "each of a colleague's changes stops one save, even if it overtakes the las
     tab.type("Their name", "Meg Hall")
     rename(sale.staff, sale.buyer_id, "meg", "Meg Hill")
     wait(each(0s, 20s))  // Kit's page may or may not have heard.
-    tab.set_network(each(:ok, :late_reply(1900ms)))
+
+    // A lost refusal is sent again, and by then it comes with the next name.
+    tab.set_network(each(:ok, :late_reply(1900ms), :lost_reply(1)))
     tab.click("Save name")
     rename(sale.staff, sale.buyer_id, "Meg Hill", "Meg Moss")
-    wait(each(3s, 20s))
+    wait(20s)
     expect tab.has_text(css("dialog .form-error"), "It's now Meg Hill.")
 
     tab.click("Save name")
@@ -335,6 +337,9 @@ test "a form that has seen the name change and change back is refused too" with 
     save(tab, "Margret Hall")
     expect tab.has_text(css("dialog .form-error"), "It's now Margret Hill.")
     expect listed_names(sale.staff) == ["Margret Hill"]
+
+    tab.click("Save name")
+    expect listed_names(sale.staff) == ["Margret Hall"]
   })
 }
 

@@ -1,9 +1,8 @@
 // Where staff manage one buyer's offers, and change their name.
-import calls { Seen }
 import icons { Icon }
 import widgets/dialog
 import widgets/menus
-import ../../share/wording
+import ../../src/account { UserName }
 import ../../src/buyers
 import ../../src/offers { Folder, Offer }
 import ../../src/preparing
@@ -43,31 +42,25 @@ view BuyerScreen(buyer_id: Text) at "/buyers/{buyer_id}" in Shell {
 // This doesn't edit a Draft, which would let a save through if a colleague's came before any
 // typing.
 view NameDialog(buyer_id: Str, folder: Folder, on.close) {
-  var known_name = folder.buyer_name
-  var refusal = ""
+  live decision = deciding_on(folder.buyer_name, name: folder.buyer_name)
 
-  // A new name only counts as known once a refusal has given it. Until then this sends a blank,
-  // which the server refuses even if the name has been changed back.
-  task follow_name {
-    restart on folder.buyer_name, @refusal
-
-    if @refusal == wording.renamed_meanwhile(folder.buyer_name) {
-      @known_name = folder.buyer_name
-      @refusal = ""
-    } else if folder.buyer_name != @known_name {
-      @known_name = ""
-    }
+  fn save(name: UserName) {
+    await @decision.act(seen => {
+      await Server.buyers.rename(
+        buyer_id,
+        seen,
+        name,
+        has_untold_change: @decision.has_untold_change,
+      )
+    })
   }
 
   <dialog.Dialog aria-label="Change their name" on.close={on.close()}>
     <form
       data-never-store=""
       on.submit={
-        // allow(unchecked-edit): a refresh can only make `known_name` blank.
-        await Server.buyers.rename(buyer_id, Seen.of(@known_name), form) catch e {
-          @refusal = e.message
-          fail e
-        }
+        // allow(unchecked-edit): `save` sends the name that was seen.
+        await save(form)
         await on.close()
       }
     >
