@@ -4,12 +4,12 @@ import server/scenarios { becomes_true, kill, start, wait }
 import ../share/offer_details { Details }
 import ../share/terms { Terms }
 import ./account { signed_in }
+import ./buyers
 import ./main { play }
 import ./people { invited }
 import ./preparing
 import ./relatives { new_relative }
 import ./village { classic, gradual, low_entry, Sale, shared }
-import ./buyers
 
 with scenarios
 

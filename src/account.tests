@@ -1,21 +1,8 @@
 import test_tabs { BrowserTab, css, open_tab }
-import server/scenarios {
-  Checkpoint, TestClient, anonymous, as_user, becomes_true, checkpoint, last_as_reply, wait,
-}
+import server/scenarios { TestClient, anonymous, as_user, checkpoint, becomes_true }
+import ./mailbox { mail_since }
 import ./main { play }
 import ./people { invited }
-
-// Returns the code that ends the newest link to choose a password that they were mailed.
-pub fn mailed_code(name: Str, since: Checkpoint) -> Text {
-  expect becomes_true(20s, () => not mails_with_codes(name, since).is_empty())
-  line = copy last_as_reply(mails_with_codes(name, since)).body.lines()[0]
-  Text(line.cut('#').1 else panic("not a link"))
-}
-
-fn mails_with_codes(name: Str, since: Checkpoint) -> List<scenarios.OutgoingCall> {
-  to_them = since.outgoing_calls("MAIL {name.lower_ascii()}@example.com")
-  to_them.filter(sent => not sent.contains("/offers/"))
-}
 
 // The settings in `play` add an admin, who is `signed_in("admin")`.
 pub fn signed_in(name: Str) -> TestClient {
@@ -62,7 +49,6 @@ test "a visitor is offered no way to join, and a direct call is refused" with sc
     reply = anonymous().post("/_calls/account/join", al.replace("CODE", each("null", `"123456"`)))
     expect reply.status() == 403 and reply.text_at("message") == "You need an invitation to join."
     expect anonymous().send(Server.account.sign_in("al@example.com", "a-password")) fails _
-    wait(1m)
-    expect since.outgoing_calls("MAIL").is_empty()
+    expect mail_since(since).is_empty()
   })
 }

@@ -1,6 +1,7 @@
 import test_tabs { css }
-import server/scenarios { TestClient, anonymous, checkpoint, wait }
-import ./account { mailed_code, signed_in }
+import server/scenarios { TestClient, anonymous, checkpoint }
+import ./account { signed_in }
+import ./mailbox { code_in, mail_since, mailed_code, wait_for_mail }
 import ./main { play }
 import ./people { invited }
 import ./preparing
@@ -87,8 +88,7 @@ test "a second buyer at one address is refused, and staff are told whose it is" 
     expect tab.has_text(css("dialog"), "That address belongs to Ann Hale, who is already a buyer.")
     expect tab.has_text(css("dialog"), pointer)
 
-    wait(1m)
-    expect since.outgoing_calls("MAIL").is_empty()
+    expect mail_since(since).is_empty()
     anonymous().send(Server.reset.set_password(code, "a-password"))
   })
 }
@@ -138,7 +138,6 @@ data Holder {
 fn Holder.add(edit self, staff: TestClient, name: Spelling, address: Str) {
   since = checkpoint()
   reply = staff.post_call(Server.buyers.add(name.text, address))
-  wait(1m)
 
   var is_added = not @is_disabled and not (@is_buyer and @has_password)
   if @is_buyer and @name is some(held) and held.person != name.person {
@@ -148,7 +147,7 @@ fn Holder.add(edit self, staff: TestClient, name: Spelling, address: Str) {
   }
 
   expect (reply.status() == 200) == is_added
-  expect since.outgoing_calls("MAIL").size == if is_added and not @has_password { 1 } else { 0 }
+  expect mail_since(since).size == if is_added and not @has_password { 1 } else { 0 }
   if is_added { self = Holder { ..self, name, is_buyer: true } }
 }
 
@@ -177,11 +176,9 @@ test "whatever came before, adding a buyer never puts one person in another's pl
             and not holder.is_disabled {
           newer = checkpoint()
           staff.send(Server.people.invite(name.text, hales, :member))
-          wait(1m)
 
           // The mail goes to the address as it was first typed, which may be in capitals.
-          link = copy newer.outgoing_calls("MAIL")[0].body.lines()[0]
-          anonymous().send(Server.reset.set_password(link.cut('#').1 else "", "a-password"))
+          anonymous().send(Server.reset.set_password(code_in(mail_since(newer)[0]), "a-password"))
           holder.has_password = true
         }
         :toggle_disabled => if account is some(person) {
@@ -190,7 +187,7 @@ test "whatever came before, adding a buyer never puts one person in another's pl
         }
       }
 
-      wait(1m)  // for the mail to go
+      wait_for_mail()
       expected: List<Text> = if holder.is_buyer and holder.name is some(name) {
         [name.text]
       } else {

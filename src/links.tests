@@ -1,7 +1,7 @@
 // Links to choose a password, compared with a plain record of who last sent one, and when.
 import server/scenarios { anonymous, checkpoint, wait }
-import ./account { mailed_code }
 import ./buyers
+import ./mailbox { mailed_code, wait_for_mail }
 import ./main { play }
 import ./people
 import ./relatives
@@ -69,7 +69,7 @@ fn Event.happen(self, meg: Sale, ned: Sale) {
     :a_week_passes => wait(7 * 24h)
   }
 
-  wait(1m)  // for the mail to go
+  wait_for_mail()
 }
 
 test "whatever came before, a buyer's invitee has a link that works, and nobody else's is spoiled" (

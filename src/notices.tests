@@ -1,8 +1,9 @@
 import test_tabs { css }
-import server/scenarios { Checkpoint, checkpoint, wait }
+import server/scenarios { checkpoint }
 import ../share/terms { Terms }
 import ./accepting
 import ./guesses { change_slider, interest_slider }
+import ./mailbox { mail_since }
 import ./main { play }
 import ./preparing
 import ./relatives
@@ -10,26 +11,21 @@ import ./village { classic, gradual, Sale, shared }
 
 with scenarios
 
-fn mail_to(name: Str, since: Checkpoint) -> List<Text> {
-  wait(30s)
-  since.outgoing_calls("MAIL {name}@example.com").map(sent => copy sent.body)
-}
-
 test "a buyer hears of an offer when it's sent, and is mailed the terms that they accept" {
   play(() => {
     (sale, since) = (Sale("meg", []), checkpoint())
     _ = sale.draft(gradual)
-    expect mail_to("meg", since).is_empty()
+    expect mail_since(since, to: "meg").is_empty()
 
     sale.send(classic)
-    expect mail_to("meg", since)[0].lines() == [
+    expect mail_since(since, to: "meg")[0].lines() == [
       "The sales team has sent you an offer for Villa 12, called Classic.",
       "",
       "https://app.example/offers/{sale.buyer_id}",
     ]
 
     sale.buyer.send(Server.accepting.accept(sale.offer(0)))
-    expect mail_to("meg", since)[1].lines()[2..6] == [
+    expect mail_since(since, to: "meg")[1].lines()[2..6] == [
       "Entry price: $600,000",
       "Monthly charge: $600",
       "Departure fee: 5% of the price a year",
@@ -43,7 +39,7 @@ test "the mailed terms name no cap if there's no fee" {
     sale = Sale("meg", [Details { ..classic, terms: Terms { ..classic.terms, fee_per_year: 0 } }])
     since = checkpoint()
     sale.buyer.send(Server.accepting.accept(sale.offer(0)))
-    mail = mail_to("meg", since).join("")
+    mail = mail_since(since, to: "meg").join("")
     expect mail.contains("Departure fee: None") and not mail.contains("$180,000")
   })
 }
@@ -53,7 +49,7 @@ test "the mailed terms give a rise and a share, even if there's no fee" {
     sale = Sale("meg", [Details { ..shared, terms: Terms { ..shared.terms, fee_per_year: 0 } }])
     since = checkpoint()
     sale.buyer.send(Server.accepting.accept(sale.offer(0)))
-    expect mail_to("meg", since).join("").lines().filter(line => line.contains(": ")) == [
+    expect mail_since(since, to: "meg").join("").lines().filter(line => line.contains(": ")) == [
       "Entry price: $600,000",
       "Monthly charge: $600",
       "Charge rises by: 3% a year",
@@ -75,7 +71,7 @@ test "the terms that are mailed are just those that the buyer was shown" (terms:
     since = checkpoint()
     tab.click("I understand that this can't be undone")
     tab.click("Accept this offer")
-    mail = mail_to("meg", since).join("")
+    mail = mail_since(since, to: "meg").join("")
     expect mail.lines().filter(line => line.contains(": ")).map(line => Text(line)) == shown
   })
 }
@@ -107,9 +103,9 @@ test "the dialog, the contract and the mail give the rise and the share, and nei
     expect sale.folder(sale.staff).contract?.details == shared
 
     // Ned guessed nothing.
-    mail = mail_to("meg", since).join("")
+    mail = mail_since(since, to: "meg").join("")
     expect agreed.all(value => mail.contains(": {value}\n"))
-    expect mail.replace(sale.buyer_id, unguessed.buyer_id) == mail_to("ned", since).join("")
+    expect mail.replace(sale.buyer_id, unguessed.buyer_id) == mail_since(since, to: "ned").join("")
     for screen in ["buyers", "offers"] {
       (hers, his) = (
         sale.staff.open_tab("/{screen}/{sale.buyer_id}"),
@@ -125,7 +121,7 @@ test "a relative is told who has invited them" {
   play(() => {
     (sale, since) = (Sale("meg", []), checkpoint())
     sale.buyer.send(Server.relatives.invite("Rae", "rae@example.com"))
-    expect mail_to("rae", since).count(text => text.starts_with("meg has invited you")) == 1
+    expect mail_since(since, to: "rae").count(text => text.starts_with("meg has invited you")) == 1
   })
 }
 
@@ -135,6 +131,6 @@ test "a revision or a withdrawal sends no mail" {
     sale.send(classic)
     sale.revise(sale.offer(0), gradual)
     sale.staff.send(Server.preparing.withdraw(sale.offer(0)))
-    expect mail_to("meg", since).size == 1
+    expect mail_since(since, to: "meg").size == 1
   })
 }

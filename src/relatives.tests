@@ -3,16 +3,17 @@ import test_tabs { css }
 import server/scenarios { TestClient, anonymous, becomes_true, checkpoint, kill, start, wait }
 import server/two_worlds
 import ./accepting
-import ./account { mailed_code, signed_in }
+import ./account { signed_in }
+import ./buyers
+import ./mailbox { mail_checkpoint, mail_since, mailed_code, wait_for_mail }
 import ./main { play }
+import ./offers
 import ./people { invited }
 import ./places
 import ./preparing
 import ./reset
 import ./stays
 import ./village { classic, gradual, Sale }
-import ./buyers
-import ./offers
 
 with scenarios
 
@@ -224,7 +225,7 @@ test "a relative who is invited onto the staff before they have a password can't
   play(() => {
     sale = Sale("meg", [classic])
     sale.buyer.send(Server.relatives.invite("Lou", "lou@example.com"))
-    wait(1m)  // for that link to go
+    wait_for_mail()
     (lou, lou_id) = invited("lou", each(:staff, :admin))
     expect family_of(sale).is_empty()
 
@@ -309,8 +310,7 @@ test "however a buyer spends a day, they cause few mails and accounts" (routine:
   play(() => {
     sale = Sale("meg", [classic])
     (meg, seen) = (copy sale.buyer, sale.offer(0))
-    wait(1m)
-    (since, accounts) = (checkpoint(), sale.staff.send(Server.people.list()).size)
+    (since, accounts) = (mail_checkpoint(), sale.staff.send(Server.people.list()).size)
     for round in 0..40 {
       for turn, chore in routine {
         match chore {
@@ -327,8 +327,7 @@ test "however a buyer spends a day, they cause few mails and accounts" (routine:
     }
 
     // An invitation is a notice and a link. Meg may also have had one link and her terms.
-    wait(1m)
-    expect since.outgoing_calls("MAIL").size <= 30 * 2 + 2
+    expect mail_since(since).size <= 30 * 2 + 2
     expect sale.staff.send(Server.people.list()).size <= accounts + 30
   })
 }
@@ -401,11 +400,9 @@ test "a relative who is added as a buyer is renamed with no mail, and can still 
   play(() => {
     sale = Sale("meg", [classic, gradual])
     (rae, _) = new_relative(sale.buyer, "rae")
-    wait(1m)
-    since = checkpoint()
+    since = mail_checkpoint()
     _ = sale.staff.send(Server.buyers.add("Jo Park", "rae@example.com"))
-    wait(1m)
-    expect since.outgoing_calls("MAIL").is_empty()
+    expect mail_since(since).is_empty()
 
     tab = rae.open_tab("/")
     expect tab.texts(css("nav a, .me .person")) == ["My offers", "Family", "meg", "Jo Park"]

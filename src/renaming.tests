@@ -2,12 +2,11 @@
 import calls { Seen }
 import tasks
 import test_tabs { BrowserTab, css }
-import server/scenarios {
-  Checkpoint, TestClient, anonymous, becomes_true, checkpoint, kill, start, wait,
-}
+import server/scenarios { TestClient, anonymous, becomes_true, checkpoint, kill, start, wait }
 import ./accepting
-import ./account { end_sessions, mailed_code, sign_in_again, signed_in, UserName }
+import ./account { end_sessions, sign_in_again, signed_in, UserName }
 import ./buyers
+import ./mailbox { mail_checkpoint, mail_since, mailed_code }
 import ./main { play }
 import ./people { invited }
 import ./relatives { new_relative }
@@ -33,22 +32,11 @@ fn listed_names(staff: TestClient) -> List<Text> {
   staff.send(Server.buyers.list()).map(buyer => copy buyer.name).sorted()
 }
 
-// A checkpoint by which all earlier mail has gone.
-fn once_mail_has_gone() -> Checkpoint {
-  wait(1m)
-  checkpoint()
-}
-
-fn mail_since(since: Checkpoint) -> List<Text> {
-  wait(1m)
-  since.outgoing_calls("MAIL").map(sent => copy sent.body)
-}
-
 test "a buyer who has no password yet is told of their new name, and their link still works" {
   play(() => {
     (staff, added) = (signed_in("admin"), checkpoint())
     id = staff.send(Server.buyers.add("Ned Stone", "ned@example.com"))
-    (code, since) = (mailed_code("ned", added), once_mail_has_gone())
+    (code, since) = (mailed_code("ned", added), mail_checkpoint())
     rename(staff, id, "Ned Stone", "Ned Stoner")
     expect mail_since(since).map(mail => mail.lines().map(line => Text(line))) == [
       [
@@ -60,7 +48,7 @@ test "a buyer who has no password yet is told of their new name, and their link 
         "https://app.example/offers/{id}",
       ],
     ]
-    expect since.outgoing_calls("MAIL ned@example.com").size == 1
+    expect mail_since(since, to: "ned").size == 1
 
     anonymous().send(Server.reset.set_password(code, "a-password"))
     expect signed_in("ned").send(Server.account.my_name()) == "Ned Stoner"
@@ -72,7 +60,7 @@ test "a buyer who has no password yet is told of their new name, and their link 
 
 test "a name is saved as typed, and only exactly the same one sends no mail" {
   play(() => {
-    (sale, since) = (sale_to("Margaret Hill"), once_mail_has_gone())
+    (sale, since) = (sale_to("Margaret Hill"), mail_checkpoint())
     name: UserName = each("Margaret Hill", "Margaret HILL", " Margaret Hill ", "瑪格麗特 <b>&")
     rename(sale.staff, sale.buyer_id, "Margaret Hill", name)
     expect listed_names(sale.staff) == [name]
@@ -86,7 +74,7 @@ test "only staff can change a name, only a buyer's, and never their own" {
     ((rae, rae_id), (stranger, _)) = (new_relative(sale.buyer, "rae"), invited("oz"))
     sale.staff.send(Server.people.set_role(own.buyer_id, each(:staff, :admin)))
     (ned, everyone) = (signed_in("ned"), sale.staff.send(Server.people.list()))
-    since = once_mail_has_gone()
+    since = mail_checkpoint()
 
     // A wrong guess at the name is refused in the same way, so it doesn't give the name away.
     for seen in ["Margaret Hill", "Someone else"] {
@@ -113,7 +101,7 @@ test "only staff can change a name, only a buyer's, and never their own" {
 test "of two names that are saved at once, one is refused and told the other" {
   play(() => {
     sale = sale_to("Margret Hill")
-    (staff, since) = ([invited("sam", :staff).0, copy sale.staff], once_mail_has_gone())
+    (staff, since) = ([invited("sam", :staff).0, copy sale.staff], mail_checkpoint())
     simulate(only: [], () => {
       names: List<UserName> = ["Margaret Hill", "Margret Hall"]
       replies = tasks.map_index(2, i => {
@@ -135,7 +123,7 @@ test "a disabled buyer is renamed with no mail, and nobody's place in a family c
     (rae, _) = new_relative(sale.buyer, "rae")
     ned.buyer.send(Server.relatives.invite("Sis", "meg@example.com"))
     sale.staff.send(Server.people.set_disabled(sale.buyer_id, true))
-    since = once_mail_has_gone()
+    since = mail_checkpoint()
     rename(sale.staff, sale.buyer_id, "Margaret Hill", "Margaret Moss")
     expect mail_since(since).is_empty()
 
@@ -199,7 +187,7 @@ test "every open page follows a new name, and the buyer keeps all that they had"
     sale.buyer.send(Server.stays.save(6, "My hip"))
     (rae, _) = new_relative(sale.buyer, "rae")
     (list, accounts) = (sale.staff.open_tab("/"), sale.staff.open_tab("/people"))
-    (hers, raes, since) = (sale.buyer.open_tab("/"), rae.open_tab("/"), once_mail_has_gone())
+    (hers, raes, since) = (sale.buyer.open_tab("/"), rae.open_tab("/"), mail_checkpoint())
 
     office = open_form(sale.staff, sale.buyer_id)
     expect office.value("Their name") == "Margret Hill"
@@ -208,7 +196,7 @@ test "every open page follows a new name, and the buyer keeps all that they had"
 
     [mail] = mail_since(since) else panic("there should be just one mail")
     expect mail.contains("Old name: Margret Hill\nNew name: Margaret Hill\n")
-    expect since.outgoing_calls("MAIL meg@example.com").size == 1
+    expect mail_since(since, to: "meg").size == 1
     expect list.texts(css("tbody td:first-child")) == ["Margaret Hill"]
     expect accounts.has_text(css(".list"), "Margaret Hill (meg@example.com)")
     expect hers.texts(css(".me .wide-only")) == ["Margaret Hill"]
@@ -224,7 +212,7 @@ test "every open page follows a new name, and the buyer keeps all that they had"
 
 test "a blank or overlong name is refused beside the field" with test_tabs {
   play(() => {
-    (sale, since) = (sale_to("Margaret Hill"), once_mail_has_gone())
+    (sale, since) = (sale_to("Margaret Hill"), mail_checkpoint())
     (tab, name) = (open_form(sale.staff, sale.buyer_id), each("", "   ", "\u{a0}", "W".repeat(101)))
     save(tab, name)
     expect tab.texts(css("dialog label + .field-error"))
@@ -239,7 +227,7 @@ test "a blank or overlong name is refused beside the field" with test_tabs {
 
 test "the form opens with the current name, whatever was typed and abandoned" with test_tabs {
   play(() => {
-    (sale, since) = (sale_to("Margaret Hill"), once_mail_has_gone())
+    (sale, since) = (sale_to("Margaret Hill"), mail_checkpoint())
     tab = open_form(sale.staff, sale.buyer_id)
     tab.type("Their name", "Peg")
     if each(true, false) { tab.click("Cancel") } else { tab.reload() }
@@ -255,7 +243,7 @@ test "a save is refused if a colleague changed the name while the form was open"
     sale = sale_to("Margret Hill")
     (sam, kit) = (invited("sam", :staff).0, invited("kit", :staff).0)
     (sams, kits) = (open_form(sam, sale.buyer_id), open_form(kit, sale.buyer_id))
-    (since, types_first) = (once_mail_has_gone(), each(true, false))
+    (since, types_first) = (mail_checkpoint(), each(true, false))
     if types_first { kits.type("Their name", "Margret Hall") }
     save(sams, "Margaret Hill")
     wait(each(0s, 20s))  // Kit's page may or may not have heard.
@@ -345,7 +333,7 @@ test "a form that has seen the name change and change back is refused too" with 
 
 test "a save whose reply is lost is made once, and isn't taken for a colleague's" with test_tabs {
   play(() => {
-    (sale, since) = (sale_to("Margret Hill"), once_mail_has_gone())
+    (sale, since) = (sale_to("Margret Hill"), mail_checkpoint())
     tab = open_form(sale.staff, sale.buyer_id)
     tab.set_network(:lost_reply(1))
     save(tab, "Margaret Hill")

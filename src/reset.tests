@@ -1,6 +1,7 @@
 import test_tabs { open_tab }
 import server/scenarios { anonymous, checkpoint }
-import ./account { mailed_code, sign_in_by_form }
+import ./account { sign_in_by_form }
+import ./mailbox { mailed_code }
 import ./main { play }
 import ./people { invited }
 

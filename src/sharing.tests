@@ -1,6 +1,7 @@
 // Who can look, compared with a plain record of what has happened to two buyers and a relative.
-import server/scenarios { TestClient, anonymous, checkpoint, kill, start, wait }
-import ./account { mailed_code, signed_in }
+import server/scenarios { TestClient, anonymous, kill, start }
+import ./account { signed_in }
+import ./mailbox { mail_checkpoint, mailed_code }
 import ./main { play }
 import ./offers
 import ./people
@@ -71,8 +72,7 @@ fn World.happen(edit self, event: Event) {
       if @kit is none { @note_role(role) }
     }
     :kit_chooses_a_password => if @kit is none {
-      wait(1m)  // for earlier links to go
-      since = checkpoint()
+      since = mail_checkpoint()
       role = if @is_kit_staff { Role.staff } else { Role.member }
       admin.send(Server.people.invite("kit", "kit@example.com", role))
       anonymous().send(Server.reset.set_password(mailed_code("kit", since), "a-password"))

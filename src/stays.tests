@@ -7,13 +7,14 @@ import ../share/offer_details { Details }
 import ../share/terms { Guesses, Hundredths, no_guesses, Terms }
 import ./accepting
 import ./account { signed_in }
+import ./buyers
 import ./guesses { change_slider, interest_slider, settings_of }
+import ./mailbox { mail_since }
 import ./main { play }
 import ./people { invited }
 import ./preparing
 import ./relatives { new_relative }
 import ./village { classic, gradual, low_entry, Sale, shared }
-import ./buyers
 
 with scenarios
 
@@ -198,7 +199,7 @@ test "a relative's open page gets no more stays once they join the staff" with t
 
     sale.staff.send(Server.people.set_role(rae_id, each(:staff, :admin)))
     sale.buyer.send(Server.stays.save(9, "My knee"))
-    wait(1m)
+    wait(1m)  // for her page to hear
     expect not tab.is_visible("My hip") and not tab.received_text().contains("My knee")
   })
 }
@@ -212,13 +213,12 @@ test "a saved stay reaches neither the log nor any mail" {
     _ = new_relative(sale.buyer, "rae")
     sale.buyer.send(Server.accepting.accept(sale.offer(0)))
     sale.buyer.send(Server.stays.remove(37, no_guesses))
-    wait(1m)
 
+    mail = mail_since(since)
     expect since.places_reached("My hip").is_empty()
     expect since.places_reached("Villa 12") == [:mail("meg@example.com")]
 
     // An id or a time may have those digits too, so this looks for them as a word.
-    mail = since.outgoing_calls("MAIL").map(sent => copy sent.body)
     words = (since.log_lines() + mail).join(" ").words().list()
     expect words.has("/_calls/stays/remove")
     expect not words.any(word => word.replace(`"`, "").cut_last('=').1 == "37" or word == "37")
@@ -358,7 +358,7 @@ test "no guess reaches the log, whether it's saved, removed or refused" {
     }
 
     sale.buyer.send(Server.stays.remove(6, Guesses { value_change: -7.5, interest: 9.5 }))
-    wait(1m)
+    wait(1m)  // for anything that's logged late
 
     // An id or a time may have those digits too, so this looks for them at the start of a word.
     log = since.log_lines().join(" ").replace(`"`, " ").replace("=", " ").replace(":", " ")

@@ -2,8 +2,9 @@
 import calls { Seen }
 import test_tabs { BoundingBox, BrowserTab, css }
 import server/scenarios { TestClient, anonymous, checkpoint }
-import ./account { mailed_code, signed_in, UserName }
+import ./account { signed_in, UserName }
 import ./buyers
+import ./mailbox { mailed_code }
 import ./main { play }
 import ./people
 import ./relatives
