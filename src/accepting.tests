@@ -3,13 +3,11 @@ import test_tabs { BrowserTab, css }
 import server/scenarios { becomes_true, kill, start, wait }
 import ../share/offer_details { Details }
 import ../share/terms { Terms }
-import ./account { signed_in }
 import ./buyers
 import ./main { play }
-import ./people { invited }
+import ./people
 import ./preparing
-import ./relatives { new_relative }
-import ./village { classic, gradual, low_entry, Sale, shared }
+import ./village { classic, gradual, low_entry, new_relative, Sale, shared, signed_in }
 
 with scenarios
 
@@ -212,11 +210,7 @@ test "the dialog and everyone's contract show all of the offer that was accepted
 
 test "a contract names who accepted it, whatever staff do to their account" with test_tabs {
   play(() => {
-    staff = signed_in("admin")
-    (buyer, buyer_id) = invited("meg")
-    _ = staff.send(Server.buyers.add("Meg Hale", "meg@example.com"))
-    sale = Sale { staff, buyer, buyer_id }
-    sale.send(classic)
+    sale = Sale("meg", [classic], name: "Meg Hale")
     sale.buyer.send(Server.accepting.accept(sale.offer(0)))
 
     expect sale.staff.send(Server.buyers.add(each("MEG HALE", "Peg"), "meg@example.com")) fails e

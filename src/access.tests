@@ -5,14 +5,13 @@ import server/two_worlds
 import ../share/offer_details { Details, Inclusions }
 import ../share/terms { no_guesses }
 import ./accepting
-import ./account { signed_in }
 import ./main { play }
 import ./offers
-import ./people { invited }
-import ./relatives { new_relative }
-import ./village { classic, gradual, low_entry, Sale }
+import ./people
 import ./preparing
+import ./relatives
 import ./stays
+import ./village { classic, gradual, invited, low_entry, new_relative, Sale, signed_in }
 
 // This fails if a user can see or change what's another's, or use what's only for staff. It finds
 // each export by itself, so keep it when you replace the example. If the app is meant to share

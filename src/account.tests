@@ -1,24 +1,13 @@
 import test_tabs { BrowserTab, css, open_tab }
-import server/scenarios { TestClient, anonymous, as_user, checkpoint, becomes_true }
+import server/scenarios { anonymous, checkpoint, becomes_true }
 import ./mailbox { mail_since }
 import ./main { play }
-import ./people { invited }
-
-// The settings in `play` add an admin, who is `signed_in("admin")`.
-pub fn signed_in(name: Str) -> TestClient {
-  signing_in = Server.account.sign_in("{name}@example.com", "a-password")
-  as_user(name).with_login(anonymous().post_call(signing_in))
-}
+import ./village { invited }
 
 pub fn sign_in_by_form(tab: BrowserTab, name: Str, password: Str) {
   tab.type("Email", "{name}@example.com")
   tab.type("Password", password)
   tab.click("Sign in")
-}
-
-// Changes their password on another device, to the same one.
-pub fn end_sessions(name: Str) {
-  signed_in(name).send(Server.account.change_password("a-password", "a-password"))
 }
 
 pub fn sign_in_again(tab: BrowserTab, name: Str) {

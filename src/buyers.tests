@@ -1,30 +1,19 @@
 import test_tabs { css }
-import server/scenarios { TestClient, anonymous, checkpoint }
-import ./account { signed_in }
+import server/scenarios { TestClient, checkpoint }
+import ./account
 import ./mailbox { code_in, mail_since, mailed_code, wait_for_mail }
 import ./main { play }
-import ./people { invited }
+import ./people
 import ./preparing
-import ./reset
-import ./village { classic }
+import ./village { choose_password, classic, invited, Sale, signed_in }
 
 with scenarios
 
 const pointer = "If their name is wrong, use Change name on their page."
 
-// Has staff add a buyer, who then chooses a password. Returns the buyer and their id.
-pub fn new_buyer(staff: TestClient, name: Str) -> (TestClient, Text) {
-  since = checkpoint()
-  id = staff.send(Server.buyers.add(name, "{name}@example.com"))
-  anonymous().send(Server.reset.set_password(mailed_code(name, since), "a-password"))
-  (signed_in(name), id)
-}
-
 test "staff add a buyer, who is listed by name" with test_tabs {
   play(() => {
-    admin = signed_in("admin")
-    _ = new_buyer(admin, "zoe")
-    tab = admin.open_tab("/")
+    tab = Sale("zoe", []).staff.open_tab("/")
     tab.click("Add a buyer")
     tab.type("Their name", "Meg Hale")
     tab.type("Their email", "meg@example.com")
@@ -51,7 +40,7 @@ test "staff can't be buyers, and buyers can't list or add buyers" {
     admin = signed_in("admin")
     expect admin.send(Server.buyers.add("Me", "admin@example.com")) fails e
       and e.message == "That address belongs to a member of staff."
-    (meg, _) = new_buyer(admin, "meg")
+    meg = Sale("meg", []).buyer
     expect meg.send(Server.buyers.list()) fails e and e.kind is :forbidden
     expect meg.send(Server.buyers.add("Al", "al@example.com")) fails e and e.kind is :forbidden
   })
@@ -89,7 +78,7 @@ test "a second buyer at one address is refused, and staff are told whose it is" 
     expect tab.has_text(css("dialog"), pointer)
 
     expect mail_since(since).is_empty()
-    anonymous().send(Server.reset.set_password(code, "a-password"))
+    choose_password(code)
   })
 }
 
@@ -98,7 +87,7 @@ test "adding a buyer again under the same name sends a new link, and keeps their
     ((staff, id, _), since) = (add_ann(), checkpoint())
     expect staff.send(Server.buyers.add("ann hale", hales)) == id
     expect listed(staff) == ["ann hale: 1"]
-    anonymous().send(Server.reset.set_password(mailed_code("hales", since), "a-password"))
+    choose_password(mailed_code("hales", since))
   })
 }
 
@@ -178,7 +167,7 @@ test "whatever came before, adding a buyer never puts one person in another's pl
           staff.send(Server.people.invite(name.text, hales, :member))
 
           // The mail goes to the address as it was first typed, which may be in capitals.
-          anonymous().send(Server.reset.set_password(code_in(mail_since(newer)[0]), "a-password"))
+          choose_password(code_in(mail_since(newer)[0]))
           holder.has_password = true
         }
         :toggle_disabled => if account is some(person) {

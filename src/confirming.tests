@@ -6,12 +6,11 @@ import ../share/offer_details { Details }
 import ../share/terms { Terms }
 import ../share/wording { dollars }
 import ./accepting { begin_accepting }
-import ./account { end_sessions, sign_in_again }
+import ./account { sign_in_again }
 import ./main { play }
-import ./people { invited }
 import ./preparing
 import ./stays
-import ./village { classic, gradual, in_an_outage, Sale }
+import ./village { classic, end_sessions, gradual, in_an_outage, invited, Sale }
 
 with scenarios, test_tabs
 

@@ -4,15 +4,14 @@ import test_tabs { BoundingBox, BrowserTab, css }
 import server/scenarios { TestClient, wait }
 import ../share/offer_details { Details, Home, Inclusions, Title }
 import ../share/terms { dearest, Money, Percent, Terms }
-import ./account { signed_in, UserName }
+import ./accepting
+import ./account { UserName }
+import ./buyers
 import ./guesses { change_slider, interest_slider }
 import ./main { play }
-import ./people { invited }
-import ./relatives { new_relative }
+import ./relatives
 import ./stays { Note }
-import ./village { classic, gradual, Sale, shared }
-import ./buyers
-import ./accepting
+import ./village { classic, gradual, new_relative, Sale, shared }
 
 with scenarios, test_tabs
 
@@ -304,9 +303,7 @@ fn Tour.visit(edit self, name: Str, viewer: TestClient, address: Str) -> Browser
 test "no screen scrolls sideways on a phone or wider, whatever has been typed" {
   set_time_limit(5m)
   play(() => {
-    (staff, (buyer, _)) = (signed_in("admin"), invited("meg"))
-    buyer_id = staff.send(Server.buyers.add(longest_name, "meg@example.com"))
-    sale = Sale { staff, buyer, buyer_id }
+    sale = Sale("meg", [], name: longest_name)
     (rae, _) = new_relative(sale.buyer, "rae")
     sale.buyer.send(Server.relatives.invite(longest_name, "{"w".repeat(60)}@example.com"))
     sale.buyer.send(Server.stays.save(20, longest_note))

@@ -5,8 +5,7 @@ import ../share/offer_details { Details }
 import ../share/terms { Terms }
 import ./accepting
 import ./main { play }
-import ./relatives { new_relative }
-import ./village { classic, gradual, low_entry, Sale, shared }
+import ./village { classic, gradual, low_entry, new_relative, Sale, shared }
 
 with scenarios, test_tabs
 

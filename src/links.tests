@@ -1,12 +1,11 @@
 // Links to choose a password, compared with a plain record of who last sent one, and when.
-import server/scenarios { anonymous, checkpoint, wait }
+import server/scenarios { checkpoint, wait }
 import ./buyers
 import ./mailbox { mailed_code, wait_for_mail }
 import ./main { play }
 import ./people
 import ./relatives
-import ./reset
-import ./village { Sale }
+import ./village { choose_password, Sale }
 
 // What may have happened to Rae, who has no password yet. Meg and Ned are buyers.
 type Event =
@@ -89,6 +88,6 @@ test "whatever came before, a buyer's invitee has a link that works, and nobody 
     earlier_code = if is_anothers { some(mailed_code("rae", since)) } else { none }
     Event.meg_invites.happen(meg, ned)
     code = earlier_code else mailed_code("rae", newer)
-    expect anonymous().send(Server.reset.set_password(code, "a-password")) succeeds
+    expect choose_password(code) succeeds
   })
 }

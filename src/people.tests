@@ -1,37 +1,18 @@
 import test_tabs
-import server/scenarios { TestClient, anonymous, checkpoint }
-import ./account { signed_in }
-import ./mailbox { mailed_code }
+import server/scenarios
 import ./main { play }
 import ./people
-import ./reset
-import ./roles { Role }
-
-// Returns someone whom the admin has invited, and their account's id.
-pub fn invited(name: Str, role: Role = :member) -> (TestClient, Text) {
-  (admin, since) = (signed_in("admin"), checkpoint())
-  admin.send(Server.people.invite(name, "{name}@example.com", role))
-  anonymous().send(Server.reset.set_password(mailed_code(name, since), "a-password"))
-  (signed_in(name), id_of(admin, name))
-}
-
-fn id_of(staff: TestClient, name: Str) -> Text {
-  everyone = staff.send(Server.people.list())
-  copy (everyone.first_where(it => it.email == "{name}@example.com") else panic("not listed")).id
-}
+import ./village { id_of, invited, signed_in, take_up_invitation }
 
 test "an admin invites someone as staff, demotes them, and disables them"
     with scenarios, test_tabs {
   play(() => {
-    (office, since) = (signed_in("admin").open_tab("/account"), checkpoint())
+    office = signed_in("admin").open_tab("/account")
     office.click("People")
     office.type("Their name", "ann")
     office.type("Their email", "ann@example.com")
     office.type("Their role", "staff")
-    office.click("Invite")
-    anonymous().send(Server.reset.set_password(mailed_code("ann", since), "a-password"))
-
-    ann = signed_in("ann")
+    (ann, _) = take_up_invitation("ann", () => office.click("Invite"))
     expect ann.send(Server.people.list()).size == 2
     office.click("Make ann@example.com member")
     expect ann.send(Server.people.list()) fails e and e.kind is :forbidden

@@ -2,11 +2,10 @@ import tasks
 import test_tabs { css }
 import server/scenarios { anonymous, becomes_true, stored_rows, wait }
 import ./accepting
-import ./account { signed_in }
 import ./buyers
 import ./main { play }
 import ./people
-import ./village { classic, gradual, low_entry, Sale, shared }
+import ./village { classic, gradual, low_entry, Sale, shared, signed_in }
 
 with scenarios
 

@@ -1,30 +1,20 @@
 import tasks
 import test_tabs { css }
-import server/scenarios { TestClient, anonymous, becomes_true, checkpoint, kill, start, wait }
+import server/scenarios { TestClient, becomes_true, checkpoint, kill, start, wait }
 import server/two_worlds
 import ./accepting
-import ./account { signed_in }
 import ./buyers
 import ./mailbox { mail_checkpoint, mail_since, mailed_code, wait_for_mail }
 import ./main { play }
 import ./offers
-import ./people { invited }
+import ./people
 import ./places
 import ./preparing
 import ./reset
 import ./stays
-import ./village { classic, gradual, Sale }
+import ./village { choose_password, classic, gradual, invited, new_relative, Sale, signed_in }
 
 with scenarios
-
-// Has a buyer invite someone new, who then chooses a password. Returns the relative and their id.
-pub fn new_relative(buyer: TestClient, name: Str) -> (TestClient, Text) {
-  since = checkpoint()
-  buyer.send(Server.relatives.invite(name, "{name}@example.com"))
-  anonymous().send(Server.reset.set_password(mailed_code(name, since), "a-password"))
-  allowed = buyer.send(Server.relatives.list())
-  (signed_in(name), copy (allowed.first_where(it => it.name == name) else panic("not listed")).id)
-}
 
 test "a relative can look only while the buyer allows it" {
   play(() => {
@@ -87,7 +77,7 @@ test "a buyer can't spoil a link that someone else had sent" {
       sale.buyer.send(Server.relatives.invite("Ned", "ned@example.com"))
     }
 
-    anonymous().send(Server.reset.set_password(code, "a-password"))
+    choose_password(code)
   })
 }
 
@@ -97,7 +87,7 @@ test "a buyer can't spoil a link that staff sent from their list of people" {
     sale.staff.send(Server.people.invite("Ned", "ned@example.com", :member))
     code = mailed_code("ned", since)
     sale.buyer.send(Server.relatives.invite("Ned", "ned@example.com"))
-    anonymous().send(Server.reset.set_password(code, "a-password"))
+    choose_password(code)
   })
 }
 
@@ -126,9 +116,8 @@ test "inviting a relative again replaces the buyer's own link, but not another b
       code
     })
 
-    expect anonymous().send(Server.reset.set_password(codes[0], "a-password")) fails e
-      and e.kind is :invalid
-    anonymous().send(Server.reset.set_password(codes[1], "a-password"))
+    expect choose_password(codes[0]) fails e and e.kind is :invalid
+    choose_password(codes[1])
   })
 }
 

@@ -4,25 +4,19 @@ import tasks
 import test_tabs { BrowserTab, css }
 import server/scenarios { TestClient, anonymous, becomes_true, checkpoint, kill, start, wait }
 import ./accepting
-import ./account { end_sessions, sign_in_again, signed_in, UserName }
+import ./account { sign_in_again, UserName }
 import ./buyers
 import ./mailbox { mail_checkpoint, mail_since, mailed_code }
 import ./main { play }
-import ./people { invited }
-import ./relatives { new_relative }
-import ./reset
+import ./people
+import ./relatives
 import ./stays
-import ./village { classic, gradual, in_an_outage, Sale }
+import ./village {
+  choose_password, classic, end_sessions, gradual, in_an_outage, invited, new_relative, Sale,
+  signed_in,
+}
 
 with scenarios
-
-// Staff add a buyer at meg@example.com under this name, and she chooses a password.
-fn sale_to(name: UserName) -> Sale {
-  (staff, since) = (signed_in("admin"), checkpoint())
-  buyer_id = staff.send(Server.buyers.add(name, "meg@example.com"))
-  anonymous().send(Server.reset.set_password(mailed_code("meg", since), "a-password"))
-  Sale { staff, buyer: signed_in("meg"), buyer_id }
-}
 
 fn rename(caller: TestClient, buyer_id: Str, seen: Str, name: UserName) {
   caller.send(Server.buyers.rename(buyer_id, Seen.of(Text(seen)), name))
@@ -50,7 +44,7 @@ test "a buyer who has no password yet is told of their new name, and their link 
     ]
     expect mail_since(since, to: "ned").size == 1
 
-    anonymous().send(Server.reset.set_password(code, "a-password"))
+    choose_password(code)
     expect signed_in("ned").send(Server.account.my_name()) == "Ned Stoner"
     expect staff.send(Server.buyers.add("Ned Stone", "ned@example.com")) fails e
       and e.message.starts_with("That address belongs to Ned Stoner,")
@@ -60,7 +54,7 @@ test "a buyer who has no password yet is told of their new name, and their link 
 
 test "a name is saved as typed, and only exactly the same one sends no mail" {
   play(() => {
-    (sale, since) = (sale_to("Margaret Hill"), mail_checkpoint())
+    (sale, since) = (Sale("meg", [], name: "Margaret Hill"), mail_checkpoint())
     name: UserName = each("Margaret Hill", "Margaret HILL", " Margaret Hill ", "瑪格麗特 <b>&")
     rename(sale.staff, sale.buyer_id, "Margaret Hill", name)
     expect listed_names(sale.staff) == [name]
@@ -70,7 +64,7 @@ test "a name is saved as typed, and only exactly the same one sends no mail" {
 
 test "only staff can change a name, only a buyer's, and never their own" {
   play(() => {
-    (sale, own) = (sale_to("Margaret Hill"), Sale("ned", []))
+    (sale, own) = (Sale("meg", [], name: "Margaret Hill"), Sale("ned", []))
     ((rae, rae_id), (stranger, _)) = (new_relative(sale.buyer, "rae"), invited("oz"))
     sale.staff.send(Server.people.set_role(own.buyer_id, each(:staff, :admin)))
     (ned, everyone) = (signed_in("ned"), sale.staff.send(Server.people.list()))
@@ -100,7 +94,7 @@ test "only staff can change a name, only a buyer's, and never their own" {
 
 test "of two names that are saved at once, one is refused and told the other" {
   play(() => {
-    sale = sale_to("Margret Hill")
+    sale = Sale("meg", [], name: "Margret Hill")
     (staff, since) = ([invited("sam", :staff).0, copy sale.staff], mail_checkpoint())
     simulate(only: [], () => {
       names: List<UserName> = ["Margaret Hill", "Margret Hall"]
@@ -119,7 +113,7 @@ test "of two names that are saved at once, one is refused and told the other" {
 test "a disabled buyer is renamed with no mail, and nobody's place in a family changes"
     with test_tabs {
   play(() => {
-    (sale, ned) = (sale_to("Margaret Hill"), Sale("ned", []))
+    (sale, ned) = (Sale("meg", [], name: "Margaret Hill"), Sale("ned", []))
     (rae, _) = new_relative(sale.buyer, "rae")
     ned.buyer.send(Server.relatives.invite("Sis", "meg@example.com"))
     sale.staff.send(Server.people.set_disabled(sale.buyer_id, true))
@@ -144,9 +138,8 @@ test "a disabled buyer is renamed with no mail, and nobody's place in a family c
 test "a contract keeps the name that it was accepted under, and its heading has the new one"
     with test_tabs {
   play(() => {
-    sale = sale_to("Margret Hill")
+    sale = Sale("meg", [classic], name: "Margret Hill")
     (rae, _) = new_relative(sale.buyer, "rae")
-    sale.send(classic)
     rename(sale.staff, sale.buyer_id, "Margret Hill", "Margaret Hill")
     sale.buyer.send(Server.accepting.accept(sale.offer(0)))
     contract = sale.folder(sale.buyer).contract
@@ -182,8 +175,7 @@ fn save(tab: BrowserTab, name: Str) {
 
 test "every open page follows a new name, and the buyer keeps all that they had" with test_tabs {
   play(() => {
-    sale = sale_to("Margret Hill")
-    for details in [classic, gradual] { sale.send(details) }
+    sale = Sale("meg", [classic, gradual], name: "Margret Hill")
     sale.buyer.send(Server.stays.save(6, "My hip"))
     (rae, _) = new_relative(sale.buyer, "rae")
     (list, accounts) = (sale.staff.open_tab("/"), sale.staff.open_tab("/people"))
@@ -212,7 +204,7 @@ test "every open page follows a new name, and the buyer keeps all that they had"
 
 test "a blank or overlong name is refused beside the field" with test_tabs {
   play(() => {
-    (sale, since) = (sale_to("Margaret Hill"), mail_checkpoint())
+    (sale, since) = (Sale("meg", [], name: "Margaret Hill"), mail_checkpoint())
     (tab, name) = (open_form(sale.staff, sale.buyer_id), each("", "   ", "\u{a0}", "W".repeat(101)))
     save(tab, name)
     expect tab.texts(css("dialog label + .field-error"))
@@ -227,7 +219,7 @@ test "a blank or overlong name is refused beside the field" with test_tabs {
 
 test "the form opens with the current name, whatever was typed and abandoned" with test_tabs {
   play(() => {
-    (sale, since) = (sale_to("Margaret Hill"), mail_checkpoint())
+    (sale, since) = (Sale("meg", [], name: "Margaret Hill"), mail_checkpoint())
     tab = open_form(sale.staff, sale.buyer_id)
     tab.type("Their name", "Peg")
     if each(true, false) { tab.click("Cancel") } else { tab.reload() }
@@ -240,7 +232,7 @@ test "the form opens with the current name, whatever was typed and abandoned" wi
 
 test "a save is refused if a colleague changed the name while the form was open" with test_tabs {
   play(() => {
-    sale = sale_to("Margret Hill")
+    sale = Sale("meg", [], name: "Margret Hill")
     (sam, kit) = (invited("sam", :staff).0, invited("kit", :staff).0)
     (sams, kits) = (open_form(sam, sale.buyer_id), open_form(kit, sale.buyer_id))
     (since, types_first) = (mail_checkpoint(), each(true, false))
@@ -264,7 +256,7 @@ test "a save is refused if a colleague changed the name while the form was open"
 
 test "a colleague's change is still told after an outage or a new sign-in" with test_tabs {
   play(() => {
-    sale = sale_to("Margret")
+    sale = Sale("meg", [], name: "Margret")
     _ = sale.draft(classic)
     tab = invited("kit", :staff).0.open_tab("/buyers/{sale.buyer_id}")
     if each(true, false) {
@@ -292,10 +284,10 @@ test "a colleague's change is still told after an outage or a new sign-in" with 
 test "each of a colleague's changes stops one save, even if it overtakes the last refusal"
     with test_tabs {
   play(() => {
-    sale = Sale("meg", [classic, gradual])
+    sale = Sale("meg", [classic, gradual], name: "Meg")
     tab = open_form(invited("kit", :staff).0, sale.buyer_id)
     tab.type("Their name", "Meg Hall")
-    rename(sale.staff, sale.buyer_id, "meg", "Meg Hill")
+    rename(sale.staff, sale.buyer_id, "Meg", "Meg Hill")
     wait(each(0s, 20s))  // Kit's page may or may not have heard.
 
     // A lost refusal is sent again, and by then it comes with the next name.
@@ -316,7 +308,7 @@ test "each of a colleague's changes stops one save, even if it overtakes the las
 
 test "a form that has seen the name change and change back is refused too" with test_tabs {
   play(() => {
-    sale = sale_to("Margret Hill")
+    sale = Sale("meg", [], name: "Margret Hill")
     tab = open_form(sale.staff, sale.buyer_id)
     rename(sale.staff, sale.buyer_id, "Margret Hill", "Peg")
     wait(20s)
@@ -333,7 +325,7 @@ test "a form that has seen the name change and change back is refused too" with 
 
 test "a save whose reply is lost is made once, and isn't taken for a colleague's" with test_tabs {
   play(() => {
-    (sale, since) = (sale_to("Margret Hill"), mail_checkpoint())
+    (sale, since) = (Sale("meg", [], name: "Margret Hill"), mail_checkpoint())
     tab = open_form(sale.staff, sale.buyer_id)
     tab.set_network(:lost_reply(1))
     save(tab, "Margaret Hill")

@@ -3,7 +3,7 @@ import server/scenarios { anonymous, checkpoint }
 import ./account { sign_in_by_form }
 import ./mailbox { mailed_code }
 import ./main { play }
-import ./people { invited }
+import ./village { invited }
 
 test "a mailed link replaces a forgotten password, and works once" with scenarios, test_tabs {
   play(() => {

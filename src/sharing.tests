@@ -1,16 +1,14 @@
 // Who can look, compared with a plain record of what has happened to two buyers and a relative.
-import server/scenarios { TestClient, anonymous, kill, start }
-import ./account { signed_in }
-import ./mailbox { mail_checkpoint, mailed_code }
+import server/scenarios { TestClient, kill, start }
+import ./mailbox { wait_for_mail }
 import ./main { play }
 import ./offers
 import ./people
 import ./places
 import ./relatives
-import ./reset
 import ./roles { Role }
 import ./stays
-import ./village { classic, Sale }
+import ./village { classic, invited, Sale, signed_in }
 
 type Who = meg | ned
 
@@ -72,11 +70,9 @@ fn World.happen(edit self, event: Event) {
       if @kit is none { @note_role(role) }
     }
     :kit_chooses_a_password => if @kit is none {
-      since = mail_checkpoint()
+      wait_for_mail()
       role = if @is_kit_staff { Role.staff } else { Role.member }
-      admin.send(Server.people.invite("kit", "kit@example.com", role))
-      anonymous().send(Server.reset.set_password(mailed_code("kit", since), "a-password"))
-      @kit = signed_in("kit")
+      @kit = invited("kit", role).0
     }
     :restart => {
       kill()

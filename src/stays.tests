@@ -6,15 +6,14 @@ import server/two_worlds
 import ../share/offer_details { Details }
 import ../share/terms { Guesses, Hundredths, no_guesses, Terms }
 import ./accepting
-import ./account { signed_in }
 import ./buyers
 import ./guesses { change_slider, interest_slider, settings_of }
 import ./mailbox { mail_since }
 import ./main { play }
-import ./people { invited }
+import ./people
 import ./preparing
-import ./relatives { new_relative }
-import ./village { classic, gradual, low_entry, Sale, shared }
+import ./relatives
+import ./village { classic, gradual, invited, low_entry, new_relative, Sale, shared, signed_in }
 
 with scenarios
 

@@ -1,36 +1,19 @@
 // The top bar and the menu, measured in Chromium.
-import calls { Seen }
 import test_tabs { BoundingBox, BrowserTab, css }
-import server/scenarios { TestClient, anonymous, checkpoint }
-import ./account { signed_in, UserName }
-import ./buyers
-import ./mailbox { mailed_code }
+import server/scenarios
+import ./account { UserName }
 import ./main { play }
 import ./people
 import ./relatives
-import ./reset
-import ./village { classic, Sale }
+import ./village { classic, invited, Sale, signed_in }
 
 with scenarios, test_tabs
-
-fn named_buyer(login: Str, name: UserName) -> Sale {
-  sale = Sale(login, [classic])
-  sale.staff.send(Server.buyers.rename(sale.buyer_id, Seen.of(Text(login)), name))
-  sale
-}
-
-// Someone at rae@example.com, who isn't a buyer.
-fn new_member(name: UserName) -> TestClient {
-  since = checkpoint()
-  signed_in("admin").send(Server.people.invite(name, "rae@example.com", :member))
-  anonymous().send(Server.reset.set_password(mailed_code("rae", since), "a-password"))
-  signed_in("rae")
-}
 
 // Has a buyer of each name invite rae@example.com.
 fn share_with_rae(names: [UserName]) {
   for i, name in names {
-    named_buyer("buyer{i}", name).buyer.send(Server.relatives.invite("Rae", "rae@example.com"))
+    sale = Sale("buyer{i}", [classic], name: name)
+    sale.buyer.send(Server.relatives.invite("Rae", "rae@example.com"))
   }
 }
 
@@ -38,7 +21,7 @@ test "a relative of three buyers can open each one's offers, and her account, an
   set_time_limit(5m)
   play(() => {
     names: List<UserName> = ["Margaret Thompson", "Edward Thompson", "Dorothy Thompson"]
-    rae = new_member("Rachel Thompson")
+    (rae, _) = invited("rae", name: "Rachel Thompson")
     share_with_rae(names)
     tab = rae.open_tab("/")
     for (width, height) in [
@@ -83,8 +66,8 @@ type Sharers = List<Name> where it.size <= 9
 
 // Opens a page that has a year to choose. Joining the staff ends all sharing.
 fn tab_of(part: Part, name: Name, sharers: [Name]) -> BrowserTab {
-  if part is :relative { _ = new_member(name.spelled()) }
-  own = if part is :relative { none } else { some(named_buyer("rae", name.spelled())) }
+  if part is :relative { _ = invited("rae", name: name.spelled()) }
+  own = if part is :relative { none } else { some(Sale("rae", [classic], name: name.spelled())) }
   share_with_rae(sharers.map(it => it.spelled()))
   sale = own else return signed_in("rae").open_tab("/")
   if part is :buyer_on_the_staff {
@@ -168,7 +151,7 @@ test "the top bar and the menu fit with the most that each of their layouts take
 test "an ordinary buyer's top bar and menu stay in view as the page scrolls" {
   set_time_limit(5m)
   play(() => {
-    tab = named_buyer("meg", "Margaret Thompson").buyer.open_tab("/")
+    tab = Sale("meg", [classic], name: "Margaret Thompson").buyer.open_tab("/")
     for width in widths {
       tab.resize(width, 700)
       before = tab.bounding_boxes(css(".shell > header, nav"))

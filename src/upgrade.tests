@@ -2,7 +2,6 @@
 import calls { Seen }
 import test_tabs { css }
 import server/members
-import server/private_rows
 import server/private_rows { Private }
 import server/rules
 import server/saved_state
@@ -11,13 +10,12 @@ import server/store
 import ../share/comparison { Letter }
 import ../share/terms { Hundredths, Money, no_guesses }
 import ./accepting
-import ./account { signed_in }
 import ./buyers
 import ./main
 import ./people
-import ./relatives { new_relative }
+import ./relatives
 import ./state { database }
-import ./village { classic, Sale }
+import ./village { classic, new_relative, Sale, signed_in }
 
 with scenarios
 
