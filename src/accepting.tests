@@ -1,10 +1,11 @@
 import tasks
-import test_tabs { BrowserTab, css }
+import test_tabs { css }
 import server/scenarios { becomes_true, kill, start, wait }
 import ../share/offer_details { Details }
 import ../share/terms { Terms }
 import ./buyers
 import ./main { play }
+import ./page_steps { begin_accepting }
 import ./people
 import ./preparing
 import ./village { classic, gradual, low_entry, new_relative, Sale, shared, signed_in }
@@ -112,12 +113,6 @@ test "an acceptance can be sent again after a crash or a failed disk" {
 }
 
 // ## Through the page
-
-pub fn begin_accepting(tab: BrowserTab, letter: Str) {
-  tab.click("Accept offer {letter}…")
-  tab.click("Accept this offer")  // This does nothing until the box is ticked.
-  tab.click("I understand that this can't be undone")
-}
 
 test "a buyer accepts, even if the reply is lost, and both sides see the contract" with test_tabs {
   play(() => {

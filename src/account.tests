@@ -1,19 +1,9 @@
-import test_tabs { BrowserTab, css, open_tab }
-import server/scenarios { anonymous, checkpoint, becomes_true }
+import test_tabs { css, open_tab }
+import server/scenarios { anonymous, checkpoint }
 import ./mailbox { mail_since }
 import ./main { play }
+import ./page_steps { sign_in_by_form }
 import ./village { invited }
-
-pub fn sign_in_by_form(tab: BrowserTab, name: Str, password: Str) {
-  tab.type("Email", "{name}@example.com")
-  tab.type("Password", password)
-  tab.click("Sign in")
-}
-
-pub fn sign_in_again(tab: BrowserTab, name: Str) {
-  expect becomes_true(1m, () => tab.is_visible("Your session has ended."))
-  sign_in_by_form(tab, name, "a-password")
-}
 
 test "signing in takes the right password, which its owner can change" with scenarios, test_tabs {
   play(() => {

@@ -5,12 +5,11 @@ import server/scenarios { becomes_true, kill, start, wait }
 import ../share/offer_details { Details }
 import ../share/terms { Terms }
 import ../share/wording { dollars }
-import ./accepting { begin_accepting }
-import ./account { sign_in_again }
 import ./main { play }
+import ./page_steps { begin_accepting, in_an_outage, sign_in_again }
 import ./preparing
 import ./stays
-import ./village { classic, end_sessions, gradual, in_an_outage, invited, Sale }
+import ./village { classic, end_sessions, gradual, invited, Sale }
 
 with scenarios, test_tabs
 

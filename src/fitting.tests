@@ -7,8 +7,8 @@ import ../share/terms { dearest, Money, Percent, Terms }
 import ./accepting
 import ./account { UserName }
 import ./buyers
-import ./guesses { change_slider, interest_slider }
 import ./main { play }
+import ./page_steps { change_slider, interest_slider }
 import ./relatives
 import ./stays { Note }
 import ./village { classic, gradual, new_relative, Sale, shared }

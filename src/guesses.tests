@@ -5,15 +5,10 @@ import ../share/offer_details { Details }
 import ../share/terms { Terms }
 import ./accepting
 import ./main { play }
+import ./page_steps { change_slider, interest_slider, settings_of }
 import ./village { classic, gradual, low_entry, new_relative, Sale, shared }
 
 with scenarios, test_tabs
-
-pub const change_slider = "Yearly change in the home's value"
-pub const interest_slider = "Yearly interest the money could earn"
-
-// The year and the two guesses that a page is set to.
-pub fn settings_of(tab: BrowserTab) -> List<Text> { tab.texts(css(".pickers strong")) }
 
 // The money back on an offer's card, and then each of its lines.
 fn card(tab: BrowserTab, letter: Str) -> List<Text> {

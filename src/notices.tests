@@ -2,9 +2,9 @@ import test_tabs { css }
 import server/scenarios { checkpoint }
 import ../share/terms { Terms }
 import ./accepting
-import ./guesses { change_slider, interest_slider }
 import ./mailbox { mail_since }
 import ./main { play }
+import ./page_steps { change_slider, interest_slider }
 import ./preparing
 import ./relatives
 import ./village { classic, gradual, Sale, shared }

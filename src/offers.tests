@@ -2,6 +2,7 @@
 import test_tabs { BrowserTab, css, open_blank_tab }
 import server/scenarios { becomes_true, wait }
 import ./main { play }
+import ./page_steps { click_chart }
 import ./village { classic, gradual, low_entry, Sale }
 
 with scenarios, test_tabs
@@ -125,15 +126,6 @@ test "the tables give the same figures year by year" {
 
 fn attribute(tab: BrowserTab, selector: Str, name: Str) -> Text {
   tab.attribute(css(selector), name) else panic("it has no such attribute")
-}
-
-// Clicks a chart at `fraction` of the way across.
-pub fn click_chart(tab: BrowserTab, measure: Str, fraction: F64) {
-  plot = css(".chart-{measure} .plot")
-  box = tab.bounding_box(plot)
-  tab.point_at(plot, box.width * fraction, box.height / 2.0)
-  tab.pointer_down()
-  tab.pointer_up()
 }
 
 test "a click on either chart chooses the nearest year" {

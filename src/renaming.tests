@@ -4,16 +4,16 @@ import tasks
 import test_tabs { BrowserTab, css }
 import server/scenarios { TestClient, anonymous, becomes_true, checkpoint, kill, start, wait }
 import ./accepting
-import ./account { sign_in_again, UserName }
+import ./account { UserName }
 import ./buyers
 import ./mailbox { mail_checkpoint, mail_since, mailed_code }
 import ./main { play }
+import ./page_steps { in_an_outage, sign_in_again }
 import ./people
 import ./relatives
 import ./stays
 import ./village {
-  choose_password, classic, end_sessions, gradual, in_an_outage, invited, new_relative, Sale,
-  signed_in,
+  choose_password, classic, end_sessions, gradual, invited, new_relative, Sale, signed_in,
 }
 
 with scenarios

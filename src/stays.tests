@@ -7,9 +7,9 @@ import ../share/offer_details { Details }
 import ../share/terms { Guesses, Hundredths, no_guesses, Terms }
 import ./accepting
 import ./buyers
-import ./guesses { change_slider, interest_slider, settings_of }
 import ./mailbox { mail_since }
 import ./main { play }
+import ./page_steps { change_slider, interest_slider, settings_of }
 import ./people
 import ./preparing
 import ./relatives

@@ -3,8 +3,7 @@
 import test_tabs { BrowserTab, TabStorageArea, css }
 import server/scenarios { wait }
 import ../share/terms { Guesses }
-import ./guesses { change_slider, interest_slider, settings_of }
-import ./offers { click_chart }
+import ./page_steps { change_slider, click_chart, interest_slider, settings_of }
 import ./stays
 import ./village { classic, gradual, low_entry, Sale }
 import ./wiretap { play_tapped, requests_during }

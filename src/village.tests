@@ -1,8 +1,7 @@
 // The people and offers that the scenes share. Someone whose login is "meg" has the address
 // meg@example.com, and is called "meg" unless they're given another name.
 import calls { Edit, Seen }
-import test_tabs { BrowserTab }
-import server/scenarios { TestClient, anonymous, as_user, checkpoint, wait }
+import server/scenarios { TestClient, anonymous, as_user, checkpoint }
 import ../share/offer_details { Details }
 import ../share/terms
 import ./account
@@ -105,13 +104,4 @@ pub fn Sale.send(self, details: Details) { @staff.send(Server.preparing.send(@dr
 pub fn Sale.revise(self, seen: Seen<Offer>, details: Details) {
   change = Edit.of(seen.value.details, details)
   _ = @staff.send(Server.preparing.revise(@buyer_id, seen.value.id, change))
-}
-
-// The last wait is for the page to catch up.
-pub fn in_an_outage(tab: BrowserTab, length: Duration, meanwhile: fn()) {
-  tab.set_network(:offline)
-  meanwhile()
-  wait(length)
-  tab.set_network(:ok)
-  wait(10s)
 }
