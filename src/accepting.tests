@@ -8,11 +8,11 @@ import ./main { play }
 import ./page_steps { begin_accepting }
 import ./people
 import ./preparing
-import ./village { classic, gradual, low_entry, new_relative, Sale, shared, signed_in }
+import ./village { classic, gradual, low_entry, new_relative, Sale, signed_in }
 
 with scenarios
 
-const dearer = Details { ..classic, terms: Terms { ..classic.terms, fee_cap: 60 } }
+const higher_cap = Details { ..classic, terms: Terms { ..classic.terms, fee_cap: 60 } }
 
 test "an accepted offer keeps its terms, whatever staff try, and through a restart" {
   play(() => {
@@ -21,7 +21,8 @@ test "an accepted offer keeps its terms, whatever staff try, and through a resta
     (chosen, other) = (sale.offer(0), sale.offer(1))
     sale.buyer.send(Server.accepting.accept(chosen))
 
-    expect sale.revise(chosen, dearer) fails e and e.message.contains("can no longer be changed")
+    expect sale.revise(chosen, higher_cap) fails e
+      and e.message.contains("can no longer be changed")
     for change in [Server.preparing.withdraw(chosen), Server.preparing.delete(chosen)] {
       expect sale.staff.send(change) fails e and e.message.contains("can no longer be changed")
     }
@@ -41,7 +42,7 @@ test "an offer can't be accepted once it has been revised, withdrawn or left to 
   play(() => {
     sale = Sale("meg", [classic, gradual, Details { ..classic, closes_at: Clock.now() + 1h }])
     (first, second, third) = (sale.offer(0), sale.offer(1), sale.offer(2))
-    sale.revise(first, dearer)
+    sale.revise(first, higher_cap)
     sale.staff.send(Server.preparing.withdraw(second))
     wait(1h)
 
@@ -55,7 +56,7 @@ test "an offer can't be accepted once it has been revised, withdrawn or left to 
 
 test "a buyer can't name their own terms, and nobody can accept for them" {
   play(() => {
-    (sale, other) = (Sale("meg", [dearer]), Sale("ned", []))
+    (sale, other) = (Sale("meg", [higher_cap]), Sale("ned", []))
     forged = Seen.of(Offer { ..sale.offer(0).value, details: classic })
     expect sale.buyer.send(Server.accepting.accept(forged)) fails e and e.message == revised
 
@@ -72,7 +73,7 @@ test "when an acceptance races a revision, only one of them is saved" {
       sale = Sale("meg", [classic])
       seen = sale.offer(0)
       revision =
-        Server.preparing.revise(sale.buyer_id, seen.value.id, calls.Edit.of(classic, dearer))
+        Server.preparing.revise(sale.buyer_id, seen.value.id, calls.Edit.of(classic, higher_cap))
       replies = tasks.map_index(2, i => {
         if i == 0 {
           sale.buyer.post_call(Server.accepting.accept(seen))
@@ -139,39 +140,6 @@ test "a buyer accepts, even if the reply is lost, and both sides see the contrac
     expect office.texts(css("tbody .badge")) == ["Accepted", "Deciding", "Needs offers"]
     office.click("meg")
     expect office.texts(css(".contract dd")) == agreed and not office.is_visible("New offer")
-  })
-}
-
-test "a revision that arrives while the buyer is confirming stops them" with test_tabs {
-  play(() => {
-    sale = Sale("meg", [classic])
-    tab = sale.buyer.open_tab("/")
-    begin_accepting(tab, "A")
-    sale.revise(sale.offer(0), dearer)
-    expect becomes_true(15s, () => tab.has_text(css("dialog"), "60%, or $360,000"))
-    tab.click("Accept this offer")
-    expect tab.has_text(css("dialog"), "has changed since")
-    expect sale.folder(sale.buyer).contract is none
-  })
-}
-
-test "a buyer isn't bound to a rise or a share that changed while they were confirming"
-    with test_tabs {
-  play(() => {
-    sale = Sale("meg", [shared])
-    (tab, seen) = (sale.buyer.open_tab("/"), sale.offer(0))
-    begin_accepting(tab, "A")
-    (terms, wording) = each(
-      (Terms { ..shared.terms, value_share: 40 }, "40% of the home's gain or loss"),
-      (Terms { ..shared.terms, charge_rise: 4 }, "4% a year"),
-    )
-    sale.revise(seen, Details { ..shared, terms })
-    expect sale.buyer.send(Server.accepting.accept(seen)) fails e and e.message == revised
-
-    expect becomes_true(15s, () => tab.has_text(css("dialog"), wording))
-    tab.click("Accept this offer")
-    expect tab.has_text(css("dialog"), "has changed since")
-    expect sale.folder(sale.buyer).contract is none
   })
 }
 

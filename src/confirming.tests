@@ -5,11 +5,12 @@ import server/scenarios { becomes_true, kill, start, wait }
 import ../share/offer_details { Details }
 import ../share/terms { Terms }
 import ../share/wording { dollars }
+import ./accepting
 import ./main { play }
 import ./page_steps { begin_accepting, in_an_outage, sign_in_again }
 import ./preparing
 import ./stays
-import ./village { classic, end_sessions, gradual, invited, Sale }
+import ./village { classic, end_sessions, gradual, invited, Sale, shared }
 
 with scenarios, test_tabs
 
@@ -38,24 +39,37 @@ fn confirm_in_an_outage(tab: BrowserTab, pressing: Str, meanwhile: fn()) {
   })
 }
 
-fn confirm_across_a_sign_in(tab: BrowserTab, meanwhile: fn()) {
-  begin_accepting(tab, "A")
-  end_sessions("meg")
-  meanwhile()
-  sign_in_again(tab, "meg")
-}
+const higher_price = Terms { ..classic.terms, entry_price: 700_000 }
 
-const dearer = Terms { ..classic.terms, entry_price: 700_000 }
+test "a new cap, rise or share shows in an open dialog, and stops the first press of Accept" {
+  play(() => {
+    (offered, terms, wording) = each(
+      (classic, Terms { ..classic.terms, fee_cap: 60 }, "60%, or $360,000"),
+      (shared, Terms { ..shared.terms, value_share: 40 }, "40% of the home's gain or loss"),
+      (shared, Terms { ..shared.terms, charge_rise: 4 }, "4% a year"),
+    )
+    sale = Sale("meg", [offered])
+    (tab, seen) = (sale.buyer.open_tab("/"), sale.offer(0))
+    begin_accepting(tab, "A")
+    sale.revise(seen, Details { ..offered, terms })
+    expect sale.buyer.send(Server.accepting.accept(seen)) fails e
+      and e.message
+        == "That offer has changed since you saw it. Please read it again before you accept."
+
+    expect becomes_true(15s, () => tab.has_text(css("dialog"), wording))
+    expect_stopped(sale, tab, [wording])
+  })
+}
 
 test "a revision stops the first press after an outage in which a stay was saved" {
   play(() => {
     sale = Sale("meg", [classic])
     tab = sale.buyer.open_tab("/")
-    confirm_in_an_outage(tab, "Save year 6", () => revise_to(sale, dearer))
+    confirm_in_an_outage(tab, "Save year 6", () => revise_to(sale, higher_price))
     expect_stopped(sale, tab, ["$700,000", "30%, or $210,000"])
 
     tab.click("Accept this offer")
-    expect agreed_terms(sale) == dearer
+    expect agreed_terms(sale) == higher_price
     expect sale.buyer.send(Server.stays.list(sale.buyer_id)).map(stay => stay.year) == [6]
   })
 }
@@ -79,10 +93,11 @@ test "a revision stops the first press after signing in again, and another stops
   play(() => {
     sale = Sale("meg", [classic])
     tab = sale.buyer.open_tab("/")
-    confirm_across_a_sign_in(tab, () => revise_to(sale, Terms { ..classic.terms, fee_cap: 60 }))
+    begin_accepting(tab, "A")
+    Trouble.signed_out.around(tab, () => revise_to(sale, Terms { ..classic.terms, fee_cap: 60 }))
     expect_stopped(sale, tab, ["60%, or $360,000"])
 
-    latest = Terms { ..dearer, fee_cap: 60 }
+    latest = Terms { ..higher_price, fee_cap: 60 }
     revise_to(sale, latest)
     expect becomes_true(15s, () => tab.has_text(css("dialog"), "$700,000"))
     wait(1s)
@@ -94,32 +109,17 @@ test "a revision stops the first press after signing in again, and another stops
   })
 }
 
-test "with no revision, one press accepts after an outage or after signing in again" {
-  play(() => {
-    sale = Sale("meg", [classic])
-    tab = sale.buyer.open_tab("/")
-    if each(true, false) {
-      confirm_in_an_outage(tab, "Save year 6", () => {})
-    } else {
-      confirm_across_a_sign_in(tab, () => {})
-    }
-
-    tab.click("Accept this offer")
-    expect agreed_terms(sale) == classic.terms
-  })
-}
-
 test "a revision from before the dialog opened stops the first press, if the page was open" {
   play(() => {
     sale = Sale("meg", [classic])
     tab = sale.buyer.open_tab("/")
-    revise_to(sale, dearer)
+    revise_to(sale, higher_price)
     wait(20s)
     begin_accepting(tab, "A")
     expect_stopped(sale, tab, ["$700,000"])
 
     tab.click("Accept this offer")
-    expect agreed_terms(sale) == dearer
+    expect agreed_terms(sale) == higher_price
   })
 }
 
@@ -129,7 +129,7 @@ test "a revision that was undone stops the first press, and one to another offer
     tab = sale.buyer.open_tab("/")
     begin_accepting(tab, "A")
     if each(true, false) {
-      for terms in [dearer, classic.terms] {
+      for terms in [higher_price, classic.terms] {
         revise_to(sale, terms)
         expect becomes_true(15s, () => tab.has_text(css("dialog"), dollars(terms.entry_price)))
       }
@@ -137,7 +137,7 @@ test "a revision that was undone stops the first press, and one to another offer
       expect_stopped(sale, tab, ["$600,000"])
       expect tab.has_text(css("dialog"), "That offer has changed since you saw it.")
     } else {
-      sale.revise(sale.offer(1), Details { ..gradual, terms: dearer })
+      sale.revise(sale.offer(1), Details { ..gradual, terms: higher_price })
       expect becomes_true(15s, () => tab.has_text(css(".outcome.offer-b"), "$700,000"))
     }
 
@@ -162,7 +162,7 @@ test "a double click doesn't get past the message that the offer has changed" {
     sale = Sale("meg", [classic])
     tab = sale.buyer.open_tab("/")
     begin_accepting(tab, "A")
-    revise_to(sale, dearer)
+    revise_to(sale, higher_price)
     wait(each(0s, 20s))  // Her page may or may not have heard.
     tab.double_click("Accept this offer")
     wait(1m)
@@ -175,7 +175,7 @@ test "a refusal that comes behind the sign-in form is there to read afterwards" 
     sale = Sale("meg", [classic])
     tab = sale.buyer.open_tab("/")
     begin_accepting(tab, "A")
-    revise_to(sale, dearer)
+    revise_to(sale, higher_price)
     wait(20s)
     tab.set_network(:late_reply(1900ms))
     tab.click("Accept this offer")
@@ -295,6 +295,11 @@ fn play_rounds(rounds: [Round], last: Trouble) {
   expect sale.folder(sale.staff).contract?.details == latest
 }
 
+test "with no revision, one press accepts after each kind of trouble" {
+  set_time_limit(5m)
+  play(() => play_rounds([], each(Trouble.all)))
+}
+
 test "each kind of trouble stops the press if the offer changed, and only then" {
   set_time_limit(5m)
   trouble = each(Trouble.all)
@@ -330,7 +335,7 @@ test "staff are told of a colleague's revision before they send, withdraw or del
     seen = if decision is :withdraw { sale.offer(0) } else { sale.draft(classic) }
     _ = sale.draft(gradual)
     tab = invited("kit", :staff).0.open_tab("/buyers/{sale.buyer_id}")
-    revised = Details { ..classic, terms: dearer }
+    revised = Details { ..classic, terms: higher_price }
     if each(true, false) {
       in_an_outage(tab, 3s, () => {
         tab.click("Send Gradual")

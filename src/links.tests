@@ -1,11 +1,68 @@
-// Links to choose a password, compared with a plain record of who last sent one, and when.
+// Which link to choose a password works, when more than one person invites someone.
 import server/scenarios { checkpoint, wait }
 import ./buyers
 import ./mailbox { mailed_code, wait_for_mail }
 import ./main { play }
 import ./people
 import ./relatives
-import ./village { choose_password, Sale }
+import ./village { choose_password, classic, new_relative, Sale }
+
+with scenarios
+
+test "a buyer can't spoil a link that someone else had sent" {
+  play(() => {
+    (sale, since) = (Sale("meg", []), checkpoint())
+    _ = sale.staff.send(Server.buyers.add("Ned", "ned@example.com"))
+    code = mailed_code("ned", since)
+    for _ in 0..2 {
+      sale.buyer.send(Server.relatives.invite("Ned", "ned@example.com"))
+    }
+
+    choose_password(code)
+  })
+}
+
+test "a buyer can't spoil a link that staff sent from their list of people" {
+  play(() => {
+    (sale, since) = (Sale("meg", []), checkpoint())
+    sale.staff.send(Server.people.invite("Ned", "ned@example.com", :member))
+    code = mailed_code("ned", since)
+    sale.buyer.send(Server.relatives.invite("Ned", "ned@example.com"))
+    choose_password(code)
+  })
+}
+
+test "a relative of two buyers gets a new link once theirs has expired" {
+  play(() => {
+    (meg, ned) = (Sale("meg", [classic]), Sale("ned", []))
+    inviting = Server.relatives.invite("Rae", "rae@example.com")
+    meg.buyer.send(inviting)
+    ned.buyer.send(inviting)
+    wait(8 * 24h)
+
+    (rae, _) = new_relative(each(copy meg.buyer, copy ned.buyer), "rae")
+    expect meg.folder(rae).open.size == 1
+  })
+}
+
+test "inviting a relative again replaces the buyer's own link, but not another buyer's" {
+  play(() => {
+    (meg, ned) = (Sale("meg", []).buyer, Sale("ned", []).buyer)
+    inviting = Server.relatives.invite("Rae", "rae@example.com")
+    codes = List.filled_by(2, _ => {
+      since = checkpoint()
+      meg.send(inviting)
+      code = mailed_code("rae", since)
+      ned.send(inviting)
+      code
+    })
+
+    expect choose_password(codes[0]) fails e and e.kind is :invalid
+    choose_password(codes[1])
+  })
+}
+
+// ## Compared with a plain record of who last sent a link, and when
 
 // What may have happened to Rae, who has no password yet. Meg and Ned are buyers.
 type Event =
@@ -73,7 +130,7 @@ fn Event.happen(self, meg: Sale, ned: Sale) {
 
 test "whatever came before, a buyer's invitee has a link that works, and nobody else's is spoiled" (
   history: [Event; 4],
-) with scenarios {
+) {
   set_time_limit(5m)
   play(() => {
     (meg, ned, since) = (Sale("meg", []), Sale("ned", []), checkpoint())

@@ -1,10 +1,10 @@
 import tasks
 import test_tabs { css }
-import server/scenarios { TestClient, becomes_true, checkpoint, kill, start, wait }
+import server/scenarios { TestClient, becomes_true, kill, start, wait }
 import server/two_worlds
 import ./accepting
 import ./buyers
-import ./mailbox { mail_checkpoint, mail_since, mailed_code, wait_for_mail }
+import ./mailbox { mail_checkpoint, mail_since, wait_for_mail }
 import ./main { play }
 import ./offers
 import ./people
@@ -12,7 +12,7 @@ import ./places
 import ./preparing
 import ./reset
 import ./stays
-import ./village { choose_password, classic, gradual, invited, new_relative, Sale, signed_in }
+import ./village { classic, gradual, invited, new_relative, Sale, signed_in }
 
 with scenarios
 
@@ -65,59 +65,6 @@ test "a buyer can't invite themselves, the staff or a ninth relative" {
 
     expect meg.send(Server.relatives.invite("Kin", "kin9@example.com")) fails e
       and e.message.starts_with("Up to 8 people")
-  })
-}
-
-test "a buyer can't spoil a link that someone else had sent" {
-  play(() => {
-    (sale, since) = (Sale("meg", []), checkpoint())
-    _ = sale.staff.send(Server.buyers.add("Ned", "ned@example.com"))
-    code = mailed_code("ned", since)
-    for _ in 0..2 {
-      sale.buyer.send(Server.relatives.invite("Ned", "ned@example.com"))
-    }
-
-    choose_password(code)
-  })
-}
-
-test "a buyer can't spoil a link that staff sent from their list of people" {
-  play(() => {
-    (sale, since) = (Sale("meg", []), checkpoint())
-    sale.staff.send(Server.people.invite("Ned", "ned@example.com", :member))
-    code = mailed_code("ned", since)
-    sale.buyer.send(Server.relatives.invite("Ned", "ned@example.com"))
-    choose_password(code)
-  })
-}
-
-test "a relative of two buyers gets a new link once theirs has expired" {
-  play(() => {
-    (meg, ned) = (Sale("meg", [classic]), Sale("ned", []))
-    inviting = Server.relatives.invite("Rae", "rae@example.com")
-    meg.buyer.send(inviting)
-    ned.buyer.send(inviting)
-    wait(8 * 24h)
-
-    (rae, _) = new_relative(each(copy meg.buyer, copy ned.buyer), "rae")
-    expect meg.folder(rae).open.size == 1
-  })
-}
-
-test "inviting a relative again replaces the buyer's own link, but not another buyer's" {
-  play(() => {
-    (meg, ned) = (Sale("meg", []).buyer, Sale("ned", []).buyer)
-    inviting = Server.relatives.invite("Rae", "rae@example.com")
-    codes = List.filled_by(2, _ => {
-      since = checkpoint()
-      meg.send(inviting)
-      code = mailed_code("rae", since)
-      ned.send(inviting)
-      code
-    })
-
-    expect choose_password(codes[0]) fails e and e.kind is :invalid
-    choose_password(codes[1])
   })
 }
 
