@@ -35,7 +35,7 @@ test "a tie is a stretch of its own" {
   expect summary([classic, classic]) == ["1-40 AB"]
 }
 
-test "nothing changes with one offer, or none" {
+test "the cheapest never changes with one offer, or none" {
   expect summary([gradual]) == ["1-40 A"]
   expect summary([]) == ["1-40 "]
 }
@@ -134,7 +134,7 @@ test "every figure of any offer agrees with its ledger" (terms: Terms, pick: u16
   check_against_ledger(terms, guesses_from(pick))
 }
 
-test "so do those of the dearest offer and an odd one, under every pair of guesses" {
+test "the dearest offer and an odd one agree with their ledgers, under every pair of guesses" {
   odd = Terms { ..shared, entry_price: 999.99, charge_rise: 3.33, value_share: 87.65 }
   for pick in 0..41 * 21 {
     for terms in [dearest, odd] { check_against_ledger(terms, guesses_from(u16(pick))) }
@@ -185,13 +185,16 @@ test "every pair of round offers changes places in the years that a ledger says"
   expect double_crossings == 12 and last_year_changes == 12
 }
 
-test "up to six round offers agree with their ledgers too" (picks: List<u8>) {
+test "the cheapest of up to six round offers are those that their ledgers say" (picks: List<u8>) {
   choices = round_terms()
   all_terms = picks[..min(picks.size, 6)].map(pick => choices[Int(pick) % choices.size])
   expect summary(all_terms) == summary_by_ledger(all_terms)
 }
 
-test "so do the cheapest of any offers, under any guesses" (all_terms: [Terms; 4], pick: u16) {
+test "the cheapest of any offers, under any guesses, are those that their ledgers say" (
+  all_terms: [Terms; 4],
+  pick: u16,
+) {
   guesses = guesses_from(pick)
   expect summary(all_terms, guesses: guesses) == summary_by_ledger(all_terms, guesses: guesses)
 }

@@ -170,7 +170,7 @@ test "a double click doesn't get past the message that the offer has changed" {
   })
 }
 
-test "a refusal that comes behind the sign-in form is there to read afterwards" {
+test "Accept's refusal is there to read after a sign-in form has covered it" {
   play(() => {
     sale = Sale("meg", [classic])
     tab = sale.buyer.open_tab("/")
@@ -300,7 +300,7 @@ test "with no revision, one press accepts after each kind of trouble" {
   play(() => play_rounds([], each(Trouble.all)))
 }
 
-test "each kind of trouble stops the press if the offer changed, and only then" {
+test "a revision during each kind of trouble stops one press of Accept, and only one" {
   set_time_limit(5m)
   trouble = each(Trouble.all)
   play(() => play_rounds([Round { trouble, change: :price, is_hasty: each(false, true) }], trouble))

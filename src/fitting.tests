@@ -250,7 +250,7 @@ fn Question.open(self, width: Int, height: Int) -> BrowserTab {
   tab
 }
 
-test "every question opens at what it's about, however much it holds" {
+test "every dialog that asks for a yes opens at what it's about, however much it holds" {
   set_time_limit(5m)
   play(() => {
     (question, (width, height)) = (each(Question.all), each((phone, 560), (640, 360), (844, 390)))

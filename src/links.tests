@@ -9,7 +9,7 @@ import ./village { choose_password, classic, new_relative, Sale }
 
 with scenarios
 
-test "a buyer can't spoil a link that someone else had sent" {
+test "a buyer can't spoil a link that staff sent by adding a buyer" {
   play(() => {
     (sale, since) = (Sale("meg", []), checkpoint())
     _ = sale.staff.send(Server.buyers.add("Ned", "ned@example.com"))

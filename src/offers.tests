@@ -110,7 +110,7 @@ test "the charts are in plain dollars, like every other amount, wherever the buy
   })
 }
 
-test "the tables give the same figures year by year" {
+test "the tables give each offer's cost and money back in the chosen year" {
   play(() => {
     tab = Sale("meg", [classic, gradual, low_entry]).buyer.open_tab("/")
     tab.click("Cost table")

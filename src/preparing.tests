@@ -105,7 +105,7 @@ test "a buyer can't prepare their own offers, even after joining the staff" {
   })
 }
 
-test "another buyer and a visitor see nothing" {
+test "neither another buyer nor a visitor can see a buyer's offers" {
   play(() => {
     (sale, other) = (Sale("meg", [classic]), Sale("ned", [gradual]))
     expect labels(other.folder(other.buyer).open) == ["A Gradual"]
@@ -229,7 +229,7 @@ test "staff give an offer a yearly rise, which is listed unless it's 0" with tes
   })
 }
 
-test "staff give a share of the home's gain or loss, and a copy keeps both new terms"
+test "staff give a share of the home's gain or loss, and a copy keeps the rise and the share"
     with test_tabs {
   play(() => {
     sale = Sale("meg", [shared])

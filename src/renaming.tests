@@ -217,7 +217,7 @@ test "a blank or overlong name is refused beside the field" with test_tabs {
   })
 }
 
-test "the form opens with the current name, whatever was typed and abandoned" with test_tabs {
+test "Change name opens with the current name, whatever was typed and abandoned" with test_tabs {
   play(() => {
     (sale, since) = (Sale("meg", [], name: "Margaret Hill"), mail_checkpoint())
     tab = open_form(sale.staff, sale.buyer_id)
@@ -230,7 +230,7 @@ test "the form opens with the current name, whatever was typed and abandoned" wi
   })
 }
 
-test "a save is refused if a colleague changed the name while the form was open" with test_tabs {
+test "Save name is refused if a colleague changed the name while the form was open" with test_tabs {
   play(() => {
     sale = Sale("meg", [], name: "Margret Hill")
     (sam, kit) = (invited("sam", :staff).0, invited("kit", :staff).0)
@@ -254,7 +254,8 @@ test "a save is refused if a colleague changed the name while the form was open"
   })
 }
 
-test "a colleague's change is still told after an outage or a new sign-in" with test_tabs {
+test "staff are told of a colleague's change of name after an outage or a new sign-in"
+    with test_tabs {
   play(() => {
     sale = Sale("meg", [], name: "Margret")
     _ = sale.draft(classic)
@@ -281,7 +282,7 @@ test "a colleague's change is still told after an outage or a new sign-in" with 
   })
 }
 
-test "each of a colleague's changes stops one save, even if it overtakes the last refusal"
+test "each change of name by a colleague stops one save, even if it overtakes a refusal"
     with test_tabs {
   play(() => {
     sale = Sale("meg", [classic, gradual], name: "Meg")
@@ -306,7 +307,8 @@ test "each of a colleague's changes stops one save, even if it overtakes the las
   })
 }
 
-test "a form that has seen the name change and change back is refused too" with test_tabs {
+test "Save name is refused once if its form has seen the name change and change back"
+    with test_tabs {
   play(() => {
     sale = Sale("meg", [], name: "Margret Hill")
     tab = open_form(sale.staff, sale.buyer_id)
@@ -323,7 +325,8 @@ test "a form that has seen the name change and change back is refused too" with 
   })
 }
 
-test "a save whose reply is lost is made once, and isn't taken for a colleague's" with test_tabs {
+test "a change of name whose reply is lost is made once, and isn't taken for a colleague's"
+    with test_tabs {
   play(() => {
     (sale, since) = (Sale("meg", [], name: "Margret Hill"), mail_checkpoint())
     tab = open_form(sale.staff, sale.buyer_id)
@@ -334,7 +337,7 @@ test "a save whose reply is lost is made once, and isn't taken for a colleague's
   })
 }
 
-test "the form says that a contract will keep its name" with test_tabs {
+test "Change name says that a contract will keep its name" with test_tabs {
   play(() => {
     sale = Sale("meg", [classic])
     sale.buyer.send(Server.accepting.accept(sale.offer(0)))

@@ -426,7 +426,7 @@ test "nothing that staff or strangers call tells them that a year was saved agai
   check_is_secret([4], buyer => buyer.post_call(Server.stays.save(4, "", guesses: guesses)))
 }
 
-test "nor does a buyer give a stay away by inviting a relative or accepting" {
+test "a buyer who invites a relative and accepts doesn't give a saved stay away to staff" {
   set_time_limit(10m)
   check_is_secret([], then_accepts: true, buyer => buyer.post_call(Server.stays.save(4, "My hip")))
 }

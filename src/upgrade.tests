@@ -151,7 +151,7 @@ test "an old contract keeps its name when its buyer's is changed" with test_tabs
   })
 }
 
-test "such a contract and stay read as they did, and an old page can still save one"
+test "an old page can save a stay with no guesses, and a contract lists no rise or share of 0"
     with test_tabs {
   main.play(() => {
     sale = Sale("ann", [classic])
