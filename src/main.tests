@@ -4,8 +4,7 @@ import server/scenarios
 // Starts the server and runs a scene.
 pub fn play(scene: fn()) { play_on(main, scene) }
 
-// The same, for a program that wraps the server. Put any settings that the server needs here, as in
-// "LIMIT=5".
+// Runs a scene on a program that wraps the server.
 pub fn play_on(program: concurrent fn() -> u8, scene: fn()) {
   settings: [Str] = [
     "ADMIN_EMAIL=admin@example.com",
