@@ -1,33 +1,13 @@
 // Signing in, and a user's own account.
 import calls
 import server/backend { Password, Session, User }
+import ./names
 import ./roles { Role }
 import ./state { database, State }
 
 pub type UserName = state.UserName
 
-pub fn name_of(db: State, user_id: Str) -> Text { db.names.get(user_id) else "" }
-
-// The name that a buyer had when they accepted an offer.
-pub fn name_on_contract(db: State, buyer_id: Str) -> Text {
-  db.contract_names.get(buyer_id) else name_of(db, buyer_id)
-}
-
-// Names an account that has just been made.
-pub fn add_name(edit db: State, user_id: Str, name: UserName) {
-  if db.contracts.has(user_id) { panic("someone new has no contract") }
-  db.names.insert(user_id, name)
-}
-
-pub fn set_name(edit db: State, user_id: Str, name: UserName) {
-  if db.contracts.has(user_id) and not db.contract_names.has(user_id) {
-    db.contract_names.insert(user_id, db.names.get(user_id) else panic("a buyer has a name"))
-  }
-
-  db.names.put(user_id, name)
-}
-
-export query my_name(user: User, db: State) -> Text { name_of(db, user.id) }
+export query my_name(user: User, db: State) -> Text { names.current(db, user.id) }
 
 export query is_admin(user: User) -> Bool { user.role >= Role.admin.rank() }
 

@@ -6,10 +6,10 @@ import server/backend { After, Now, Staff, Tx, User }
 import server/members
 import ../share/stopped
 import ./access
-import ./account
 import ./account { UserName }
 import ./account_mail
 import ./links
+import ./names
 import ./notices
 import ./people
 import ./roles
@@ -26,7 +26,7 @@ export query list(_: Staff, db: State, now: Now) -> List<ListedBuyer> {
     (id, Buyer { email, added_at }) = (row.key(), row.value())
     ListedBuyer {
       id,
-      name: account.name_of(db, id),
+      name: names.current(db, id),
       email,
       progress: progress_of(db, id, now),
       added_at,
@@ -65,14 +65,14 @@ NewBuyer is backend.Change {
     }
 
     if member.id == tx.user_id { panic("a member of staff's address is refused") }
-    account.set_name(edit db, member.id, @name)
+    names.set(edit db, member.id, @name)
     member.id
   }
 }
 
 // A couple may share an address, and the second mustn't take over the first's account and offers.
 fn check_is_same_buyer(db: State, known: members.Member, name: Str) {
-  saved_name = account.name_of(db, known.id)
+  saved_name = names.current(db, known.id)
   if not db.buyers.has(known.id) or unicode.name_key(saved_name) == unicode.name_key(name) {
     return
   }
@@ -113,16 +113,14 @@ export mutation rename(
   claim identical(db, State { ..old db, names: db.names, contract_names: db.contract_names })
   claim identical(tx.members, old tx.members)
   claim every id: Text {
-    if db.contracts.has(id) {
-      account.name_on_contract(db, id) == old account.name_on_contract(db, id)
-    }
+    if db.contracts.has(id) { names.on_contract(db, id) == old names.on_contract(db, id) }
   }
 
   _ = access.permit(db, user, buyer_id, :rename)
-  old_name = account.name_of(db, buyer_id)
+  old_name = names.current(db, buyer_id)
   if has_untold_change or seen.value != old_name { fail stopped.by_new_name(old_name) }
   if name == old_name { return }
 
-  account.set_name(edit db, buyer_id, name)
+  names.set(edit db, buyer_id, name)
   if not db.disabled.has(buyer_id) { notices.name_changed(db, edit tx, buyer_id, old_name, name) }
 }

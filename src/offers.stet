@@ -3,7 +3,7 @@ import server/backend { Now, User }
 import ../share/comparison { Letter }
 import ../share/offer_details { Details }
 import ./access
-import ./account
+import ./names
 import ./roles
 import ./state { State }
 
@@ -76,10 +76,10 @@ export query folder(user: User, db: State, now: Now, buyer_id: Text) -> Folder {
   }
 
   standing = access.permit(db, user, buyer_id, :look)
-  var found = Folder { buyer_name: account.name_of(db, buyer_id), standing }
+  var found = Folder { buyer_name: names.current(db, buyer_id), standing }
   if access.contract(db, user, buyer_id)
       is some(state.Contract { letter, details, accepted_at, .. }) {
-    accepted_by = account.name_on_contract(db, buyer_id)
+    accepted_by = names.on_contract(db, buyer_id)
     found.contract = Contract { letter, details, accepted_by, accepted_at }
     return found
   }
@@ -111,8 +111,7 @@ export query folder(user: User, db: State, now: Now, buyer_id: Text) -> Folder {
 pub spec fn shows_the_saved_contract(found: Folder, db: State, buyer_id: Str) -> Bool {
   saved = db.contracts.row(buyer_id) else return found.contract is none
   found.contract is some(contract)
-    and contract.accepted_by
-      == (db.contract_names.row(buyer_id) else db.names.row(buyer_id) else "")
+    and names.is_accepted_under(db, buyer_id, contract.accepted_by)
     and contract.details == saved.details
     and contract.letter == saved.letter
     and contract.accepted_at == saved.accepted_at

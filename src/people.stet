@@ -8,10 +8,10 @@ import calls
 import server/backend { After, Staff, Tx }
 import server/members
 import server/rules as authors
-import ./account
 import ./account { UserName }
 import ./account_mail
 import ./links
+import ./names
 import ./roles
 import ./roles { Role }
 import ./rules
@@ -25,7 +25,7 @@ pub fn add_first_admin() {
     "ADMIN_PASSWORD",
     database,
     Role.admin.rank(),
-    (draft, admin) => { account.add_name(edit draft.state, admin.id, "Admin") },
+    (draft, admin) => { names.add(edit draft.state, admin.id, "Admin") },
   )
 }
 
@@ -67,7 +67,7 @@ pub data Person {
 export query list(staff: Staff) -> List<Person> {
   database.members().list().items.map(member => Person {
     id: member.id,
-    name: account.name_of(database.state(), member.id),
+    name: names.current(database.state(), member.id),
     email: member.name,
     role: roles.with_rank(member.role),
     is_invited: member.invited,
@@ -93,7 +93,7 @@ Invitation is backend.Change {
     member = links.send(edit db, edit tx, @email, members.as_staff(staff))
     if member.id == tx.user_id { panic("an invitee has never signed in") }
     members.set_role(edit tx, member.id, @role.rank(), members.as_staff(staff), database)
-    account.set_name(edit db, member.id, @name)
+    names.set(edit db, member.id, @name)
   }
 }
 
@@ -118,7 +118,7 @@ export mutation withdraw(staff: Staff, edit db: State, edit tx: Tx, id: Text) {
   members.withdraw_invitation(edit tx, id, members.as_staff(staff), database)
   if id == tx.user_id or db.contracts.has(id) { panic("an invitee has never signed in") }
 
-  db.names.remove(id)
+  names.remove(edit db, id)
   note_if_disabled(edit db, tx, id)
   db.links.remove(id)
   db.buyers.remove(id)

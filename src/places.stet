@@ -1,7 +1,7 @@
 // Where a user can go, for the page's menu.
 import server/backend { User }
 import ./access
-import ./account
+import ./names
 import ./roles
 import ./state { State }
 
@@ -25,9 +25,9 @@ export query mine(user: User, db: State) -> Places {
   }
 
   Places {
-    name: account.name_of(db, user.id),
+    name: names.current(db, user.id),
     is_staff: roles.is_staff(user.role),
     buyer_id: if db.buyers.has(user.id) { user.id } else { none },
-    shared: access.shared_with(db, user).map(id => Sharer { id, name: account.name_of(db, id) }),
+    shared: access.shared_with(db, user).map(id => Sharer { id, name: names.current(db, id) }),
   }
 }

@@ -7,6 +7,7 @@ import ./access
 import ./account { UserName }
 import ./account_mail
 import ./links
+import ./names
 import ./notices
 import ./people
 import ./state { State }
@@ -58,8 +59,8 @@ Invitation is backend.Change {
 
     since = db.relatives.get(key)?.since else tx.now
     db.relatives.put(key, state.Relative { name: @name, email: member.name, since })
-    if not db.names.has(member.id) { account.set_name(edit db, member.id, @name) }
-    notices.relative_invited(edit tx, account.name_of(db, user.id), member.name)
+    if not db.names.has(member.id) { names.set(edit db, member.id, @name) }
+    notices.relative_invited(edit tx, names.current(db, user.id), member.name)
   }
 }
 

@@ -1,5 +1,6 @@
 // What a change may do to the saved data. Each function compares the State before a change with the
-// State after it, and `State.rules` holds every change to all of them.
+// State after it, and `State.rules` holds every change to all of them. One more, on a contract's
+// name, is in names.stet.
 import server/saved_state { Tx }
 import ./roles
 import ./state { State }
@@ -87,20 +88,6 @@ pub fn contracts_keep_their_buyers(before: State, after: State) -> Bool {
   after.buyers.all_changes(before.buyers, (id, _, buyer) => {
     buyer is not none or not after.contracts.has(id)
   })
-}
-
-// A buyer who has a contract is only renamed once the name that they accepted under has been set
-// aside, and that is never changed.
-pub fn contracts_keep_their_names(before: State, after: State) -> Bool {
-  is_set_aside = after.names.all_changes(before.names, (id, _, name) => {
-    not after.contracts.has(id) or (name is not none and after.contract_names.has(id))
-  })
-
-  is_as_accepted = after.contract_names.all_changes(before.contract_names, (id, earlier, name) => {
-    earlier is none and before.contracts.has(id) and name == before.names.get(id)
-  })
-
-  is_set_aside and is_as_accepted
 }
 
 pub fn only_the_buyer_accepts(before: State, after: State, tx: Tx) -> Bool {

@@ -7,6 +7,7 @@ import server/store
 import ../share/comparison { Letter }
 import ../share/offer_details { Details }
 import ../share/terms { Guesses, no_guesses, Year }
+import ./names
 import ./people
 import ./roles { Role }
 import ./rules
@@ -66,8 +67,7 @@ pub type State {
   pub offers: store.Table<OfferKey, Offer, store.InMemory, OfferIndexes> = store.Table(),
   // By the buyer's id, so nobody can have two.
   pub contracts: store.Table<Text, Contract> = store.Table(),
-  // The name that a buyer accepted under, by their id. It's set aside here when their name next
-  // changes, so until then it's the one in `names`.
+  // By the buyer's id. Only some contracts have a row here, for the reason in names.stet.
   pub contract_names: store.Table<Text, UserName> = store.Table(),
   pub relatives: Relatives = store.Table(),
   pub links: store.Table<Text, Link> = store.Table(),  // by the invitee's id
@@ -168,7 +168,7 @@ pub State is saved_state.Stored {
 
     kept_signature = tx.keeps_rule(
       "a contract keeps the name of who accepted it",
-      rules.contracts_keep_their_names(before, after),
+      names.contracts_keep_their_names(before, after),
     )
     proved require kept_signature
 

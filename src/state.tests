@@ -1,7 +1,6 @@
 // These tests break each rule on purpose. The mutations never do, so nothing else would notice if a
 // rule were weakened or removed.
 import ../share/terms { classic, gradual }
-import ./account
 
 const now = Moment.epoch() + 24h
 const details = Details { title: "Classic", home: "Villa 12", terms: classic }
@@ -113,11 +112,11 @@ test "a contract keeps the name of who accepted it" {
 
 test "a buyer who has a contract can be renamed again and again, and it keeps the first name" {
   var db = after_accepting()
-  names: List<UserName> = ["Peg", "Meg", "Margaret"]
-  for name in names {
-    expect is_allowed("sam", db, after => account.set_name(edit after, "meg", name))
-    account.set_name(edit db, "meg", name)
-    expect account.name_of(db, "meg") == name and account.name_on_contract(db, "meg") == "Meg"
+  new_names: List<UserName> = ["Peg", "Meg", "Margaret"]
+  for name in new_names {
+    expect is_allowed("sam", db, after => names.set(edit after, "meg", name))
+    names.set(edit db, "meg", name)
+    expect names.current(db, "meg") == name and names.on_contract(db, "meg") == "Meg"
   }
 }
 
@@ -126,7 +125,7 @@ test "only a contract's own name is set aside, and it's never changed or removed
   expect not is_allowed("sam", after_accepting(), db => db.contract_names.put("meg", "Peg"))
 
   var renamed = after_accepting()
-  account.set_name(edit renamed, "meg", "Peg")
+  names.set(edit renamed, "meg", "Peg")
   expect not is_allowed("sam", renamed, db => db.contract_names.put("meg", "Peg"))
   expect not is_allowed("sam", renamed, db => db.contract_names.remove("meg"))
   expect not is_allowed("sam", renamed, db => db.names.remove("meg"))
