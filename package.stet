@@ -13,7 +13,7 @@ limits src/main.stet
   only src/stays may use src/access.stays
   only src/privacy may use src/stays.list
   // It keeps the list of disabled accounts, which decides whether a buyer's relatives can look.
-  only src/people may use members.disable, members.enable
+  only src/disabling may use members.disable, members.enable
   // It records who sent each link, and when.
   only src/links may use password_reset.invite
 

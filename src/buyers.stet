@@ -8,10 +8,10 @@ import ../share/stopped
 import ./access
 import ./account { UserName }
 import ./account_mail
+import ./customers
 import ./links
 import ./names
 import ./notices
-import ./people
 import ./roles
 import ./state { Buyer, State }
 
@@ -53,7 +53,7 @@ data NewBuyer { name: UserName, email: Text }
 NewBuyer is backend.Change {
   fn save(self, staff: Staff, edit db: State, edit tx: Tx) -> Text {
     if tx.members.by_name(@email) is some(known) { check_is_same_buyer(db, known, @name) }
-    member = match people.find_customer(tx, @email) {
+    member = match customers.find(tx, @email) {
       some(known) if not known.invited => known
       else => links.send(edit db, edit tx, @email, members.as_staff(staff))
     }
@@ -64,6 +64,8 @@ NewBuyer is backend.Change {
       fail calls.invalid("There's already a buyer with that address.", field: "email")
     }
 
+    // `customers.find` has refused the caller's own address. The prover can't see that, and needs
+    // it for the rule that nobody changes their own name as a buyer.
     if member.id == tx.user_id { panic("a member of staff's address is refused") }
     names.set(edit db, member.id, @name)
     member.id

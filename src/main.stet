@@ -13,9 +13,9 @@ import server/http
 import server/private_rows
 import server/saved_state
 import ./access
-import ./people
 import ./privacy
 import ./routes
+import ./startup
 import ./state { database }
 
 // No other code can look inside a buyer's saved stays.
@@ -30,8 +30,8 @@ fn main() {
   with saved_state.Store = database.open(state.store_options) {
     // After a deploy, a returning visitor then downloads only what has changed in the scripts.
     earlier_pages.remember(edit page, database.upload_folder().path)
-    people.add_first_admin()
-    people.catch_up_with_accounts()
+    startup.add_first_admin()
+    startup.catch_up_with_accounts()
 
     // Up to four cores serve requests. They share what's provided above, and each has its own
     // copy of anything that's created inside this call (stet doc SERVICE.cores).

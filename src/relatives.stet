@@ -6,10 +6,10 @@ import server/rate
 import ./access
 import ./account { UserName }
 import ./account_mail
+import ./customers
 import ./links
 import ./names
 import ./notices
-import ./people
 import ./state { State }
 
 const most_relatives = 8
@@ -43,7 +43,7 @@ data Invitation { name: UserName, email: Text }
 Invitation is backend.Change {
   fn save(self, user: User, edit db: State, edit tx: Tx) {
     access.require_buyer(db, user)
-    member = match people.find_customer(tx, @email) {
+    member = match customers.find(tx, @email) {
       some(known) if not known.invited or links.has_one_from_another(db, tx, known.id) => known
       else => links.send(edit db, edit tx, @email, members.allowed_by_app())
     }

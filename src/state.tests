@@ -1,6 +1,7 @@
 // These tests break each rule on purpose. The mutations never do, so nothing else would notice if a
 // rule were weakened or removed.
 import ../share/terms { classic, gradual }
+import ./startup
 
 const now = Moment.epoch() + 24h
 const details = Details { title: "Classic", home: "Villa 12", terms: classic }
@@ -193,7 +194,7 @@ test "nobody on the staff is given a permission" {
 test "a start ends the permissions of relatives who were already on the staff, and no others" {
   role = each(Role.all)
   var (db, tx, id) = relative_made(role, "")
-  people.follow_accounts(edit db, tx)
+  startup.follow_accounts(edit db, tx)
   expect db.relatives.has(("meg", id)) == (role is :member)
 }
 
