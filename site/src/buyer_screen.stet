@@ -9,7 +9,7 @@ import ../../src/preparing
 import ./acceptance { ContractCard }
 import ./deciding { deciding_on }
 import ./layout { Field, Shell }
-import ./offer_card { ClosingTime, OfferHeading, TermList }
+import ./offer_card { OfferCard }
 
 view BuyerScreen(buyer_id: Text) at "/buyers/{buyer_id}" in Shell {
   live folder = await Server.preparing.folder(buyer_id)
@@ -102,7 +102,7 @@ view OffersByStage(folder: Folder) {
   if not folder.expired.is_empty() {
     <section aria-label="Expired">
       <h2>"Expired"</h2>
-      <OfferCards offers={folder.expired} closing_label="Closed"/>
+      <OfferCards offers={folder.expired} have_expired={true}/>
     </section>
   }
   if not folder.drafts.is_empty() {
@@ -110,15 +110,10 @@ view OffersByStage(folder: Folder) {
   }
 }
 
-view OfferCards(offers: [Offer], closing_label: Str = "Open until") {
+view OfferCards(offers: [Offer], have_expired: Bool = false) {
   <div class="offer-cards">
     for offer in offers {
-      <article class="card offer">
-        <OfferHeading letter={offer.letter} details={offer.details}/>
-        <TermList details={offer.details}/>
-        <ClosingTime details={offer.details} label={closing_label}/>
-        <OfferButtons offer={offer}/>
-      </article>
+      <OfferCard offer={offer} has_expired={have_expired}><OfferButtons offer={offer}/></OfferCard>
     }
   </div>
 }

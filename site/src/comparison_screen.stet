@@ -10,7 +10,7 @@ import ../../src/offers { Folder }
 import ./acceptance { AcceptButton, ContractCard }
 import ./guess_picker { GuessPicker }
 import ./layout { Shell }
-import ./offer_card { ClosingTime, OfferHeading, TermList }
+import ./offer_card { OfferCard }
 import ./outcomes { Outcomes }
 import ./over_the_years { OverTheYears }
 import ./saved_stays { SavedStays }
@@ -109,25 +109,19 @@ view OfferTerms(folder: Folder) {
     <h2>"The terms of each offer"</h2>
     <div class="offer-cards">
       for offer in folder.open {
-        <article class="card offer">
-          <OfferHeading letter={offer.letter} details={offer.details}/>
-          <TermList details={offer.details}/>
-          <ClosingTime details={offer.details}/>
+        <OfferCard offer={offer}>
           <footer class="stack">
             <small class="muted">"Last updated {locale.moment_date(offer.changed_at)}"</small>
             if folder.standing is :buyer { <AcceptButton offer={offer}/> }
           </footer>
-        </article>
+        </OfferCard>
       }
       for offer in folder.expired {
-        <article class="card offer expired">
-          <OfferHeading letter={offer.letter} details={offer.details}/>
-          <TermList details={offer.details}/>
-          <ClosingTime details={offer.details} label="Closed"/>
+        <OfferCard offer={offer} has_expired={true} class="expired">
           <footer class="alert warning">
             "This offer has expired. The sales team can extend it."
           </footer>
-        </article>
+        </OfferCard>
       }
     </div>
   </section>

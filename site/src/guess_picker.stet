@@ -1,7 +1,7 @@
 // Sets the two guesses, each in the same ways as the year.
-import icons { Icon }
 import ../../share/terms { Guesses, Hundredths, Interest, no_guesses, ValueChange }
 import ../../share/wording
+import ./slider { Slider }
 
 pub view GuessPicker(edit guesses: Guesses) {
   <div class="guess-picker" role="group" aria-label="Your guesses">
@@ -32,34 +32,19 @@ const highest: Hundredths = 10
 view Guess(label: Str, subject: Str, percent: Hundredths, lowest: Hundredths, on.set: Hundredths) {
   <div class="guess">
     <p aria-live="polite">"{label} " <strong>{wording.percent(percent)}</strong></p>
-    <div class="slider-controls">
-      <button
-        class="icon"
-        aria-label="A lower {subject}"
-        disabled={percent == lowest}
-        on.click={on.set(percent - step)}
-      >
-        <Icon name={icons.minus}/>
-      </button>
-      <input
-        type="range"
-        aria-label={label}
-        aria-valuetext={wording.percent(percent)}
-        min="{lowest}"
-        max="{highest}"
-        step="{step}"
-        value={percent}
-        on.input={on.set(value)}
-        data-never-store=""
-      />
-      <button
-        class="icon"
-        aria-label="A higher {subject}"
-        disabled={percent == highest}
-        on.click={on.set(percent + step)}
-      >
-        <Icon name={icons.plus}/>
-      </button>
-    </div>
+    <Slider
+      aria-label={label}
+      aria-valuetext={wording.percent(percent)}
+      min="{lowest}"
+      max="{highest}"
+      step="{step}"
+      value={percent}
+      on.input={on.set(value)}
+      lower_label="A lower {subject}"
+      higher_label="A higher {subject}"
+      is_lowest={percent == lowest}
+      is_highest={percent == highest}
+      on.step={on.set(percent + step * value)}
+    />
   </div>
 }

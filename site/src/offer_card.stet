@@ -3,6 +3,20 @@ import locale
 import ../../share/comparison { Letter }
 import ../../share/offer_details { Details }
 import ../../share/wording
+import ../../src/offers { Offer }
+
+// `children` is the card's footer.
+pub view OfferCard(offer: Offer, has_expired: Bool = false, children: view(), ...article) {
+  <article class="card offer" ...>
+    <OfferHeading letter={offer.letter} details={offer.details}/>
+    <TermList details={offer.details}/>
+    if offer.details.closes_at is some(closing) {
+      label = if has_expired { "Closed" } else { "Open until" }
+      <p class="muted">"{label} {locale.date_time(closing)}"</p>
+    }
+    children()
+  </article>
+}
 
 // An offer's letter, in the color that it has in the charts.
 pub view LetterBadge(letter: Letter) {
@@ -24,9 +38,3 @@ pub view TermList(details: Details) {
 }
 
 pub view Term(name: Str, children: view()) { <div><dt>{name}</dt><dd>children()</dd></div> }
-
-pub view ClosingTime(details: Details, label: Str = "Open until") {
-  if details.closes_at is some(closing) {
-    <p class="muted">"{label} {locale.date_time(closing)}"</p>
-  }
-}
