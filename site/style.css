@@ -21,7 +21,8 @@ h3 { font-size: 1.25rem }
 h1, h2, p, .stretch, .field-error, .toast { overflow-wrap: anywhere }
 
 /* The top bar and the menu. They grow to hold their names, and one that could grow tall scrolls
-   away with the page, so that it can't cover the year. */
+   away with the page, so that it can't cover the year. site/src/layout.stet decides which are
+   .crowded or a .long-menu, by limits that depend on the sizes here. */
 .shell { --under-bar: 3.75rem }
 .shell > header { height: auto; min-height: 3.5rem }
 .brand { font-family: var(--font-heading); line-height: 1.1 }

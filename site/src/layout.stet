@@ -50,21 +50,41 @@ pub view Shell(children: view()) in Layout {
   </div>
 }
 
+// The top bar and the menu only stay pinned while they're sure to fit. The page can't measure text
+// before it's drawn, so it goes by these counts. Each is an amount that fits in the narrowest
+// window of its layout, with names all in the widest letter. src/top_bar.tests tries exactly these
+// in Chromium, so run that after changing one of them, or a rule in style.css that's named here.
+
+// From 769 pixels, a bar that isn't `.crowded` has one row, with the site's name, the links and the
+// user's name. Each `.person` wraps at 16vw, and the bar mustn't grow past `--under-bar`, which is
+// where the year is pinned.
+const most_links_in_row = 2
+const most_sharers_in_row = 1
+const longest_name_in_row = 20
+
+// From 360 to 768 pixels, a menu that isn't a `.long-menu` is one strip at the foot. Its links
+// share the width, and it mustn't grow so tall that it covers the end of the page.
+const most_links_in_strip = 4
+const longest_name_in_strip = 30
+
+// As many as `Menu` draws.
 fn count_links(mine: Places) -> Int {
-  mine.shared.size + 2 * [mine.is_staff, mine.buyer_id is not none].count(it => it)
+  staff_links = if mine.is_staff { 2 } else { 0 }              // Buyers and People
+  buyer_links = if mine.buyer_id is not none { 2 } else { 0 }  // My offers and Family
+  staff_links + buyer_links + mine.shared.size
 }
 
-// Whether it may be too much for one row of a tablet's top bar.
 fn is_crowded(mine: Places) -> Bool {
-  count_links(mine) > 2
-    or mine.shared.size > 1
-    or mine.name.char_count() > 20
-    or mine.shared.any(sharer => sharer.name.char_count() > 20)
+  count_links(mine) > most_links_in_row
+    or mine.shared.size > most_sharers_in_row
+    or mine.name.char_count() > longest_name_in_row
+    or mine.shared.any(sharer => sharer.name.char_count() > longest_name_in_row)
 }
 
-// Whether it may be too much for the strip at the foot of a phone.
+// A phone doesn't show the user's own name.
 fn has_long_menu(mine: Places) -> Bool {
-  count_links(mine) > 4 or mine.shared.any(sharer => sharer.name.char_count() > 30)
+  count_links(mine) > most_links_in_strip
+    or mine.shared.any(sharer => sharer.name.char_count() > longest_name_in_strip)
 }
 
 view Menu(mine: Places) {
