@@ -77,7 +77,7 @@ export mutation withdraw(staff: Staff, edit db: State, edit tx: Tx, id: Text) {
   db.links.remove(id)
   db.buyers.remove(id)
   _ = db.offers.remove_range(:under(id))
-  permissions.end_all(edit db.relatives, id)
+  permissions.remove_as_relative(edit db.relatives, id)
 }
 
 export mutation set_role(staff: Staff, edit _db: State, edit tx: Tx, id: Text, role: Role) {

@@ -5,7 +5,7 @@ import ./rules
 import ./state { RelativeKey }
 
 // Takes whichever of these people are on the staff off every buyer's list.
-pub fn end_for_staff(edit relatives: state.Relatives, tx: Tx, ids: [Text]) {
+pub fn end_staff_permissions(edit relatives: state.Relatives, tx: Tx, ids: [Text]) {
   claim every id in ids {
     if rules.is_on_the_staff(tx, id) { relatives.count_by(it => it.relative, id) == 0 }
   }
@@ -19,7 +19,7 @@ pub fn end_for_staff(edit relatives: state.Relatives, tx: Tx, ids: [Text]) {
 
     invariant has_lost_only_staff(relatives, old relatives, tx)
 
-    if rules.is_on_the_staff(tx, id) { end_all(edit relatives, id) }
+    if rules.is_on_the_staff(tx, id) { remove_as_relative(edit relatives, id) }
   }
 }
 
@@ -35,7 +35,7 @@ spec fn has_lost_only_staff(after: state.Relatives, before: state.Relatives, tx:
 }
 
 // Takes this person off every buyer's list.
-pub fn end_all(edit relatives: state.Relatives, id: Str) {
+pub fn remove_as_relative(edit relatives: state.Relatives, id: Str) {
   claim has_lost_only(relatives, old relatives, id)
   claim is_nobodys(relatives, id)
 

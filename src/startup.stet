@@ -36,5 +36,5 @@ pub fn follow_accounts(edit db: State, tx: Tx) {
     disabling.update_list(edit db, tx, id)
   }
 
-  permissions.end_for_staff(edit db.relatives, tx, ids)
+  permissions.end_staff_permissions(edit db.relatives, tx, ids)
 }

@@ -99,7 +99,7 @@ pub State is saved_state.Stored {
   // Joining the staff ends a relative's permissions, whichever route gave them the role.
   fn add_to_change(_before: State, edit after: State, edit tx: saved_state.Tx) {
     ids = tx.members.new_roles().map(given => copy given.id)
-    permissions.end_for_staff(edit after.relatives, tx, ids)
+    permissions.end_staff_permissions(edit after.relatives, tx, ids)
   }
 
   // This runs after every change, whichever mutation or job made it. If a rule is broken,
